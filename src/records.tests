@@ -1,0 +1,50 @@
+const three_lots = "A,Tubing,10\nB,Catheter,5\nC,Catheter,3\n"
+
+fn parse_rows(lots: Str = three_lots, assembly: Str = "", repacking: Str = "") -> Records {
+  header = "from_lot,to_lot,quantity\n"
+  parse("lot,product,quantity\n{lots}", "{header}{assembly}", "{header}{repacking}")
+}
+
+test "assembly and repacking both pass units on, and repeated draws add up" {
+  records = parse_rows(assembly: "A,B,4\nA,B,6\n", repacking: "B,C,3\n")
+  expect records.lots["A"].passed_on == 10 and records.lots["A"].went_into.keys() == ["B"]
+  expect records.lots["B"].passed_on == 3 and records.lots["B"].went_into.keys() == ["C"]
+  expect records.lots["C"] == Lot { product: "Catheter", made: 3 }
+}
+
+test "a spreadsheet's export is read, with its columns in any order" {
+  transfers = "quantity,to_lot,from_lot\r\n"
+  lots = "\u{feff}product,note,lot,quantity\r\n\"Tubing, 2 mm\",x,A,7\r\n"
+  expect parse(lots, transfers, transfers).lots["A"] == Lot { product: "Tubing, 2 mm", made: 7 }
+}
+
+test "records that contradict each other are refused" {
+  expect parse_rows(lots: "A,Tubing,1\nA,Hub,1\n") fails :duplicate_lot("A")
+  expect parse_rows(assembly: "A,b,1\n") fails :unknown_lot(:assembly, "b")
+  expect parse_rows(repacking: "Z,C,3\n") fails :unknown_lot(:repacking, "Z")
+  expect parse_rows(assembly: "A,B,8\n", repacking: "A,C,3\n") fails :overdrawn("A")
+  expect parse_rows(repacking: "B,C,{each(2, 4)}\n") fails :repacked_count_differs("C")
+  expect parse_rows(assembly: "A,A,1\n") fails :cycle(_)
+  expect parse_rows(assembly: "A,B,1\nC,A,1\n", repacking: "B,C,3\n") fails :cycle(_)
+}
+
+test "a malformed row is refused" {
+  row = each("A,Tubing,0", "A,Tubing,-1", "A,Tubing,1.5", "A ,Tubing,1", ",Tubing,1", "A,Tubing")
+  expect parse_rows(lots: row) fails :unreadable(:lots, _)
+}
+
+test "a file with no header is refused, even if it has only one row" {
+  assembly = each("", "\n", "\u{feff}", "A,B,1\n")
+  expect parse(
+    "lot,product,quantity\n{three_lots}",
+    assembly,
+    "from_lot,to_lot,quantity\n",
+  ) fails :unreadable(:assembly, _)
+}
+
+test "the largest quantities don't overflow" {
+  most = Int.max_value()
+  lots = "A,P,{most}\nB,P,{most}\nC,P,{most}\n"
+  expect parse_rows(lots, assembly: "A,B,{most}\nA,C,{most}\n") fails :overdrawn("A")
+  expect parse_rows(lots, repacking: "A,C,{most}\nB,C,{most}\n") fails :repacked_count_differs("C")
+}
