@@ -1,6 +1,7 @@
 // The maker's production records: which lots were made, and which lots each one went into.
 import csv
 import graph
+import system
 import unicode
 
 // A lot, a product or another id. Names are compared exactly, so a stray space is refused.
@@ -26,14 +27,14 @@ pub data Lot {
 
 pub data Records { lots: Map<Name, Lot> }
 
-pub table RecordFile | file_name: Str {
-  lots               | "lots.csv"
-  assembly           | "assembly.csv"
-  repacking          | "repacking.csv"
+pub type RecordFile = lots | assembly | repacking
+
+pub RecordFile is Shown {
+  fn text(self) -> LogLine { system.unquoted_line("{@name}.csv") }
 }
 
 pub type BadRecords =
-  | unreadable(RecordFile, LogLine)
+  | unreadable(RecordFile, Text)
   | duplicate_lot(Name)
   | unknown_lot(RecordFile, Name)
   | overdrawn(Name)
@@ -43,9 +44,9 @@ pub type BadRecords =
 pub BadRecords is Shown {
   fn text(self) -> LogLine {
     match self {
-      :unreadable(file, reason) => "{file.file_name}: {reason}"
+      :unreadable(file, reason) => "{file}: {system.unquoted_line(reason)}"
       :duplicate_lot(lot) => "lots.csv lists lot {lot} twice"
-      :unknown_lot(file, lot) => "{file.file_name} names lot {lot}, which isn't in lots.csv"
+      :unknown_lot(file, lot) => "{file} names lot {lot}, which isn't in lots.csv"
       :overdrawn(lot) => "more units of lot {lot} went into other lots than were made"
       :repacked_count_differs(lot) =>
         "the units repacked into lot {lot} don't add up to its quantity in lots.csv"
