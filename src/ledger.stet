@@ -1,0 +1,141 @@
+// What the warehouse and each customer have been told, and what they still have to be told.
+//
+// A message is opened, and saved, before it's sent. It stays open until its server says that it
+// was delivered or canceled, and only then can another be opened about the same subject. So a lost
+// reply can't lead to a second notice, and a late release can't overtake a newer hold.
+import json { Json }
+import ./records { Name, PositiveQuantity, Quantity }
+import ./tracing { Affected }
+
+// Units of one shipment. `units_before` is how many of its units earlier notices cover, which is 0
+// unless the warehouse has corrected its quantity upward.
+pub data Delivery {
+  lot: Name,
+  shipment: Name,
+  customer: Name,
+  units_before: Quantity,
+  quantity: PositiveQuantity,
+}
+
+pub type Subject = stock(Name) | delivery(Delivery)
+pub type Audience = warehouse | customers
+
+pub fn Subject.lot(self) -> Name {
+  match self {
+    :stock(lot) => lot
+    :delivery(delivery) => delivery.lot
+  }
+}
+
+pub fn Subject.audience(self) -> Audience {
+  match self {
+    :stock(_) => :warehouse
+    :delivery(_) => :customers
+  }
+}
+
+pub type News = recalled | released
+
+pub fn Subject.true_news(self, affected: Affected) -> News {
+  claim (result == :recalled) == affected.has(@lot())
+
+  if affected.has(@lot()) { :recalled } else { :released }
+}
+
+// `number` counts the earlier messages about the subject, so no two messages are equal.
+pub data Message { subject: Subject, number: Int, news: News }
+pub type Outcome = delivered | canceled
+
+// The messages about one subject.
+pub type Thread { heard: List<News> = [], settled_count: Int = 0, open: News? = none }
+  // Nobody hears the same news twice running, or of a release before a recall.
+  claim every i in 1..@heard.size { @heard[i] != @heard[i - 1] }
+  claim @heard.first() != :released
+  claim @open != (@heard.last() else :released)
+
+fn Thread.last_heard(self) -> News { @heard.last() else :released }
+
+fn Thread.open_message(self, subject: Subject) -> Message? {
+  Message { subject, number: @settled_count, news: try @open }
+}
+
+fn Thread.settle(edit self, news: News, outcome: Outcome) {
+  require @open == news
+
+  // What has been heard is just what was delivered, and a message's number is never used again.
+  claim @heard == if outcome == :delivered { old @heard + [news] } else { old @heard }
+  claim @open is none and @settled_count > old @settled_count
+
+  if outcome == :delivered { @heard.push(news) }
+  @settled_count += 1
+  @open = none
+}
+
+pub type Ledger { threads: Map<Subject, Thread> = Map() }
+
+pub Thread is Json
+pub Ledger is Json
+
+pub fn Ledger.new() -> Ledger { Ledger {} }
+
+// From now on, the subject gets a message whenever its news changes.
+pub fn Ledger.watch(edit self, subject: Subject) {
+  if not @threads.has(subject) { @threads[subject] = Thread {} }
+}
+
+pub fn Ledger.is_open(self, message: Message) -> Bool {
+  @threads.get(message.subject) is some(thread) and thread.open_message(message.subject) == message
+}
+
+pub fn Ledger.open_messages(self, audience: Audience) -> List<Message> {
+  @threads.filter_map((subject, thread) => {
+    if subject.audience() == audience { thread.open_message(subject) } else { none }
+  })
+}
+
+spec fn Ledger.is_due(self, subject: Subject, affected: Affected) -> Bool {
+  @threads.get(subject) is some(thread)
+    and thread.open is none
+    and (thread.heard.last() == :recalled) != affected.has(subject.lot())
+}
+
+// Opens a message for each subject whose news has changed, and returns those messages.
+pub fn Ledger.open_changes(edit self, audience: Audience, affected: Affected) -> List<Message> {
+  // Only additions and releases are opened.
+  claim every message in result { (old self).is_due(message.subject, affected) }
+  claim every message in result { @is_open(message) }
+
+  // None is left out.
+  claim every subject: Subject {
+    if subject.audience() == audience { not @is_due(subject, affected) }
+  }
+
+  var changes = List<Message>()
+  for subject, edit thread in @threads {
+    news = subject.true_news(affected)
+    if subject.audience() == audience and thread.open is none and thread.last_heard() != news {
+      thread.open = news
+      changes.push(Message { subject, number: thread.settled_count, news })
+    }
+  }
+
+  changes
+}
+
+pub fn Ledger.settle(edit self, message: Message, outcome: Outcome) {
+  require @is_open(message)
+
+  @threads[message.subject].settle(message.news, outcome)
+}
+
+// Returns the subjects that aren't known to have the true news as their last word.
+pub fn Ledger.unconfirmed(self, affected: Affected) -> List<Subject> {
+  claim result.is_empty() == every subject, thread in @threads {
+    thread.open is none and (thread.heard.last() == :recalled) == affected.has(subject.lot())
+  }
+
+  @threads.filter_map((subject, thread) => {
+    is_confirmed = thread.open is none and thread.last_heard() == subject.true_news(affected)
+    if is_confirmed { none } else { subject }
+  })
+}
