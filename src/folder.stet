@@ -1,5 +1,8 @@
 // The files in a recall's folder.
+import error
 import io
+import json
+import ./recall { Recall }
 import ./records { RecordFile, Records }
 
 pub fn read_records(folder: Path) -> Records {
@@ -7,3 +10,12 @@ pub fn read_records(folder: Path) -> Records {
 }
 
 fn read(folder: Path, file: RecordFile) -> Text { io.read_text("{folder}/{file.name}.csv") }
+
+fn recall_file(folder: Path) -> Path { "{folder}/recall.json" }
+
+// Never replaces a recall, since that would forget who has been notified.
+pub fn create_recall(folder: Path, recall: Recall) {
+  io.save_new(recall_file(folder), json.encode(recall)) catch io.Error { reason: :exists, .. } {
+    fail error.other("this folder already has a recall")
+  }
+}

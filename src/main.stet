@@ -3,6 +3,7 @@ import cli
 import error
 import io
 import ./folder
+import ./recall { Reason, Recall }
 import ./records { Name, Records }
 import ./report
 import ./tracing { Affected }
@@ -10,10 +11,17 @@ import ./tracing { Affected }
 // Traces suspect lots into finished devices, holds the stock and notifies the customers.
 type Command =
   | trace(folder: cli.File, lots: Lots)  // list what these lots went into, and call no server
+  | open(folder: cli.File, Opening)      // start a recall in the folder that has the records
 
 type Lots = List<Name> where it.size > 0
 
+data Opening {
+  id: Name,        // what the servers know this recall by, which no other recall may have
+  reason: Reason,  // what customers are told is wrong
+}
+
 Command is cli.Cli
+Opening is cli.Cli
 
 const exit_failed: u8 = 1
 
@@ -31,9 +39,17 @@ fn print_trace(path: Path, lots: [Name]) -> u8 {
   0
 }
 
+fn open_recall(path: Path, opening: Opening) -> u8 {
+  _ = folder.read_records(path)  // This catches a wrong folder before anything is written there.
+  folder.create_recall(path, Recall(opening.id, opening.reason))
+  io.write_stdout("Opened recall {opening.id}. No lot is suspect yet.\n")
+  0
+}
+
 fn run(command: Command) -> u8 {
   match command {
     :trace(named, lots) => print_trace(named.path(), lots)
+    :open(named, opening) => open_recall(named.path(), opening)
   }
 }
 

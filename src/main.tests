@@ -1,5 +1,5 @@
 // These tests run the real main on a simulated machine, with the demo's records in the folder r.
-import server/scenarios { CommandResult, remove_file, run_command, write_file }
+import server/scenarios { CommandResult, read_file, remove_file, run_command, write_file }
 
 const lots_csv: [u8] = embed "../demo/records/lots.csv"
 const assembly_csv: [u8] = embed "../demo/records/assembly.csv"
@@ -45,5 +45,16 @@ test "an unknown lot, a bad row and a missing file are refused" {
 
     remove_file("r/repacking.csv")
     expect run_command("trace r TUBE-1") == refusal(`"r/repacking.csv": no such file or folder`)
+  })
+}
+
+test "open starts a recall, and never replaces one" {
+  with_records(() => {
+    expect run_command("open r --id R-1 --reason Cracks")
+      == CommandResult { stdout: "Opened recall R-1. No lot is suspect yet.\n" }
+    saved = read_file("r/recall.json")
+    expect run_command("open r --id R-2 --reason Leaks")
+      == refusal("this folder already has a recall")
+    expect saved is not none and read_file("r/recall.json") == saved
   })
 }
