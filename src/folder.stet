@@ -19,3 +19,18 @@ pub fn create_recall(folder: Path, recall: Recall) {
     fail error.other("this folder already has a recall")
   }
 }
+
+pub fn load_recall(folder: Path) -> Recall {
+  saved = io.read(recall_file(folder)) catch io.Error { reason: :missing, .. } {
+    fail error.other("this folder has no recall.json. Start a recall with `recall open`")
+  }
+
+  json.decode_saved<Recall>(saved) catch e { fail error.other("recall.json is damaged: {e}") }
+}
+
+pub fn save_recall(folder: Path, recall: Recall) {
+  io.save(recall_file(folder), json.encode(recall))
+}
+
+// Waits for any other run in this folder, and keeps others out until the result is dropped.
+pub fn lock(folder: Path) -> io.Lock { io.lock("{folder}/") }

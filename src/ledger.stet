@@ -44,6 +44,17 @@ pub fn Subject.true_news(self, affected: Affected) -> News {
 
 // `number` counts the earlier messages about the subject, so no two messages are equal.
 pub data Message { subject: Subject, number: Int, news: News }
+
+pub fn Message.describe(self) -> Text {
+  match @subject {
+    :stock(lot) => if @news == :recalled { "hold on lot {lot}" } else { "release of lot {lot}" }
+    :delivery(units) => {
+      kind = if @news == :recalled { "recall" } else { "release" }
+      "{kind} notice to {units.customer} for {units.quantity} of lot {units.lot} in shipment {units.shipment}"
+    }
+  }
+}
+
 pub type Outcome = delivered | canceled
 
 // The messages about one subject.

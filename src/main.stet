@@ -1,17 +1,22 @@
 // The command line. README.md describes each command.
 import cli
+import client
 import error
 import io
+import system
 import ./folder
 import ./recall { Reason, Recall }
 import ./records { Name, Records }
 import ./report
+import ./servers
 import ./tracing { Affected }
+import ./update { Progress }
 
 // Traces suspect lots into finished devices, holds the stock and notifies the customers.
 type Command =
   | trace(folder: cli.File, lots: Lots)  // list what these lots went into, and call no server
   | open(folder: cli.File, Opening)      // start a recall in the folder that has the records
+  | update(folder: cli.File, Change)     // change the suspect lots, and send whatever is due
 
 type Lots = List<Name> where it.size > 0
 
@@ -20,10 +25,17 @@ data Opening {
   reason: Reason,  // what customers are told is wrong
 }
 
+data Change {
+  suspect: List<Name>,  // a lot that is now suspect
+  clear: List<Name>,    // a lot that is no longer suspect
+}
+
 Command is cli.Cli
 Opening is cli.Cli
+Change is cli.Cli { suspect as "--suspect LOT", clear as "--clear LOT" }
 
 const exit_failed: u8 = 1
+const exit_unfinished: u8 = 3
 
 fn find_affected(records: Records, suspects: Set<Name>) -> Affected {
   for lot in suspects {
@@ -46,14 +58,39 @@ fn open_recall(path: Path, opening: Opening) -> u8 {
   0
 }
 
+fn update_recall(path: Path, change: Change) -> u8 {
+  apis = servers.from_settings()
+  _lock = folder.lock(path)
+  records = folder.read_records(path)
+  var recall = folder.load_recall(path)
+  recall.change_suspects(change.suspect, change.clear)
+  affected = find_affected(records, recall.suspects)
+
+  progress = update.update(path, apis, edit recall, affected)
+  print_result(recall, affected, progress)
+}
+
+fn print_result(recall: Recall, affected: Affected, progress: Progress) -> u8 {
+  io.write_stdout(report.deliveries(progress.delivered))
+  for problem in progress.problems { Log.line("recall: {system.unquoted_line(problem)}") }
+
+  if recall.ledger.unconfirmed(affected).is_empty() { return 0 }
+  io.report(exit_unfinished, "recall: there is work left, so run `recall update` to finish it")
+}
+
 fn run(command: Command) -> u8 {
   match command {
     :trace(named, lots) => print_trace(named.path(), lots)
     :open(named, opening) => open_recall(named.path(), opening)
+    :update(named, change) => update_recall(named.path(), change)
   }
 }
 
 fn main() -> u8 {
   command = cli.read<Command>("recall") catch e { return cli.report(e) }
-  run(command) catch e { io.report(exit_failed, "recall: {e}") }
+
+  // The commands report failed calls themselves.
+  with Http = client.new_pool(quiet: true) {
+    run(command) catch e { io.report(exit_failed, "recall: {e}") }
+  }
 }

@@ -1,11 +1,16 @@
 // These tests run the real main on a simulated machine, with the demo's records in the folder r.
-import server/scenarios { CommandResult, read_file, remove_file, run_command, write_file }
+import server/scenarios {
+  CommandResult, Behavior, Peers, checkpoint, peer_address, read_file, remove_file, run_command,
+  set_peer, set_peer_behavior, wait, write_file,
+}
+import ./fakes { World }
 
 const lots_csv: [u8] = embed "../demo/records/lots.csv"
 const assembly_csv: [u8] = embed "../demo/records/assembly.csv"
 const repacking_csv: [u8] = embed "../demo/records/repacking.csv"
 
 with scenarios
+with Peers = World()
 
 fn with_records(scene: fn()) {
   files: [(Str, [u8])] = [
@@ -13,7 +18,25 @@ fn with_records(scene: fn()) {
     ("r/assembly.csv", assembly_csv),
     ("r/repacking.csv", repacking_csv),
   ]
-  scenarios.run(main, autostart: false, files: files, scene)
+  settings: [Str] = ["WAREHOUSE_URL={peer_address("warehouse")}", "WAREHOUSE_TOKEN=warehouse-token"]
+  scenarios.run(main, autostart: false, settings: settings, files: files, scene)
+}
+
+fn with_recall(scene: fn()) {
+  with_records(() => {
+    expect run_command("open r --id R-1 --reason Cracks").exit_code == 0
+    scene()
+  })
+}
+
+// What each lot of tubing went into, worked out by hand.
+const from_tube_1: List<Text> = ["CATH-1", "CATH-2", "PACK-1", "TUBE-1"]
+const from_tube_2: List<Text> = ["CATH-2", "CATH-3", "PACK-1", "TUBE-2"]
+
+// Runs an update, and tells the fakes which lots mustn't be released from now on.
+fn run_update(options: Str, affected: [Text]) -> CommandResult {
+  Peers.affected = Set.of(affected)
+  run_command("update r {options}")
 }
 
 fn refusal(message: Str) -> CommandResult {
@@ -56,5 +79,70 @@ test "open starts a recall, and never replaces one" {
     expect run_command("open r --id R-2 --reason Leaks")
       == refusal("this folder already has a recall")
     expect saved is not none and read_file("r/recall.json") == saved
+  })
+}
+
+// ## Holds
+
+test "as the recall widens and narrows, only additions and releases are sent" {
+  with_recall(() => {
+    expect run_update("--suspect TUBE-1", from_tube_1).exit_code == 0
+    expect Peers.held == Set.of(from_tube_1)
+
+    since = checkpoint()
+    expect run_update("--suspect TUBE-2", from_tube_1 + from_tube_2).exit_code == 0
+    expect Peers.held == Set.of(from_tube_1 + from_tube_2)
+    expect since.outgoing_calls("PUT /orders").size == 2
+
+    // CATH-2 and PACK-1 have tubing of both lots in them, so they stay on hold.
+    for _ in 0..2 {
+      expect run_update("--clear TUBE-1", from_tube_2).exit_code == 0
+      expect Peers.held == Set.of(from_tube_2)
+      expect since.outgoing_calls("PUT /orders").size == 4
+    }
+  })
+}
+
+test "a release that arrives late doesn't free stock that is suspect again" {
+  with_recall(() => {
+    expect run_update("--suspect TUBE-1", from_tube_1).exit_code == 0
+    set_peer("warehouse", :late(20s))
+    expect run_update("--clear TUBE-1", []).exit_code == 3
+
+    set_peer("warehouse", :ok)
+    expect run_update("--suspect TUBE-1", from_tube_1).exit_code == 0
+    wait(1m)
+    expect Peers.held == Set.of(from_tube_1)
+  })
+}
+
+test "a 200 that isn't a receipt doesn't confirm a hold" {
+  with_recall(() => {
+    set_peer_behavior("warehouse", Behavior { path: "/orders", body: "<html>" })
+    ran = run_update("--suspect CATH-3", ["CATH-3"])
+    expect ran.exit_code == 3
+    expect ran.stderr.contains("hold on lot CATH-3 isn't confirmed: the server's answer is invalid")
+  })
+}
+
+test "an update that's refused changes nothing" {
+  with_recall(() => {
+    expect run_update("--suspect TUBE-1", from_tube_1).exit_code == 0
+    saved = read_file("r/recall.json")
+    since = checkpoint()
+    expect run_command("update r --clear TUBE-1 --suspect TUBE-9")
+      == refusal("suspect lot TUBE-9 isn't in lots.csv")
+    expect run_command("update r --clear CATH-1")
+      == refusal("lot CATH-1 can't be cleared, since it was never a suspect lot")
+    expect read_file("r/recall.json") == saved
+
+    write_file("r/recall.json", "\{")
+    expect run_command("update r").stderr.starts_with("recall: recall.json is damaged")
+    expect read_file("r/recall.json") == "\{"
+
+    remove_file("r/recall.json")
+    expect run_command("update r")
+      == refusal("this folder has no recall.json. Start a recall with `recall open`")
+    expect since.outgoing_calls("PUT").is_empty()
   })
 }

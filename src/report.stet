@@ -1,5 +1,6 @@
 // The text that the commands print.
 import unicode
+import ./ledger { Message }
 import ./records { Records }
 import ./tracing { Affected }
 
@@ -12,4 +13,8 @@ pub fn affected_table(records: Records, affected: Affected) -> Text {
   }
 
   unicode.format_table(rows, [:left, :left, :right])
+}
+
+pub fn deliveries(messages: [Message]) -> Text {
+  messages.map(message => "Confirmed: {message.describe()}\n").join("")
 }

@@ -1,0 +1,66 @@
+// The calls to other servers. README.md has their API.
+import codec
+import json { Json }
+import sha256
+import web
+import ./ledger { Message, Outcome }
+import ./recall { Recall }
+import ./records { Name }
+
+pub type Servers { warehouse: web.Client }
+
+pub fn from_settings() -> Servers {
+  Servers { warehouse: with_retries(web.from_env(url: "WAREHOUSE_URL", bearer: "WAREHOUSE_TOKEN")) }
+}
+
+// Every call here is safe to repeat.
+fn with_retries(api: web.Client) -> web.Client {
+  retry = web.Retry { statuses: [429, 500, 502, 503, 504], keep_last_response: true }
+  web.Client { ..api, retry }
+}
+
+// A call with no usable answer, which may still take effect. `is_outage` means that the fault is
+// with the whole server, and not with this call.
+pub data Trouble { reason: Text, is_outage: Bool }
+
+fn answer_of<T: Json + Owned>(sent: web.SendResult) -> T {
+  :response(response) = sent else fail Trouble { reason: sent.describe(), is_outage: true }
+  if response.status is not 200..=299 {
+    is_outage = response.status is 401 | 429 | 502..=504
+    fail Trouble { reason: "the server answered {response.status}", is_outage }
+  }
+
+  json.decode<T>(response.body) catch e {
+    fail Trouble { reason: "the server's answer is invalid: {e}", is_outage: false }
+  }
+}
+
+// A message has the same id in every run, so that its server can recognize a repeat.
+fn id_of(recall_id: Name, message: Message) -> Text {
+  about = match message.subject {
+    :stock(lot) => "{lot}"
+    :delivery(units) => "{units.lot}\n{units.shipment}\n{units.customer}\n{units.units_before}"
+  }
+
+  // No name has a line break in it, so different messages give different texts.
+  codec.hex(sha256.sha256("{recall_id}\n{message.number}\n{message.news.name}\n{about}"))
+}
+
+type Action = hold | release
+data Order is Json { recall: Name, lot: Name, action: Action }
+data Receipt is Json { state: Outcome }
+
+// Returns `:canceled` if an earlier run had already canceled the message.
+pub fn Servers.send(self, recall: Recall, message: Message) -> Outcome {
+  id = id_of(recall.id, message)
+  action: Action = if message.news == :recalled { :hold } else { :release }
+  body = json.encode(Order { recall: recall.id, lot: message.subject.lot(), action })
+  sent = @warehouse.send("/orders/{id}", web.Request { method: "PUT", body: :json(body) })
+  answer_of<Receipt>(sent).state
+}
+
+// Returns `:delivered` if it's too late to cancel the message.
+pub fn Servers.cancel(self, recall_id: Name, message: Message) -> Outcome {
+  id = id_of(recall_id, message)
+  answer_of<Receipt>(@warehouse.send("/orders/{id}", web.Request { method: "DELETE" })).state
+}

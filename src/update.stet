@@ -1,0 +1,100 @@
+// Brings the servers into line with the affected lots. A call that fails doesn't stop the others,
+// and its message stays open for the next run.
+import tasks
+import ./folder
+import ./ledger { Audience, Message, Outcome }
+import ./recall { Recall }
+import ./servers { Servers, Trouble }
+import ./tracing { Affected }
+
+const calls_at_once = 16
+
+// What one run got done, and what went wrong.
+pub data Progress { delivered: List<Message> = [], problems: List<Text> = [] }
+
+pub fn update(path: Path, servers: Servers, edit recall: Recall, affected: Affected) -> Progress {
+  var progress = Progress {}
+  for lot, _ in affected { recall.ledger.watch(:stock(lot)) }
+  progress.tell(:warehouse, path, servers, edit recall, affected)
+
+  folder.save_recall(path, recall)
+  progress
+}
+
+fn Progress.tell(
+  edit self,
+  audience: Audience,
+  path: Path,
+  servers: Servers,
+  edit recall: Recall,
+  affected: Affected,
+) {
+  _ = recall.ledger.open_changes(audience, affected)
+  @exchange(recall.ledger.open_messages(audience), path, servers, edit recall, affected)
+
+  // Messages from an earlier run kept these changes back until they were settled.
+  kept_back = recall.ledger.open_changes(audience, affected)
+  @exchange(kept_back, path, servers, edit recall, affected)
+}
+
+fn Progress.exchange(
+  edit self,
+  take messages: List<Message>,
+  path: Path,
+  servers: Servers,
+  edit recall: Recall,
+  affected: Affected,
+) {
+  if messages.is_empty() { return }
+
+  // If this run is killed, the next one has to know what may have been sent.
+  folder.save_recall(path, recall)
+
+  // Releases can wait.
+  messages.sort_by(message => message.subject.true_news(affected) == :released)
+  replies = call_each(messages, message => send_or_cancel(servers, recall, affected, message))
+  for at, reply in replies {
+    message = messages[at]
+    match reply {
+      :answered(outcome) => {
+        recall.ledger.settle(message, outcome)
+        if outcome == :delivered { @delivered.push(message) }
+      }
+      :failed(trouble) => @problems.push("{message.describe()} isn't confirmed: {trouble.reason}")
+    }
+  }
+}
+
+// A message from an earlier run may no longer be true, and then it's canceled.
+fn send_or_cancel(
+  servers: Servers,
+  recall: Recall,
+  affected: Affected,
+  message: Message,
+) -> Outcome {
+  if message.news == message.subject.true_news(affected) {
+    servers.send(recall, message)
+  } else {
+    servers.cancel(recall.id, message)
+  }
+}
+
+type Reply<T> = answered(T) | failed(Trouble)
+
+// Returns the replies in order. It leaves the remaining items untried if a whole batch meets an
+// outage, since waiting for each of thousands to time out would take hours.
+fn call_each<Item, T: Owned>(
+  items: [Item],
+  call: concurrent fn(Item) -> T fails Trouble,
+) -> List<Reply<T>> {
+  var replies = List<Reply<T>>()
+  for batch in items.chunks(calls_at_once) {
+    latest =
+      tasks.map(batch, item => Reply<T>.answered(call(item)) catch trouble { :failed(trouble) })
+    is_outage = latest.all(reply => reply is :failed(trouble) and trouble.is_outage)
+    replies.append(latest)
+    if is_outage { break }
+  }
+
+  replies
+}
