@@ -1,15 +1,50 @@
 // Fakes of the servers, as README.md describes them. They check the rules at every call.
+import json { Json }
 import server/scenarios { FakeResponse, PeerRequest, Peers }
 
-// `affected` is set by the test, and `log` has a line for each message that was acted on.
+pub data Sale { id: Text, customer: Text, quantity: Int, returned: Int = 0 }
+
+pub data Shelf is Json {
+  on_hand: Int = 0,
+  scrapped: Int = 0,
+  shipments: List<Sale> = [],
+  held_by: List<Text> = [],
+}
+
 pub shared type World {
-  pub affected: Set<Text> = Set(),
+  pub shelves: Map<Text, Shelf>,
+  pub last_moment_sales: Map<Text, Sale> = Map(),  // Each ships just before its lot is held.
+  pub affected: Set<Text> = Set(),                 // The test sets this.
+  pub recalled_units: Set<Text> = Set(),           // What customers believe to be recalled.
   pub held: Set<Text> = Set(),
-  pub log: List<Text> = [],
+  pub log: List<Text> = [],  // A line for each message that was acted on.
   states: Map<Text, Text> = Map(),
 }
 
-pub fn World.new() -> World { World {} }
+// The stock fits the demo's records, except that 10 units of CATH-1 are lost.
+pub fn World.new() -> World {
+  var world = World {
+    shelves: Map.of_pairs([
+      ("TUBE-1", Shelf { on_hand: 480, scrapped: 20 }),
+      ("TUBE-2", Shelf { on_hand: 200 }),
+      ("CATH-1", Shelf { on_hand: 285, scrapped: 5 }),
+      ("CATH-2", Shelf { on_hand: 250 }),
+      ("CATH-3", Shelf { on_hand: 200 }),
+      ("PACK-1", Shelf { on_hand: 150 }),
+    ]),
+  }
+
+  world.ship("CATH-1", Sale { id: "S1", customer: "Acme", quantity: 120 })
+  world.ship("CATH-3", Sale { id: "S1", customer: "Acme", quantity: 80 })
+  world.ship("PACK-1", Sale { id: "S2", customer: "Borealis", quantity: 60 })
+  world
+}
+
+pub fn World.ship(edit self, lot: Str, sale: Sale) {
+  expect not @held.has(lot)
+  @shelves[lot].on_hand -= sale.quantity
+  @shelves[lot].shipments.push(sale)
+}
 
 pub World is Peers {
   fn respond(edit self, request: PeerRequest) -> FakeResponse {
@@ -20,6 +55,16 @@ pub World is Peers {
         @receipt(id, "delivered")
       }
       ("warehouse", ["DELETE", "orders", id]) => @receipt(id, "canceled")
+      ("warehouse", ["GET", "stock"]) => {
+        lot = request.query["lot"]
+        held_by: List<Text> = if @held.has(lot) { ["R-1"] } else { [] }
+        FakeResponse { body: json.encode(Shelf { ..(@shelves.get(lot) else Shelf {}), held_by }) }
+      }
+      ("notices", ["PUT", "notices", id]) => {
+        if not @states.has(id) { @notify(request) }
+        @receipt(id, "delivered")
+      }
+      ("notices", ["DELETE", "notices", id]) => @receipt(id, "canceled")
       else => FakeResponse { status: 404 }
     }
   }
@@ -36,6 +81,7 @@ fn World.carry_out(edit self, order: PeerRequest) {
   expect order.text_at("recall") == "R-1"
   if action == "hold" {
     expect not @held.has(lot)
+    if @last_moment_sales.swap_remove(lot) is some(sale) { @ship(lot, sale) }
     @held.add(lot)
   } else {
     expect action == "release" and @held.has(lot) and not @affected.has(lot)
@@ -43,6 +89,22 @@ fn World.carry_out(edit self, order: PeerRequest) {
   }
 
   @log.push("{action} {lot}")
+}
+
+fn World.notify(edit self, notice: PeerRequest) {
+  lot = notice.text_at("lot")
+  kind = notice.text_at("kind")
+  units =
+    "{notice.text_at("customer")} {notice.text_at("shipment")} {lot} {notice.int_at("quantity")}"
+  if kind == "recall" {
+    expect not @recalled_units.has(units)
+    @recalled_units.add(units)
+  } else {
+    expect kind == "release" and @recalled_units.has(units) and not @affected.has(lot)
+    _ = @recalled_units.swap_remove(units)
+  }
+
+  @log.push("{kind} {units}")
 }
 
 // Returns what was done since the last call, sorted, since calls are made side by side.

@@ -4,12 +4,14 @@
 // was delivered or canceled, and only then can another be opened about the same subject. So a lost
 // reply can't lead to a second notice, and a late release can't overtake a newer hold.
 import json { Json }
-import ./records { Name, PositiveQuantity, Quantity }
+import ./records { Name, PositiveQuantity, Quantity, Records }
+import ./stock { Stock }
 import ./tracing { Affected }
 
 // Units of one shipment. `units_before` is how many of its units earlier notices cover, which is 0
 // unless the warehouse has corrected its quantity upward.
 pub data Delivery {
+  product: Name,
   lot: Name,
   shipment: Name,
   customer: Name,
@@ -92,6 +94,31 @@ pub fn Ledger.new() -> Ledger { Ledger {} }
 // From now on, the subject gets a message whenever its news changes.
 pub fn Ledger.watch(edit self, subject: Subject) {
   if not @threads.has(subject) { @threads[subject] = Thread {} }
+}
+
+// Watches the shipped units that no delivery covers yet.
+pub fn Ledger.watch_shipments(edit self, records: Records, stocks: Map<Name, Stock>) {
+  var covered = Map<(Name, Name, Name), Quantity>()
+  for subject, _ in @threads {
+    if subject is :delivery(units) {
+      covered.get_or_insert((units.lot, units.shipment, units.customer), 0) += units.quantity
+    }
+  }
+
+  for lot, stock in stocks {
+    for shipment in stock.shipments {
+      units_before = covered.get((lot, shipment.id, shipment.customer)) else 0
+      if shipment.quantity <= units_before { continue }
+      @watch(:delivery(Delivery {
+        product: records.lots[lot].product,
+        lot,
+        shipment: shipment.id,
+        customer: shipment.customer,
+        units_before,
+        quantity: shipment.quantity - units_before,
+      }))
+    }
+  }
 }
 
 pub fn Ledger.is_open(self, message: Message) -> Bool {

@@ -66,7 +66,7 @@ fn update_recall(path: Path, change: Change) -> u8 {
   recall.change_suspects(change.suspect, change.clear)
   affected = find_affected(records, recall.suspects)
 
-  progress = update.update(path, apis, edit recall, affected)
+  progress = update.update(path, apis, edit recall, records, affected)
   print_result(recall, affected, progress)
 }
 
@@ -74,7 +74,7 @@ fn print_result(recall: Recall, affected: Affected, progress: Progress) -> u8 {
   io.write_stdout(report.deliveries(progress.delivered))
   for problem in progress.problems { Log.line("recall: {system.unquoted_line(problem)}") }
 
-  if recall.ledger.unconfirmed(affected).is_empty() { return 0 }
+  if progress.is_finished(recall, affected) { return 0 }
   io.report(exit_unfinished, "recall: there is work left, so run `recall update` to finish it")
 }
 

@@ -3,7 +3,7 @@ import server/scenarios {
   CommandResult, Behavior, Peers, checkpoint, peer_address, read_file, remove_file, run_command,
   set_peer, set_peer_behavior, wait, write_file,
 }
-import ./fakes { World }
+import ./fakes { Sale, World }
 
 const lots_csv: [u8] = embed "../demo/records/lots.csv"
 const assembly_csv: [u8] = embed "../demo/records/assembly.csv"
@@ -18,7 +18,12 @@ fn with_records(scene: fn()) {
     ("r/assembly.csv", assembly_csv),
     ("r/repacking.csv", repacking_csv),
   ]
-  settings: [Str] = ["WAREHOUSE_URL={peer_address("warehouse")}", "WAREHOUSE_TOKEN=warehouse-token"]
+  settings: [Str] = [
+    "WAREHOUSE_URL={peer_address("warehouse")}",
+    "WAREHOUSE_TOKEN=warehouse-token",
+    "NOTICES_URL={peer_address("notices")}",
+    "NOTICES_TOKEN=notices-token",
+  ]
   scenarios.run(main, autostart: false, settings: settings, files: files, scene)
 }
 
@@ -144,5 +149,108 @@ test "an update that's refused changes nothing" {
     expect run_command("update r")
       == refusal("this folder has no recall.json. Start a recall with `recall open`")
     expect since.outgoing_calls("PUT").is_empty()
+  })
+}
+
+// ## Notices
+
+test "customers hear once of each change, and not at all of units that stay recalled" {
+  with_recall(() => {
+    expect run_update("--suspect TUBE-1", from_tube_1).exit_code == 0
+    expect Peers.take_log() == [
+      "hold CATH-1",
+      "hold CATH-2",
+      "hold PACK-1",
+      "hold TUBE-1",
+      "recall Acme S1 CATH-1 120",
+      "recall Borealis S2 PACK-1 60",
+    ]
+
+    since = checkpoint()
+    expect run_update("", from_tube_1).exit_code == 0
+    expect since.outgoing_calls("PUT").is_empty()
+
+    expect run_update("--suspect TUBE-2 --clear TUBE-1", from_tube_2).exit_code == 0
+    expect Peers.take_log() == [
+      "hold CATH-3",
+      "hold TUBE-2",
+      "recall Acme S1 CATH-3 80",
+      "release Acme S1 CATH-1 120",
+      "release CATH-1",
+      "release TUBE-1",
+    ]
+
+    Peers.ship("CATH-1", Sale { id: "S3", customer: "Acme", quantity: 7 })
+    expect run_update("--suspect TUBE-1", from_tube_1 + from_tube_2).exit_code == 0
+    expect Peers.take_log()
+      == ["hold CATH-1", "hold TUBE-1", "recall Acme S1 CATH-1 120", "recall Acme S3 CATH-1 7"]
+  })
+}
+
+test "a shipment that leaves just before its hold lands gets a notice" {
+  with_recall(() => {
+    Peers.last_moment_sales["CATH-2"] = Sale { id: "S9", customer: "Cedar", quantity: 5 }
+    since = checkpoint()
+    expect run_update("--suspect TUBE-1", from_tube_1).exit_code == 0
+    notice = `{"recall":"R-1","reason":"Cracks","kind":"recall","customer":"Cedar",`
+      + `"product":"Catheter","lot":"CATH-2","shipment":"S9","quantity":5}`
+    expect since.outgoing_calls("PUT /notices").count(call => call.contains(notice)) == 1
+  })
+}
+
+test "a corrected shipment gets a notice only for units that had none" {
+  with_recall(() => {
+    expect run_update("--suspect CATH-3", ["CATH-3"]).exit_code == 0
+    _ = Peers.take_log()
+    for quantity in [70, 80, 95, 95] {
+      Peers.shelves["CATH-3"].shipments[0].quantity = quantity
+      expect run_update("", ["CATH-3"]).exit_code == 0
+    }
+
+    expect Peers.take_log() == ["recall Acme S1 CATH-3 15"]
+  })
+}
+
+test "a customer who never got the recall notice hears nothing when the lot is cleared" {
+  with_recall(() => {
+    set_peer("notices", :down)
+    expect run_update("--suspect CATH-3", ["CATH-3"]).exit_code == 3
+
+    set_peer("notices", :ok)
+    expect run_update("--clear CATH-3", []).exit_code == 0
+    expect Peers.take_log() == ["hold CATH-3", "release CATH-3"]
+  })
+}
+
+test "a recall notice that arrived unconfirmed is followed by a release notice" {
+  with_recall(() => {
+    set_peer("notices", :late(5s))
+    expect run_update("--suspect CATH-3", ["CATH-3"]).exit_code == 3
+    wait(1m)
+
+    set_peer("notices", :ok)
+    expect run_update("--clear CATH-3", []).exit_code == 0
+    expect Peers.take_log()
+      == ["hold CATH-3", "recall Acme S1 CATH-3 80", "release Acme S1 CATH-3 80", "release CATH-3"]
+  })
+}
+
+test "one lot's invalid stock leaves work, but doesn't keep back other lots' notices" {
+  with_recall(() => {
+    Peers.ship("CATH-1", Sale { id: "S1", customer: "Acme", quantity: 120 })
+    ran = run_update("--suspect TUBE-1", from_tube_1)
+    expect ran.exit_code == 3 and ran.stderr.contains("a shipment is listed twice")
+    expect Peers.recalled_units.keys() == ["Borealis S2 PACK-1 60"]
+  })
+}
+
+test "a lot's name can have characters that mean something in a URL" {
+  with_recall(() => {
+    lot = each("..", "A/1 & B+2?#%41", "Lö=7")
+    write_file("r/lots.csv", "{lots_csv.utf8_lossy()}{lot},Catheter,9\n")
+    Peers.shelves[lot] = fakes.Shelf { on_hand: 9 }
+    Peers.ship(lot, Sale { id: "S3", customer: "Acme", quantity: 2 })
+    expect run_update("--suspect '{lot}'", [lot]).exit_code == 0
+    expect Peers.take_log() == ["hold {lot}", "recall Acme S3 {lot} 2"]
   })
 }

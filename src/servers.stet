@@ -1,16 +1,21 @@
-// The calls to other servers. README.md has their API.
+// The calls to the warehouse and to the notice server. README.md has their API.
 import codec
 import json { Json }
 import sha256
+import system
 import web
 import ./ledger { Message, Outcome }
 import ./recall { Recall }
 import ./records { Name }
+import ./stock { Stock }
 
-pub type Servers { warehouse: web.Client }
+pub type Servers { warehouse: web.Client, notices: web.Client }
 
 pub fn from_settings() -> Servers {
-  Servers { warehouse: with_retries(web.from_env(url: "WAREHOUSE_URL", bearer: "WAREHOUSE_TOKEN")) }
+  Servers {
+    warehouse: with_retries(web.from_env(url: "WAREHOUSE_URL", bearer: "WAREHOUSE_TOKEN")),
+    notices: with_retries(web.from_env(url: "NOTICES_URL", bearer: "NOTICES_TOKEN")),
+  }
 }
 
 // Every call here is safe to repeat.
@@ -48,19 +53,64 @@ fn id_of(recall_id: Name, message: Message) -> Text {
 
 type Action = hold | release
 data Order is Json { recall: Name, lot: Name, action: Action }
+
+type NoticeKind = recall | release
+
+data Notice is Json {
+  recall: Name,
+  reason: Text,
+  kind: NoticeKind,
+  customer: Name,
+  product: Name,
+  lot: Name,
+  shipment: Name,
+  quantity: Int,
+}
+
 data Receipt is Json { state: Outcome }
+
+fn body_of(recall: Recall, message: Message) -> Text {
+  is_recalled = message.news == :recalled
+  match message.subject {
+    :stock(lot) => json.encode(Order {
+      recall: recall.id,
+      lot,
+      action: if is_recalled { :hold } else { :release },
+    })
+    :delivery(units) => json.encode(Notice {
+      recall: recall.id,
+      reason: recall.reason,
+      kind: if is_recalled { :recall } else { :release },
+      customer: units.customer,
+      product: units.product,
+      lot: units.lot,
+      shipment: units.shipment,
+      quantity: units.quantity,
+    })
+  }
+}
 
 // Returns `:canceled` if an earlier run had already canceled the message.
 pub fn Servers.send(self, recall: Recall, message: Message) -> Outcome {
-  id = id_of(recall.id, message)
-  action: Action = if message.news == :recalled { :hold } else { :release }
-  body = json.encode(Order { recall: recall.id, lot: message.subject.lot(), action })
-  sent = @warehouse.send("/orders/{id}", web.Request { method: "PUT", body: :json(body) })
-  answer_of<Receipt>(sent).state
+  body = body_of(recall, message)
+  @call_about(recall.id, message, web.Request { method: "PUT", body: :json(body) })
 }
 
 // Returns `:delivered` if it's too late to cancel the message.
 pub fn Servers.cancel(self, recall_id: Name, message: Message) -> Outcome {
+  @call_about(recall_id, message, web.Request { method: "DELETE" })
+}
+
+fn Servers.call_about(self, recall_id: Name, message: Message, call: web.Request) -> Outcome {
   id = id_of(recall_id, message)
-  answer_of<Receipt>(@warehouse.send("/orders/{id}", web.Request { method: "DELETE" })).state
+  sent = match message.subject.audience() {
+    :warehouse => @warehouse.send("/orders/{id}", call)
+    :customers => @notices.send("/notices/{id}", call)
+  }
+
+  answer_of<Receipt>(sent).state
+}
+
+pub fn Servers.stock_of(self, lot: Name) -> Stock {
+  answer_of<Stock>(@warehouse.send("/stock?lot={lot}", web.Request { max_body: system.no_limit }))
 }

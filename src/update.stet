@@ -4,21 +4,54 @@ import tasks
 import ./folder
 import ./ledger { Audience, Message, Outcome }
 import ./recall { Recall }
+import ./records { Name, Records }
 import ./servers { Servers, Trouble }
+import ./stock { Stock }
 import ./tracing { Affected }
 
 const calls_at_once = 16
 
-// What one run got done, and what went wrong.
-pub data Progress { delivered: List<Message> = [], problems: List<Text> = [] }
+// What one run got done, what it learned and what went wrong.
+pub data Progress {
+  delivered: List<Message> = [],
+  stocks: Map<Name, Stock> = Map(),
+  problems: List<Text> = [],
+}
 
-pub fn update(path: Path, servers: Servers, edit recall: Recall, affected: Affected) -> Progress {
+pub fn update(
+  path: Path,
+  servers: Servers,
+  edit recall: Recall,
+  records: Records,
+  affected: Affected,
+) -> Progress {
   var progress = Progress {}
   for lot, _ in affected { recall.ledger.watch(:stock(lot)) }
   progress.tell(:warehouse, path, servers, edit recall, affected)
 
+  // This has to come after the holds, or it could miss a shipment that left just before one.
+  progress.read_stocks(servers, affected.keys())
+
+  recall.ledger.watch_shipments(records, progress.stocks)
+  progress.tell(:customers, path, servers, edit recall, affected)
+
   folder.save_recall(path, recall)
   progress
+}
+
+fn Progress.read_stocks(edit self, servers: Servers, lots: [Name]) {
+  for at, reply in call_each(lots, lot => servers.stock_of(lot)) {
+    match reply {
+      :answered(stock) => @stocks[lots[at]] = stock
+      :failed(trouble) => @problems.push("can't read the stock of lot {lots[at]}: {trouble.reason}")
+    }
+  }
+}
+
+// A lot whose stock wasn't read under its hold may have shipments that nobody knows of.
+pub fn Progress.is_finished(self, recall: Recall, affected: Affected) -> Bool {
+  recall.ledger.unconfirmed(affected).is_empty()
+    and affected.all((lot, _) => @stocks.get(lot) is some(stock) and stock.held_by.has(recall.id))
 }
 
 fn Progress.tell(
