@@ -6,6 +6,7 @@ import io
 import system
 import ./folder
 import ./recall { Reason, Recall }
+import ./reconciliation
 import ./records { Name, Records }
 import ./report
 import ./servers
@@ -17,6 +18,7 @@ type Command =
   | trace(folder: cli.File, lots: Lots)  // list what these lots went into, and call no server
   | open(folder: cli.File, Opening)      // start a recall in the folder that has the records
   | update(folder: cli.File, Change)     // change the suspect lots, and send whatever is due
+  | report(folder: cli.File)             // print the reconciliation, and change nothing
 
 type Lots = List<Name> where it.size > 0
 
@@ -67,11 +69,23 @@ fn update_recall(path: Path, change: Change) -> u8 {
   affected = find_affected(records, recall.suspects)
 
   progress = update.update(path, apis, edit recall, records, affected)
-  print_result(recall, affected, progress)
+  print_result(recall, records, affected, progress)
 }
 
-fn print_result(recall: Recall, affected: Affected, progress: Progress) -> u8 {
-  io.write_stdout(report.deliveries(progress.delivered))
+fn report_recall(path: Path) -> u8 {
+  apis = servers.from_settings()
+  _lock = folder.lock(path)
+  records = folder.read_records(path)
+  var recall = folder.load_recall(path)
+  affected = find_affected(records, recall.suspects)
+
+  progress = update.survey(apis, edit recall, records, affected)
+  print_result(recall, records, affected, progress)
+}
+
+fn print_result(recall: Recall, records: Records, affected: Affected, progress: Progress) -> u8 {
+  tallies = reconciliation.reconcile(recall.id, records, affected, progress.stocks)
+  io.write_stdout(report.deliveries(progress.delivered) + report.summary(recall, records, tallies))
   for problem in progress.problems { Log.line("recall: {system.unquoted_line(problem)}") }
 
   if progress.is_finished(recall, affected) { return 0 }
@@ -83,6 +97,7 @@ fn run(command: Command) -> u8 {
     :trace(named, lots) => print_trace(named.path(), lots)
     :open(named, opening) => open_recall(named.path(), opening)
     :update(named, change) => update_recall(named.path(), change)
+    :report(named) => report_recall(named.path())
   }
 }
 

@@ -254,3 +254,54 @@ test "a lot's name can have characters that mean something in a URL" {
     expect Peers.take_log() == ["hold {lot}", "recall Acme S3 {lot} 2"]
   })
 }
+
+// ## The reconciliation
+
+const tube_1_summary = """
+  Recall R-1. Suspect lots: TUBE-1
+  Product          Lot     Made  Passed on  Surplus  Affected  Held  Shipped  Scrapped  Unaccounted
+  Catheter         CATH-1   400        100        0       300   165      120         5           10
+  Catheter         CATH-2   300         50        0       250   250        0         0            0
+  Catheter         (all)    700        150        0       550   415      120         5           10
+  Export catheter  PACK-1   150          0        0       150    90       60         0            0
+  Tubing           TUBE-1  1000        500        0       500   480        0        20            0
+  Total                    1850        650        0      1200   985      180        25           10
+
+  """
+
+test "update prints what it sent and the reconciliation, and report prints that again" {
+  with_recall(() => {
+    sent = """
+      Confirmed: hold on lot TUBE-1
+      Confirmed: hold on lot CATH-1
+      Confirmed: hold on lot CATH-2
+      Confirmed: hold on lot PACK-1
+      Confirmed: recall notice to Acme for 120 of lot CATH-1 in shipment S1
+      Confirmed: recall notice to Borealis for 60 of lot PACK-1 in shipment S2
+      """
+    expect run_command("report r") == CommandResult { stdout: "Recall R-1 has no suspect lots.\n" }
+    expect run_update("--suspect TUBE-1", from_tube_1)
+      == CommandResult { stdout: "{sent}\n\n{tube_1_summary}" }
+    expect run_command("report r") == CommandResult { stdout: tube_1_summary }
+  })
+}
+
+test "report shows a surplus, and that a newly found shipment has had no notice" {
+  with_recall(() => {
+    expect run_update("--suspect TUBE-1", from_tube_1).exit_code == 0
+    Peers.shelves["CATH-2"].shipments.push(Sale { id: "S9", customer: "Cedar", quantity: 5 })
+    since = checkpoint()
+    ran = run_command("report r")
+    expect ran.exit_code == 3 and ran.stdout.contains("Check each lot with a surplus")
+    expect since.outgoing_calls("PUT").is_empty()
+  })
+}
+
+test "with the warehouse down, every unit is unaccounted for" {
+  with_recall(() => {
+    set_peer("warehouse", each(:down, :stall, :status(401), :status(404)))
+    ran = run_update("--suspect TUBE-1", from_tube_1)
+    expect ran.exit_code == 3
+    expect ran.stdout.words().list().join(" ").ends_with("Total 1850 650 0 1200 0 0 0 1200")
+  })
+}

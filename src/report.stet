@@ -1,7 +1,9 @@
 // The text that the commands print.
 import unicode
 import ./ledger { Message }
-import ./records { Records }
+import ./recall { Recall }
+import ./reconciliation { Tally }
+import ./records { Name, Records }
 import ./tracing { Affected }
 
 pub fn affected_table(records: Records, affected: Affected) -> Text {
@@ -16,5 +18,56 @@ pub fn affected_table(records: Records, affected: Affected) -> Text {
 }
 
 pub fn deliveries(messages: [Message]) -> Text {
-  messages.map(message => "Confirmed: {message.describe()}\n").join("")
+  if messages.is_empty() { return "" }
+  messages.map(message => "Confirmed: {message.describe()}\n").join("") + "\n"
+}
+
+pub fn summary(recall: Recall, records: Records, tallies: Map<Name, Tally>) -> Text {
+  if recall.suspects.is_empty() { return "Recall {recall.id} has no suspect lots.\n" }
+
+  var rows: List<List<Text>> = [
+    [
+      "Product", "Lot", "Made", "Passed on", "Surplus", "Affected", "Held", "Shipped", "Scrapped",
+      "Unaccounted",
+    ],
+  ]
+  lots = tallies.keys().sorted_by(lot => (records.lots[lot].product, lot))
+  for product, product_lots in lots.group_by(lot => records.lots[lot].product) {
+    for lot in product_lots { rows.push(tally_row(product, lot, tallies[lot])) }
+    if product_lots.size > 1 {
+      subtotal = reconciliation.total(product_lots.map(lot => tallies[lot]))
+      rows.push(tally_row(product, "(all)", subtotal))
+    }
+  }
+
+  total = reconciliation.total(tallies.values())
+  rows.push(tally_row("Total", "", total))
+
+  var text = "Recall {recall.id}. Suspect lots: {recall.suspects.keys().sorted().join(", ")}\n"
+  text += unicode.format_table(rows, List.filled_by(rows[0].size, at => if at < 2 {
+    unicode.Align.left
+  } else {
+    :right
+  }))
+
+  if total.surplus > 0 {
+    text += "The warehouse has seen more units than the records allow. Check each lot with a surplus.\n"
+  }
+
+  text
+}
+
+fn tally_row(product: Str, lot: Str, tally: Tally) -> List<Text> {
+  counts = [
+    tally.made,
+    tally.passed_on,
+    tally.surplus,
+    tally.affected(),
+    tally.held,
+    tally.shipped,
+    tally.scrapped,
+    tally.unaccounted,
+  ]
+  names: List<Text> = [product, lot]
+  names + counts.map(count => "{count}")
 }

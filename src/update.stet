@@ -39,6 +39,23 @@ pub fn update(
   progress
 }
 
+// Finds out where things stand, and neither sends nor saves anything.
+pub fn survey(
+  servers: Servers,
+  edit recall: Recall,
+  records: Records,
+  affected: Affected,
+) -> Progress {
+  claim Servers.send never called and Servers.cancel never called
+  claim never uses files
+
+  var progress = Progress {}
+  for lot, _ in affected { recall.ledger.watch(:stock(lot)) }
+  progress.read_stocks(servers, affected.keys())
+  recall.ledger.watch_shipments(records, progress.stocks)
+  progress
+}
+
 fn Progress.read_stocks(edit self, servers: Servers, lots: [Name]) {
   for at, reply in call_each(lots, lot => servers.stock_of(lot)) {
     match reply {
