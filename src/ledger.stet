@@ -166,6 +166,13 @@ pub fn Ledger.settle(edit self, message: Message, outcome: Outcome) {
   @threads[message.subject].settle(message.news, outcome)
 }
 
+// Notes that the warehouse has no hold on this lot. If one had been confirmed, somebody there has
+// released it, and another is now due.
+pub fn Ledger.note_no_hold(edit self, lot: Name) {
+  edit thread = @threads[Subject.stock(lot)]
+  if thread.open is none and thread.last_heard() == :recalled { thread.heard.push(:released) }
+}
+
 // Returns the subjects that aren't known to have the true news as their last word.
 pub fn Ledger.unconfirmed(self, affected: Affected) -> List<Subject> {
   claim result.is_empty() == every subject, thread in @threads {

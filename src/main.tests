@@ -305,3 +305,18 @@ test "with the warehouse down, every unit is unaccounted for" {
     expect ran.stdout.words().list().join(" ").ends_with("Total 1850 650 0 1200 0 0 0 1200")
   })
 }
+
+// ## Changes that others make
+
+test "a hold that was lifted at the warehouse is placed again, and what got out gets a notice" {
+  with_recall(() => {
+    expect run_update("--suspect CATH-3", ["CATH-3"]).exit_code == 0
+    _ = Peers.take_log()
+    Peers.held = Set()
+    Peers.last_moment_sales["CATH-3"] = Sale { id: "S9", customer: "Cedar", quantity: 5 }
+
+    expect run_command("report r").exit_code == 3
+    expect run_update("", ["CATH-3"]).exit_code == 0
+    expect Peers.take_log() == ["hold CATH-3", "recall Cedar S9 CATH-3 5"]
+  })
+}

@@ -32,6 +32,18 @@ pub fn update(
   // This has to come after the holds, or it could miss a shipment that left just before one.
   progress.read_stocks(servers, affected.keys())
 
+  // A hold that somebody lifted is placed again, and its lot may have shipped meanwhile.
+  for lot, stock in progress.stocks {
+    if not stock.held_by.has(recall.id) { recall.ledger.note_no_hold(lot) }
+  }
+
+  renewals = recall.ledger.open_changes(:warehouse, affected)
+  progress.exchange(renewals, path, servers, edit recall, affected)
+  progress.read_stocks(
+    servers,
+    renewals.map(message => message.subject.lot()).filter(lot => affected.has(lot)),
+  )
+
   recall.ledger.watch_shipments(records, progress.stocks)
   progress.tell(:customers, path, servers, edit recall, affected)
 
