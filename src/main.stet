@@ -28,8 +28,9 @@ data Opening {
 }
 
 data Change {
-  suspect: List<Name>,  // a lot that is now suspect
-  clear: List<Name>,    // a lot that is no longer suspect
+  suspect: List<Name>,       // a lot that is now suspect
+  clear: List<Name>,         // a lot that is no longer suspect
+  accept_corrections: Bool,  // go on even if the records have lost a step that was traced before
 }
 
 Command is cli.Cli
@@ -67,6 +68,8 @@ fn update_recall(path: Path, change: Change) -> u8 {
   var recall = folder.load_recall(path)
   recall.change_suspects(change.suspect, change.clear)
   affected = find_affected(records, recall.suspects)
+  if not change.accept_corrections { recall.check_no_link_lost(records, affected) }
+  recall.remember_links(records, affected)
 
   progress = update.update(path, apis, edit recall, records, affected)
   print_result(recall, records, affected, progress)
@@ -78,6 +81,7 @@ fn report_recall(path: Path) -> u8 {
   records = folder.read_records(path)
   var recall = folder.load_recall(path)
   affected = find_affected(records, recall.suspects)
+  recall.check_no_link_lost(records, affected)
 
   progress = update.survey(apis, edit recall, records, affected)
   print_result(recall, records, affected, progress)

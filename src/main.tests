@@ -320,3 +320,31 @@ test "a hold that was lifted at the warehouse is placed again, and what got out 
     expect Peers.take_log() == ["hold CATH-3", "recall Cedar S9 CATH-3 5"]
   })
 }
+
+test "a row that's added to the records widens the recall" {
+  with_recall(() => {
+    expect run_update("--suspect TUBE-1", from_tube_1).exit_code == 0
+    _ = Peers.take_log()
+    write_file("r/assembly.csv", "{assembly_csv.utf8_lossy()}TUBE-1,CATH-3,1\n")
+    expect run_update("", from_tube_1 + ["CATH-3"]).exit_code == 0
+    expect Peers.take_log() == ["hold CATH-3", "recall Acme S1 CATH-3 80"]
+  })
+}
+
+test "rows that vanish from the records release nothing until that's accepted" {
+  with_recall(() => {
+    expect run_update("--suspect TUBE-1", from_tube_1).exit_code == 0
+    _ = Peers.take_log()
+    write_file("r/repacking.csv", "from_lot,to_lot,quantity\n")
+    for command in ["update r", "report r"] {
+      ran = run_command(command)
+      expect ran.exit_code == 1
+        and ran.stderr.contains("no longer say that lot CATH-1 went into PACK-1")
+    }
+
+    expect Peers.take_log().is_empty()
+    expect run_update("--accept-corrections", ["TUBE-1", "CATH-1", "CATH-2"]).exit_code == 0
+    expect Peers.take_log() == ["release Borealis S2 PACK-1 60", "release PACK-1"]
+    expect run_command("update r").exit_code == 0
+  })
+}
