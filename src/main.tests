@@ -1,4 +1,5 @@
 // These tests run the real main on a simulated machine, with the demo's records in the folder r.
+import tasks
 import server/scenarios {
   CommandResult, Behavior, Peers, checkpoint, peer_address, read_file, remove_file, run_command,
   set_peer, set_peer_behavior, wait, write_file,
@@ -346,5 +347,137 @@ test "rows that vanish from the records release nothing until that's accepted" {
     expect run_update("--accept-corrections", ["TUBE-1", "CATH-1", "CATH-2"]).exit_code == 0
     expect Peers.take_log() == ["release Borealis S2 PACK-1 60", "release PACK-1"]
     expect run_command("update r").exit_code == 0
+  })
+}
+
+// ## Failures and races
+
+// The warehouse holds just these lots, and just their buyers believe that they have recalled units.
+fn expect_recalled(lots: [Text]) {
+  var units = Set<Text>()
+  for lot in lots {
+    for sale in Peers.shelves[lot].shipments {
+      units.add("{sale.customer} {sale.id} {lot} {sale.quantity}")
+    }
+  }
+
+  expect Peers.held == Set.of(lots)
+  expect Peers.recalled_units == units
+}
+
+// Does what a user would do after a failure, and lets any late call arrive.
+fn finish(options: Str, lots: [Text]) {
+  expect run_update(options, lots).exit_code == 0
+  wait(1m)
+  expect_recalled(lots)
+}
+
+const to_tube_1 = "--suspect TUBE-1 --clear TUBE-2"
+const to_tube_2 = "--suspect TUBE-2 --clear TUBE-1"
+
+test "whatever fails, running the update again finishes it, and nothing is done twice" {
+  with_recall(() => {
+    finish("--suspect TUBE-1", from_tube_1)
+    Peers.last_moment_sales["CATH-3"] = Sale { id: "S9", customer: "Cedar", quantity: 5 }
+    _ = Peers.take_log()
+
+    ran = simulate(() => run_update(to_tube_2, from_tube_2))
+    if ran.exit_code == 0 { expect_recalled(from_tube_2) }
+
+    finish(to_tube_2, from_tube_2)
+    expect Peers.take_log().size == 7  // Two holds, two releases and three notices.
+  })
+}
+
+test "whatever fails while the recall narrows, it can be widened again" {
+  with_recall(() => {
+    finish("--suspect CATH-3", ["CATH-3"])
+    _ = simulate(() => run_update("--clear CATH-3", []))
+    finish("--suspect CATH-3", ["CATH-3"])
+  })
+}
+
+test "whatever fails while the recall widens, it can be narrowed again" {
+  with_recall(() => {
+    finish("--suspect TUBE-2", from_tube_2)
+    finish(to_tube_1, from_tube_1)
+    _ = simulate(() => run_update("--suspect TUBE-2", from_tube_1 + from_tube_2))
+    finish("--clear TUBE-2", from_tube_1)
+  })
+}
+
+test "three investigators can update at once" {
+  with_recall(() => {
+    lots = ["TUBE-1", "TUBE-2", "TUBE-1"]
+    runs = simulate(only: [], () => tasks.map(lots, lot => run_command("update r --suspect {lot}")))
+    expect runs.all(ran => ran.exit_code == 0)
+    expect_recalled(from_tube_1 + from_tube_2)
+    finish("", from_tube_1 + from_tube_2)
+    expect Peers.take_log().size == 9  // Six holds and three notices.
+  })
+}
+
+table Suspect | lot: Str | leads_to: Str {
+  tube_1      | "TUBE-1" | "TUBE-1 CATH-1 CATH-2 PACK-1"
+  tube_2      | "TUBE-2" | "TUBE-2 CATH-2 CATH-3 PACK-1"
+  cath_1      | "CATH-1" | "CATH-1 PACK-1"
+}
+
+type Health = well | flaky | late | down
+
+table response_of(health: Health) -> scenarios.PeerResponse {
+  :well  => :ok
+  :flaky => :flaky(60)
+  :late  => :late(10s)
+  :down  => :down
+}
+
+data Step { toggled: Suspect, warehouse: Health, notices: Health }
+type Steps = List<Step> where it.size <= 8
+
+test "any investigation, with any outages, ends with just its affected lots recalled" (
+  steps: Steps,
+) {
+  with_recall(() => {
+    var suspects = Set<Suspect>(), lots = List<Text>()
+    for step in steps {
+      option = if suspects.has(step.toggled) { "--clear" } else { "--suspect" }
+      if suspects.has(step.toggled) {
+        _ = suspects.swap_remove(step.toggled)
+      } else {
+        suspects.add(step.toggled)
+      }
+
+      lots.clear()
+      for suspect in suspects {
+        for lot in suspect.leads_to.words() { lots.push(lot) }
+      }
+
+      set_peer("warehouse", response_of(step.warehouse), optional: true)
+      set_peer("notices", response_of(step.notices), optional: true)
+      if run_update("{option} {step.toggled.lot}", lots).exit_code == 0 { expect_recalled(lots) }
+
+      // The fakes judge a release by when it arrives, so it has to arrive before the next step.
+      wait(1m)
+    }
+
+    for peer in ["warehouse", "notices"] { set_peer(peer, :ok, optional: true) }
+    finish("", lots)
+  })
+}
+
+test "a large recall stops calling a server that is out, and finishes later" {
+  with_recall(() => {
+    for number in 0..40 {
+      Peers.ship("CATH-3", Sale { id: "T{number}", customer: "Cedar", quantity: 1 })
+    }
+
+    set_peer("notices", :status(401))
+    since = checkpoint()
+    expect run_update("--suspect CATH-3", ["CATH-3"]).exit_code == 3
+    expect since.outgoing_calls("PUT /notices").size == 16
+
+    set_peer("notices", :ok)
+    finish("", ["CATH-3"])
   })
 }
