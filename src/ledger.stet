@@ -126,6 +126,8 @@ pub fn Ledger.is_open(self, message: Message) -> Bool {
 }
 
 pub fn Ledger.open_messages(self, audience: Audience) -> List<Message> {
+  claim every message in result { @is_open(message) }
+
   @threads.filter_map((subject, thread) => {
     if subject.audience() == audience { thread.open_message(subject) } else { none }
   })

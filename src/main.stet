@@ -40,6 +40,25 @@ Change is cli.Cli { suspect as "--suspect LOT", clear as "--clear LOT" }
 const exit_failed: u8 = 1
 const exit_unfinished: u8 = 3
 
+// A release is only sent for a lot that the remaining suspect lots don't lead to, and a hold or a
+// recall notice only for one that they do.
+claim before servers.Servers.send(_, recall, message) {
+  last tracing.affected_lots(_, suspects) returned affected
+    and identical(suspects, recall.suspects)
+    and (message.news == :recalled) == affected.has(message.subject.lot())
+}
+
+// No message is sent until it has been saved as open.
+claim before servers.Servers.send(_, _, message) {
+  last folder.save_recall(_, saved) returned _ and saved.ledger.is_open(message)
+}
+
+claim never uses network except [
+  servers.Servers.send,
+  servers.Servers.cancel,
+  servers.Servers.stock_of,
+]
+
 fn find_affected(records: Records, suspects: Set<Name>) -> Affected {
   for lot in suspects {
     if not records.lots.has(lot) { fail error.other("suspect lot {lot} isn't in lots.csv") }

@@ -11,7 +11,8 @@ pub spec fn went_into(records: Records, source: Name, target: Name) -> Bool {
   records.lots.get(source) is some(lot) and lot.went_into.has(target)
 }
 
-// Returns the affected lots, each after the lot that led to it.
+// Returns the affected lots, each after the lot that led to it. Each suspect lot has to be in the
+// records.
 pub fn affected_lots(records: Records, suspects: Set<Name>) -> Affected {
   // No lot is missed.
   claim every lot in suspects { result.has(lot) }
@@ -54,6 +55,18 @@ pub fn affected_lots(records: Records, suspects: Set<Name>) -> Affected {
         waiting.push(target)
       }
     }
+  }
+}
+
+// What `affected_lots` claims is enough to find the end of any chain from a suspect lot.
+pub proof fn finds_every_chain(records: Records, affected: Affected, chain: [Name]) {
+  require every source, _ in affected { is_followed(records, affected, source) }
+  require chain.size > 0 and affected.has(chain[0])
+  require every at in 1..chain.size { went_into(records, chain[at - 1], chain[at]) }
+  claim affected.has(chain[chain.size - 1])
+
+  if chain.size > 1 {
+    finds_every_chain(records, affected, chain[..chain.size - 1])
   }
 }
 

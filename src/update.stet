@@ -107,6 +107,8 @@ fn Progress.exchange(
   edit recall: Recall,
   affected: Affected,
 ) {
+  proved require every message in messages { recall.ledger.is_open(message) }
+
   if messages.is_empty() { return }
 
   // If this run is killed, the next one has to know what may have been sent.
