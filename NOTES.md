@@ -14,3 +14,18 @@
 5. Anything that shipped before its hold landed becomes a notice to its buyer.
 6. When the suspect lots change, only the additions and releases are sent.
 7. A run that's cut short never passes for a finished one, and the next run finishes its work.
+
+## Other rules
+- Names are compared exactly. One that's blank, has a space at either end or has a control character is refused.
+- A quantity in the records is a whole number, at least 1. Several rows for the same two lots add up.
+- Any mistake in the records refuses them all, even in a lot that isn't affected: a lot that's listed twice or not at all, more units passed on than were made, or lots that go into each other in a circle.
+- The records are read afresh on each run, so a new row can widen the recall. If they lose a step that the last update traced from a lot that's still affected, they're refused until an update has `--accept-corrections`.
+- `--clear` is refused for a lot that was never suspect, and does nothing for one that's already cleared.
+- A release that was sent while it was true may still land after its lot is suspect again. The update cancels it, or else follows it with a new hold or recall notice.
+- If somebody lifts a hold at the warehouse, the next update places it again and notifies the buyers of what shipped meanwhile.
+- Stock on hand without this recall's hold is unaccounted for, and so is all of a lot whose stock couldn't be read. Units that are merely missing, or a surplus, don't change the exit code.
+- Returned units aren't counted as shipped, but a notice gives the whole quantity that was shipped.
+- There's one notice for each lot in each shipment. If the warehouse raises a shipment's quantity, only the extra units get another. If it lowers it, the first notice stands.
+- Holds are sent before releases, and recall notices before release notices.
+- Calls go 16 at a time, and each is tried up to four times. If a whole batch finds its server out, the rest of that step waits for the next run.
+- Runs in the same folder wait for each other.
