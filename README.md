@@ -69,7 +69,7 @@ Proved:
 - The trace finds every lot that a suspect lot leads to, and no other. A change of suspects drops only the lots that it clears by name.
 - A release is sent, to the warehouse or to a customer, only for a lot that the trace of the remaining suspect lots didn't find. A hold or a recall notice is sent only for one that it did.
 - The reconciliation counts each affected lot once. Its held, shipped and scrapped units are the warehouse's figures, and with those unaccounted for, they add up to its affected units. None of the four is negative.
-- In recall.json, no lot and no customer's units get the same news twice running. A new message is made just when the news has changed, and is saved before it's sent.
+- In recall.json, no lot and no customer's units get the same news twice running. A new message is made only when the news has changed, and is saved before it's sent.
 - `report`'s survey of the stock sends no order or notice, and saves nothing.
 
 Only tested:

@@ -20,7 +20,11 @@ pub type Tally {
   // No count goes below zero to make that balance.
   claim @held >= 0 and @shipped >= 0 and @scrapped >= 0 and @unaccounted >= 0 and @surplus >= 0
 
-pub fn Tally.affected(self) -> i128 { @made - @passed_on + @surplus }
+pub fn Tally.affected(self) -> i128 {
+  claim result == @held + @shipped + @scrapped + @unaccounted
+
+  @made - @passed_on + @surplus
+}
 
 // `stock` is none if the warehouse couldn't be asked.
 fn tally_of(recall_id: Name, lot: Lot, stock: read Stock?) -> Tally {
