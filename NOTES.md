@@ -24,6 +24,7 @@
 - A release that was sent while it was true may still land after its lot is suspect again. The update cancels it, or else follows it with a new hold or recall notice.
 - If somebody lifts a hold at the warehouse, the next update places it again and notifies the buyers of what shipped meanwhile.
 - Stock on hand without this recall's hold is unaccounted for, and so is all of a lot whose stock couldn't be read. Units that are merely missing, or a surplus, don't change the exit code.
+- An answer about one lot's stock is refused if it lists a shipment twice, or is over 64 MiB.
 - Returned units aren't counted as shipped, but a notice gives the whole quantity that was shipped.
 - There's one notice for each lot in each shipment. If the warehouse raises a shipment's quantity, only the extra units get another. If it lowers it, the first notice stands.
 - Holds are sent before releases, and recall notices before release notices.

@@ -2,7 +2,6 @@
 import codec
 import json { Json }
 import sha256
-import system
 import web
 import ./ledger { Message, Outcome }
 import ./recall { Recall }
@@ -111,6 +110,10 @@ fn Servers.call_about(self, recall_id: Name, message: Message, call: web.Request
   answer_of<Receipt>(sent).state
 }
 
+// This is room for about a million shipments of one lot. The client sets aside as much memory as an
+// answer's header asks for, so there has to be a limit.
+const max_stock_bytes = 64 << 20
+
 pub fn Servers.stock_of(self, lot: Name) -> Stock {
-  answer_of<Stock>(@warehouse.send("/stock?lot={lot}", web.Request { max_body: system.no_limit }))
+  answer_of<Stock>(@warehouse.send("/stock?lot={lot}", web.Request { max_body: max_stock_bytes }))
 }
