@@ -5,6 +5,7 @@
 2. **What do the two servers look like?** SPEC.md gives no API, so README.md sets one. Rules 3 and 4 depend on its promises: a server acts once on each message id, and can cancel an id that it hasn't acted on.
 3. **Is all of a mixed lot affected?** We say yes. The records have no serial numbers, so a lot that took in any affected unit is recalled whole.
 4. **Do two recalls know of each other?** We say no. Each has its own holds and its own reason, so a customer hears once from each recall that covers their units.
+5. **Should one hold that fails keep back every release?** We say no, and the same for notices. Otherwise one message that its server always refuses would keep cleared stock frozen for good. So a release can land before a hold that the update reported as unconfirmed.
 
 ## Rules that must always hold
 1. Every lot that a suspect lot went into, by however many steps, is put on hold, and no other lot is.
@@ -27,6 +28,6 @@
 - An answer about one lot's stock is refused if it lists a shipment twice, or is over 64 MiB.
 - Returned units aren't counted as shipped, but a notice gives the whole quantity that was shipped.
 - There's one notice for each lot in each shipment. If the warehouse raises a shipment's quantity, only the extra units get another. If it lowers it, the first notice stands.
-- Holds are sent before releases, and recall notices before release notices.
-- Calls go 16 at a time, and each is tried up to four times. If a whole batch finds its server out, the rest of that step waits for the next run.
+- Holds are sent before releases, and recall notices before release notices. No release is sent until each of those has been answered or has used up its tries (question 5).
+- Calls go 16 at a time, and each is tried up to four times. If a whole batch finds its server out, the rest of that step waits for the next run. If they were holds or recall notices, so do that server's releases.
 - Runs in the same folder wait for each other.

@@ -11,13 +11,19 @@ pub data Shelf is Json {
   held_by: List<Text> = [],
 }
 
+// A message that was acted on. Its `kind` names its server and its news.
+data Landing { at: Moment, kind: Text, line: Text }
+
+// Holds and recall notices are slow, so a release that's sent beside one lands first.
+const slow_ms = 300
+
 pub shared type World {
   pub shelves: Map<Text, Shelf>,
   pub last_moment_sales: Map<Text, Sale> = Map(),  // Each ships just before its lot is held.
   pub affected: Set<Text> = Set(),                 // The test sets this.
   pub recalled_units: Set<Text> = Set(),           // What customers believe to be recalled.
   pub held: Set<Text> = Set(),
-  pub log: List<Text> = [],  // A line for each message that was acted on.
+  log: List<Landing> = [],
   states: Map<Text, Text> = Map(),
 }
 
@@ -51,8 +57,9 @@ pub World is Peers {
     expect request.header("authorization") == "Bearer {request.peer}-token"
     match (request.peer, request.route) {
       ("warehouse", ["PUT", "orders", id]) => {
-        if not @states.has(id) { @carry_out(request) }
-        @receipt(id, "delivered")
+        delay_ms = if request.text_at("action") == "hold" { slow_ms } else { 0 }
+        if not @states.has(id) { @carry_out(request, request.at + Duration.from_ms(delay_ms)) }
+        FakeResponse { ..@receipt(id, "delivered"), delay_ms }
       }
       ("warehouse", ["DELETE", "orders", id]) => @receipt(id, "canceled")
       ("warehouse", ["GET", "stock"]) => {
@@ -61,8 +68,9 @@ pub World is Peers {
         FakeResponse { body: json.encode(Shelf { ..(@shelves.get(lot) else Shelf {}), held_by }) }
       }
       ("notices", ["PUT", "notices", id]) => {
-        if not @states.has(id) { @notify(request) }
-        @receipt(id, "delivered")
+        delay_ms = if request.text_at("kind") == "recall" { slow_ms } else { 0 }
+        if not @states.has(id) { @notify(request, request.at + Duration.from_ms(delay_ms)) }
+        FakeResponse { ..@receipt(id, "delivered"), delay_ms }
       }
       ("notices", ["DELETE", "notices", id]) => @receipt(id, "canceled")
       else => FakeResponse { status: 404 }
@@ -75,7 +83,7 @@ fn World.receipt(edit self, id: Str, state: Str) -> FakeResponse {
   FakeResponse { body: "\{\"state\": \"{@states.get_or_insert(id, state)}\"\}" }
 }
 
-fn World.carry_out(edit self, order: PeerRequest) {
+fn World.carry_out(edit self, order: PeerRequest, at: Moment) {
   lot = order.text_at("lot")
   action = order.text_at("action")
   expect order.text_at("recall") == "R-1"
@@ -88,10 +96,10 @@ fn World.carry_out(edit self, order: PeerRequest) {
     _ = @held.swap_remove(lot)
   }
 
-  @log.push("{action} {lot}")
+  @log.push(Landing { at, kind: "{action} order", line: "{action} {lot}" })
 }
 
-fn World.notify(edit self, notice: PeerRequest) {
+fn World.notify(edit self, notice: PeerRequest, at: Moment) {
   lot = notice.text_at("lot")
   kind = notice.text_at("kind")
   units =
@@ -104,8 +112,17 @@ fn World.notify(edit self, notice: PeerRequest) {
     _ = @recalled_units.swap_remove(units)
   }
 
-  @log.push("{kind} {units}")
+  @log.push(Landing { at, kind: "{kind} notice", line: "{kind} {units}" })
 }
 
-// Returns what was done since the last call, sorted, since calls are made side by side.
-pub fn World.take_log(edit self) -> List<Text> { replace(edit @log, []).sorted() }
+// Returns what has landed since the last call, in order. Only neighbors of the same kind are
+// sorted, since those calls are made side by side.
+pub fn World.take_log(edit self) -> List<Text> {
+  landings = replace(edit @log, []).sorted_by(landing => landing.at)
+  var lines = List<Text>()
+  for alike in landings.chunks_by(landing => landing.kind) {
+    lines.append(alike.map(landing => landing.line).sorted())
+  }
+
+  lines
+}

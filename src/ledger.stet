@@ -44,6 +44,13 @@ pub fn Subject.true_news(self, affected: Affected) -> News {
   if affected.has(@lot()) { :recalled } else { :released }
 }
 
+// A part of an update. It has the subjects of one audience whose true news is `news`.
+pub data Stage { audience: Audience, news: News }
+
+pub fn Subject.stage(self, affected: Affected) -> Stage {
+  Stage { audience: @audience(), news: @true_news(affected) }
+}
+
 // `number` counts the earlier messages about the subject, so no two messages are equal.
 pub data Message { subject: Subject, number: Int, news: News }
 
@@ -125,11 +132,13 @@ pub fn Ledger.is_open(self, message: Message) -> Bool {
   @threads.get(message.subject) is some(thread) and thread.open_message(message.subject) == message
 }
 
-pub fn Ledger.open_messages(self, audience: Audience) -> List<Message> {
-  claim every message in result { @is_open(message) }
+pub fn Ledger.open_messages(self, stage: Stage, affected: Affected) -> List<Message> {
+  claim every message in result {
+    @is_open(message) and message.subject.stage(affected) == stage
+  }
 
   @threads.filter_map((subject, thread) => {
-    if subject.audience() == audience { thread.open_message(subject) } else { none }
+    if subject.stage(affected) == stage { thread.open_message(subject) } else { none }
   })
 }
 
@@ -139,23 +148,26 @@ spec fn Ledger.is_due(self, subject: Subject, affected: Affected) -> Bool {
     and (thread.heard.last() == :recalled) != affected.has(subject.lot())
 }
 
-// Opens a message for each subject whose news has changed, and returns those messages.
-pub fn Ledger.open_changes(edit self, audience: Audience, affected: Affected) -> List<Message> {
+// Opens a message for each of the stage's subjects whose news has changed, and returns those.
+pub fn Ledger.open_changes(edit self, stage: Stage, affected: Affected) -> List<Message> {
   // Only additions and releases are opened.
   claim every message in result { (old self).is_due(message.subject, affected) }
-  claim every message in result { @is_open(message) }
+  claim every message in result {
+    @is_open(message) and message.subject.stage(affected) == stage
+  }
 
   // None is left out.
   claim every subject: Subject {
-    if subject.audience() == audience { not @is_due(subject, affected) }
+    if subject.stage(affected) == stage { not @is_due(subject, affected) }
   }
 
   var changes = List<Message>()
   for subject, edit thread in @threads {
-    news = subject.true_news(affected)
-    if subject.audience() == audience and thread.open is none and thread.last_heard() != news {
-      thread.open = news
-      changes.push(Message { subject, number: thread.settled_count, news })
+    if thread.open is none
+        and thread.last_heard() != stage.news
+        and subject.stage(affected) == stage {
+      thread.open = stage.news
+      changes.push(Message { subject, number: thread.settled_count, news: stage.news })
     }
   }
 

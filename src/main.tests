@@ -175,10 +175,10 @@ test "customers hear once of each change, and not at all of units that stay reca
     expect Peers.take_log() == [
       "hold CATH-3",
       "hold TUBE-2",
-      "recall Acme S1 CATH-3 80",
-      "release Acme S1 CATH-1 120",
       "release CATH-1",
       "release TUBE-1",
+      "recall Acme S1 CATH-3 80",
+      "release Acme S1 CATH-1 120",
     ]
 
     Peers.ship("CATH-1", Sale { id: "S3", customer: "Acme", quantity: 7 })
@@ -232,7 +232,7 @@ test "a recall notice that arrived unconfirmed is followed by a release notice" 
     set_peer("notices", :ok)
     expect run_update("--clear CATH-3", []).exit_code == 0
     expect Peers.take_log()
-      == ["hold CATH-3", "recall Acme S1 CATH-3 80", "release Acme S1 CATH-3 80", "release CATH-3"]
+      == ["hold CATH-3", "recall Acme S1 CATH-3 80", "release CATH-3", "release Acme S1 CATH-3 80"]
   })
 }
 
@@ -345,8 +345,53 @@ test "rows that vanish from the records release nothing until that's accepted" {
 
     expect Peers.take_log().is_empty()
     expect run_update("--accept-corrections", ["TUBE-1", "CATH-1", "CATH-2"]).exit_code == 0
-    expect Peers.take_log() == ["release Borealis S2 PACK-1 60", "release PACK-1"]
+    expect Peers.take_log() == ["release PACK-1", "release Borealis S2 PACK-1 60"]
     expect run_command("update r").exit_code == 0
+  })
+}
+
+// ## The order of the messages
+
+test "a hold that has to be placed again lands before any release" {
+  with_recall(() => {
+    expect run_update("--suspect CATH-3 --suspect PACK-1", ["CATH-3", "PACK-1"]).exit_code == 0
+    _ = Peers.take_log()
+    _ = Peers.held.swap_remove("CATH-3")
+    expect run_update("--clear PACK-1", ["CATH-3"]).exit_code == 0
+    expect Peers.take_log() == ["hold CATH-3", "release PACK-1", "release Borealis S2 PACK-1 60"]
+  })
+}
+
+test "a recall that had to wait for an unconfirmed release lands before any new release" {
+  with_recall(() => {
+    expect run_update("--suspect CATH-3 --suspect PACK-1", ["CATH-3", "PACK-1"]).exit_code == 0
+    for peer in ["warehouse", "notices"] { set_peer(peer, :late(5s)) }
+    expect run_update("--clear CATH-3", ["PACK-1"]).exit_code == 3
+    wait(1m)
+    _ = Peers.take_log()
+
+    for peer in ["warehouse", "notices"] { set_peer(peer, :ok) }
+    expect run_update("--suspect CATH-3 --clear PACK-1", ["CATH-3"]).exit_code == 0
+    expect Peers.take_log() == [
+      "hold CATH-3",
+      "release PACK-1",
+      "recall Acme S1 CATH-3 80",
+      "release Borealis S2 PACK-1 60",
+    ]
+  })
+}
+
+test "releases wait for the next run if their server is out, but not if it refuses one message" {
+  with_recall(() => {
+    expect run_update("--suspect PACK-1", ["PACK-1"]).exit_code == 0
+    (peer, path) = each(("warehouse", "/orders"), ("notices", "/notices"))
+    (status, releases_sent) = each((401, 0), (422, 1))
+    set_peer_behavior(peer, Behavior { path, response: :status(status) })
+
+    since = checkpoint()
+    expect run_update("--suspect CATH-3 --clear PACK-1", ["CATH-3"]).exit_code == 3
+    calls = since.outgoing_calls("PUT {path}")
+    expect calls.size == 1 + releases_sent and calls[0].contains("CATH-3")
   })
 }
 

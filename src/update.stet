@@ -2,7 +2,7 @@
 // and its message stays open for the next run.
 import tasks
 import ./folder
-import ./ledger { Audience, Message, Outcome }
+import ./ledger { Audience, Message, Outcome, Stage }
 import ./recall { Recall }
 import ./records { Name, Records }
 import ./servers { Servers, Trouble }
@@ -11,11 +11,17 @@ import ./tracing { Affected }
 
 const calls_at_once = 16
 
+const holds = Stage { audience: :warehouse, news: :recalled }
+const releases = Stage { audience: :warehouse, news: :released }
+const recall_notices = Stage { audience: :customers, news: :recalled }
+const release_notices = Stage { audience: :customers, news: :released }
+
 // What one run got done, what it learned and what went wrong.
 pub data Progress {
   delivered: List<Message> = [],
   stocks: Map<Name, Stock> = Map(),
   problems: List<Text> = [],
+  outages: Set<Audience> = Set(),  // Those whose server was out for a whole batch of messages.
 }
 
 pub fn update(
@@ -25,9 +31,17 @@ pub fn update(
   records: Records,
   affected: Affected,
 ) -> Progress {
+  // No hold is sent after a release, and no recall notice after a release notice.
+  claim before Progress.exchange(_, stage) {
+    (stage != holds or Progress.exchange(stage: releases) never called)
+      and (stage != recall_notices or Progress.exchange(stage: release_notices) never called)
+  }
+
+  claim never uses Servers.send except [Progress.exchange]
+
   var progress = Progress {}
   for lot, _ in affected { recall.ledger.watch(:stock(lot)) }
-  progress.tell(:warehouse, path, servers, edit recall, affected)
+  progress.tell(holds, path, servers, edit recall, affected)
 
   // This has to come after the holds, or it could miss a shipment that left just before one.
   progress.read_stocks(servers, affected.keys())
@@ -37,15 +51,18 @@ pub fn update(
     if not stock.held_by.has(recall.id) { recall.ledger.note_no_hold(lot) }
   }
 
-  renewals = recall.ledger.open_changes(:warehouse, affected)
-  progress.exchange(renewals, path, servers, edit recall, affected)
-  progress.read_stocks(
-    servers,
-    renewals.map(message => message.subject.lot()).filter(lot => affected.has(lot)),
-  )
+  renewals = recall.ledger.open_changes(holds, affected)
+  progress.exchange(holds, renewals, path, servers, edit recall, affected)
+  progress.read_stocks(servers, renewals.map(message => message.subject.lot()))
+  if not progress.outages.has(:warehouse) {
+    progress.tell(releases, path, servers, edit recall, affected)
+  }
 
   recall.ledger.watch_shipments(records, progress.stocks)
-  progress.tell(:customers, path, servers, edit recall, affected)
+  progress.tell(recall_notices, path, servers, edit recall, affected)
+  if not progress.outages.has(:customers) {
+    progress.tell(release_notices, path, servers, edit recall, affected)
+  }
 
   folder.save_recall(path, recall)
   progress
@@ -69,7 +86,7 @@ pub fn survey(
 }
 
 fn Progress.read_stocks(edit self, servers: Servers, lots: [Name]) {
-  for at, reply in call_each(lots, lot => servers.stock_of(lot)) {
+  for at, reply in call_each(lots, lot => servers.stock_of(lot)).replies {
     match reply {
       :answered(stock) => @stocks[lots[at]] = stock
       :failed(trouble) => @problems.push("can't read the stock of lot {lots[at]}: {trouble.reason}")
@@ -85,39 +102,50 @@ pub fn Progress.is_finished(self, recall: Recall, affected: Affected) -> Bool {
 
 fn Progress.tell(
   edit self,
-  audience: Audience,
+  stage: Stage,
   path: Path,
   servers: Servers,
   edit recall: Recall,
   affected: Affected,
 ) {
-  _ = recall.ledger.open_changes(audience, affected)
-  @exchange(recall.ledger.open_messages(audience), path, servers, edit recall, affected)
+  _ = recall.ledger.open_changes(stage, affected)
+  @exchange(
+    stage,
+    recall.ledger.open_messages(stage, affected),
+    path,
+    servers,
+    edit recall,
+    affected,
+  )
 
   // Messages from an earlier run kept these changes back until they were settled.
-  kept_back = recall.ledger.open_changes(audience, affected)
-  @exchange(kept_back, path, servers, edit recall, affected)
+  kept_back = recall.ledger.open_changes(stage, affected)
+  @exchange(stage, kept_back, path, servers, edit recall, affected)
 }
 
 fn Progress.exchange(
   edit self,
-  take messages: List<Message>,
+  stage: Stage,
+  messages: [Message],
   path: Path,
   servers: Servers,
   edit recall: Recall,
   affected: Affected,
 ) {
   proved require every message in messages { recall.ledger.is_open(message) }
+  proved require every message in messages { message.subject.stage(affected) == stage }
+  claim before Servers.send(_, _, message) {
+    message.subject.audience() == stage.audience and message.news == stage.news
+  }
 
   if messages.is_empty() { return }
 
   // If this run is killed, the next one has to know what may have been sent.
   folder.save_recall(path, recall)
 
-  // Releases can wait.
-  messages.sort_by(message => message.subject.true_news(affected) == :released)
-  replies = call_each(messages, message => send_or_cancel(servers, recall, affected, message))
-  for at, reply in replies {
+  calls = call_each(messages, message => send_or_cancel(servers, recall, affected, message))
+  if calls.met_outage { @outages.add(stage.audience) }
+  for at, reply in calls.replies {
     message = messages[at]
     match reply {
       :answered(outcome) => {
@@ -144,21 +172,23 @@ fn send_or_cancel(
 }
 
 type Reply<T> = answered(T) | failed(Trouble)
+data Calls<T> { replies: List<Reply<T>>, met_outage: Bool }
 
 // Returns the replies in order. It leaves the remaining items untried if a whole batch meets an
 // outage, since waiting for each of thousands to time out would take hours.
 fn call_each<Item, T: Owned>(
   items: [Item],
   call: concurrent fn(Item) -> T fails Trouble,
-) -> List<Reply<T>> {
+) -> Calls<T> {
   var replies = List<Reply<T>>()
-  for batch in items.chunks(calls_at_once) {
+  while replies.size < items.size {
+    batch = items[replies.size..].first_items(calls_at_once)
     latest =
       tasks.map(batch, item => Reply<T>.answered(call(item)) catch trouble { :failed(trouble) })
     is_outage = latest.all(reply => reply is :failed(trouble) and trouble.is_outage)
     replies.append(latest)
-    if is_outage { break }
+    if is_outage { return Calls { replies, met_outage: true } }
   }
 
-  replies
+  Calls { replies, met_outage: false }
 }
