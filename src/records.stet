@@ -62,24 +62,115 @@ data Transfer is csv.Csv { from_lot: Name, to_lot: Name, quantity: PositiveQuant
 
 // Any mistake refuses all of the records, since a skipped row could hide an affected lot.
 pub fn parse(lots_csv: Str, assembly_csv: Str, repacking_csv: Str) -> Records {
-  var records = Records { lots: Map() }
-  for row in rows_of<LotRow>(:lots, lots_csv) {
-    if records.lots.has(row.lot) { fail BadRecords.duplicate_lot(row.lot) }
-    records.lots[row.lot] = Lot { product: row.product, made: row.quantity }
+  claim if succeeds {
+    matches_rows(
+      result,
+      rows_of<LotRow>(:lots, lots_csv),
+      rows_of<Transfer>(:assembly, assembly_csv) + rows_of<Transfer>(:repacking, repacking_csv),
+    )
   }
 
-  for transfer in rows_of<Transfer>(:assembly, assembly_csv) { records.add(:assembly, transfer) }
+  // Repacking neither makes nor destroys a unit.
+  claim if succeeds {
+    keeps_repacked_units(result, rows_of<Transfer>(:repacking, repacking_csv))
+  }
+
+  var records = with_lots(rows_of<LotRow>(:lots, lots_csv))
+  records.add_all(:assembly, rows_of<Transfer>(:assembly, assembly_csv))
 
   repackings = rows_of<Transfer>(:repacking, repacking_csv)
-  for transfer in repackings { records.add(:repacking, transfer) }
+  records.add_all(:repacking, repackings)
 
   records.check_repacked_counts(repackings)
   records.check_no_cycle()
   records
 }
 
+// The records have every lot, link and quantity that's in these rows, and nothing else.
+spec fn matches_rows(records: Records, lots: [LotRow], transfers: [Transfer]) -> Bool {
+  has_lots(records, lots)
+    and every transfer in transfers {
+      records.lots.has(transfer.from_lot) and records.lots.has(transfer.to_lot)
+    }
+    and every name, lot in records.lots {
+      lot.passed_on == units_from(name, transfers) and every target: Name {
+        lot.went_into.has(target) == has_link(transfers, name, target)
+      }
+    }
+}
+
+spec fn has_lots(records: Records, rows: [LotRow]) -> Bool {
+  every row in rows {
+    records.lots.get(row.lot) is some(lot)
+      and lot.product == row.product
+      and lot.made == row.quantity
+  } and every name, _ in records.lots { rows.any(row => row.lot == name) }
+}
+
+spec fn has_link(transfers: [Transfer], source: Name, target: Name) -> Bool {
+  transfers.any(transfer => transfer.from_lot == source and transfer.to_lot == target)
+}
+
+spec fn units_from(lot: Name, transfers: [Transfer]) -> Int {
+  transfers.sum(transfer => if transfer.from_lot == lot { transfer.quantity } else { 0 })
+}
+
+spec fn units_into(lot: Name, transfers: [Transfer]) -> Int {
+  transfers.sum(transfer => if transfer.to_lot == lot { transfer.quantity } else { 0 })
+}
+
+spec fn keeps_repacked_units(records: Records, repackings: [Transfer]) -> Bool {
+  every transfer in repackings {
+    records.lots.get(transfer.to_lot) is some(lot)
+      and lot.made == units_into(transfer.to_lot, repackings)
+  }
+}
+
 fn rows_of<Row: csv.Csv + Owned>(file: RecordFile, text: Str) -> List<Row> {
   csv.decode<Row>(text, ',') catch e { fail BadRecords.unreadable(file, "{e}") }
+}
+
+fn with_lots(rows: [LotRow]) -> Records {
+  claim if succeeds { matches_rows(result, rows, []) }
+
+  var records = Records { lots: Map() }
+  for at, row in rows {
+    invariant has_lots(records, rows[..at])
+    invariant every _, lot in records.lots { lot.passed_on == 0 and lot.went_into.is_empty() }
+
+    if records.lots.has(row.lot) { fail BadRecords.duplicate_lot(row.lot) }
+    records.lots[row.lot] = Lot { product: row.product, made: row.quantity }
+  }
+
+  records
+}
+
+fn Records.add_all(edit self, file: RecordFile, transfers: [Transfer]) {
+  claim if succeeds { is_after(self, old self, transfers) }
+
+  for at, transfer in transfers {
+    invariant is_after(self, old self, transfers[..at])
+
+    @add(file, transfer)
+  }
+}
+
+// `now` is `was` with these transfers added.
+spec fn is_after(now: Records, was: Records, transfers: [Transfer]) -> Bool {
+  every name: Name { now.lots.has(name) == was.lots.has(name) }
+    and every transfer in transfers {
+      now.lots.has(transfer.from_lot) and now.lots.has(transfer.to_lot)
+    }
+    and every name, lot in now.lots {
+      was.lots.get(name) is some(earlier)
+        and lot.product == earlier.product
+        and lot.made == earlier.made
+        and lot.passed_on == earlier.passed_on + units_from(name, transfers)
+        and every target: Name {
+          lot.went_into.has(target)
+            == (earlier.went_into.has(target) or has_link(transfers, name, target))
+        }
+    }
 }
 
 fn Records.add(edit self, file: RecordFile, transfer: Transfer) {
@@ -96,8 +187,16 @@ fn Records.add(edit self, file: RecordFile, transfer: Transfer) {
 
 // Repacking neither makes nor destroys a unit. If it could, the reconciliation would lose units.
 fn Records.check_repacked_counts(self, repackings: [Transfer]) {
+  claim if succeeds { keeps_repacked_units(self, repackings) }
+
   var repacked = Map<Name, i128>()
-  for transfer in repackings {
+  for at, transfer in repackings {
+    invariant every lot: Name {
+      (repacked.get(lot) else 0) == units_into(lot, repackings[..at])
+    }
+
+    invariant every earlier in repackings[..at] { repacked.has(earlier.to_lot) }
+
     repacked.get_or_insert(transfer.to_lot, 0) += transfer.quantity
   }
 

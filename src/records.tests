@@ -48,3 +48,53 @@ test "the largest quantities don't overflow" {
   expect parse_rows(lots, assembly: "A,B,{most}\nA,C,{most}\n") fails :overdrawn("A")
   expect parse_rows(lots, repacking: "A,C,{most}\nB,C,{most}\n") fails :repacked_count_differs("C")
 }
+
+type LotNumber = Int where 0 <= it < 5
+type Units = Int where 1 <= it <= 9
+data Move { from: LotNumber, to: LotNumber, units: Units, is_repacking: Bool }
+
+// These need quotes in a CSV file, or differ only slightly.
+const awkward_names: List<Text> = ["A", "a", "A,1", `A "1"`, "#Ä 1"]
+
+fn cell(lot: LotNumber) -> Text { `"` + awkward_names[lot].replace(`"`, `""`) + `"` }
+
+test "valid files are accepted, with every row's link and quantity" (
+  drawn: List<Move>,
+  is_crlf: Bool,
+  ends_in_a_break: Bool,
+) {
+  // Moves only go forward, so there's no circle.
+  moves = drawn.filter(move => move.from < move.to)
+  var lots: List<Text> = ["lot,product,quantity"], expected = Map<Name, Lot>()
+  var assembly: List<Text> = ["from_lot,to_lot,quantity"], repacking = copy assembly
+  for number in 0..5 {
+    outgoing = moves.filter(move => move.from == number)
+    passed_on = outgoing.sum(move => move.units)
+    repacked = moves.filter(move => move.to == number and move.is_repacking).sum(move => move.units)
+    made = if repacked > 0 { repacked } else { max(passed_on + number, 1) }
+    lots.push("{cell(number)},P{number},{made}")
+    if passed_on > made { continue }
+    expected[awkward_names[number]] = Lot {
+      product: "P{number}",
+      made,
+      passed_on,
+      went_into: Set.of(outgoing.map(move => Name(awkward_names[move.to]))),
+    }
+  }
+
+  for move in moves {
+    row = "{cell(move.from)},{cell(move.to)},{move.units}"
+    if move.is_repacking { repacking.push(row) } else { assembly.push(row) }
+  }
+
+  line_break = if is_crlf { "\r\n" } else { "\n" }
+  texts = [lots, assembly, repacking].map(rows => {
+    rows.join(line_break) + if ends_in_a_break { line_break } else { "" }
+  })
+
+  if expected.size == 5 {
+    expect parse(texts[0], texts[1], texts[2]).lots == expected
+  } else {
+    expect parse(texts[0], texts[1], texts[2]) fails :overdrawn(_)
+  }
+}
