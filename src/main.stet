@@ -5,7 +5,7 @@ import error
 import io
 import system
 import ./folder
-import ./recall { Reason, Recall }
+import ./recall { Reason, Recall, are_links_of }
 import ./reconciliation
 import ./records { Name, Records }
 import ./report
@@ -81,6 +81,17 @@ fn open_recall(path: Path, opening: Opening) -> u8 {
 }
 
 fn update_recall(path: Path, change: Change) -> u8 {
+  // Unless corrections are accepted, nothing is sent or saved from records that have lost a step.
+  claim before update.update(_, _, _, records, affected) {
+    last folder.load_recall(_) returned loaded
+      and (change.accept_corrections or loaded.has_lost_no_link(records, affected))
+  }
+
+  // The update is given its own steps to save, for the next run to check.
+  claim before update.update(_, _, to_save, records, affected) {
+    are_links_of(to_save.traced_links, records, affected)
+  }
+
   apis = servers.from_settings()
   _lock = folder.lock(path)
   records = folder.read_records(path)

@@ -350,6 +350,22 @@ test "rows that vanish from the records release nothing until that's accepted" {
   })
 }
 
+test "an export that's cut short at any byte releases nothing" (at: Size, is_assembly: Bool) {
+  with_recall(() => {
+    expect run_update("--suspect TUBE-1 --suspect TUBE-2", from_tube_1 + from_tube_2).exit_code == 0
+    _ = Peers.take_log()
+    (name, whole) = if is_assembly {
+      ("assembly", assembly_csv)
+    } else {
+      ("repacking", repacking_csv)
+    }
+
+    write_file("r/{name}.csv", whole[..at % whole.size])
+    _ = run_update("", from_tube_1 + from_tube_2)
+    expect Peers.take_log().is_empty()
+  })
+}
+
 // ## The order of the messages
 
 test "a hold that has to be placed again lands before any release" {

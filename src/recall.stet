@@ -56,11 +56,15 @@ pub fn Recall.change_suspects(edit self, suspected: [Name], cleared: [Name]) {
   @ever_suspected.extend(suspected)
 }
 
-// An export that lost some rows would otherwise release stock that a suspect lot still leads to.
-pub fn Recall.check_no_link_lost(self, records: Records, affected: Affected) {
-  claim succeeds == every link in @traced_links {
+pub spec fn Recall.has_lost_no_link(self, records: Records, affected: Affected) -> Bool {
+  every link in @traced_links {
     if affected.has(link.source) { tracing.went_into(records, link.source, link.target) }
   }
+}
+
+// An export that lost some rows would otherwise release stock that a suspect lot still leads to.
+pub fn Recall.check_no_link_lost(self, records: Records, affected: Affected) {
+  claim succeeds == @has_lost_no_link(records, affected)
 
   for link in @traced_links {
     if affected.has(link.source) and not records.lots[link.source].went_into.has(link.target) {
@@ -70,8 +74,63 @@ pub fn Recall.check_no_link_lost(self, records: Records, affected: Affected) {
 }
 
 pub fn Recall.remember_links(edit self, records: Records, affected: Affected) {
+  claim are_links_of(@traced_links, records, affected)
+  claim identical(self, Recall { ..old self, traced_links: @traced_links })
+
   @traced_links.clear()
   for source, _ in affected {
-    for target in records.lots[source].went_into { @traced_links.push(Link { source, target }) }
+    invariant every link: Link {
+      @traced_links.has(link)
+        == (affected.has(link.source)
+          and not _rest.has(link.source)
+          and tracing.went_into(records, link.source, link.target))
+    }
+
+    spec earlier = @traced_links
+    targets = records.lots[source].went_into
+    for target in targets {
+      invariant every link: Link {
+        @traced_links.has(link)
+          == (earlier.has(link)
+            or (link.source == source and targets.has(link.target) and not _rest.has(link.target)))
+      }
+
+      @traced_links.push(Link { source, target })
+    }
+  }
+}
+
+// `links` has every step in the records that starts at an affected lot, and no other.
+pub spec fn are_links_of(links: [Link], records: Records, affected: Affected) -> Bool {
+  every link: Link {
+    links.has(link)
+      == (affected.has(link.source) and tracing.went_into(records, link.source, link.target))
+  }
+}
+
+// Take any chain of lots that the last update traced, from a lot that's still suspect. However the
+// records have changed since, either they're refused or the lot at its end is still affected.
+pub proof fn lost_rows_free_nothing(
+  recall: Recall,
+  old_records: Records,
+  old_affected: Affected,
+  records: Records,
+  affected: Affected,
+  chain: [Name],
+) {
+  // This is what `affected_lots`, `remember_links` and `check_no_link_lost` claim.
+  require every lot, _ in old_affected { tracing.is_followed(old_records, old_affected, lot) }
+  require every lot, _ in affected { tracing.is_followed(records, affected, lot) }
+  require are_links_of(recall.traced_links, old_records, old_affected)
+  require recall.has_lost_no_link(records, affected)
+
+  require chain.size > 0 and old_affected.has(chain[0]) and affected.has(chain[0])
+  require every at in 1..chain.size { tracing.went_into(old_records, chain[at - 1], chain[at]) }
+  claim old_affected.has(chain[chain.size - 1]) and affected.has(chain[chain.size - 1])
+
+  if chain.size > 1 {
+    last = chain.size - 1
+    lost_rows_free_nothing(recall, old_records, old_affected, records, affected, chain[..last])
+    prove recall.traced_links.has(Link { source: chain[last - 1], target: chain[last] })
   }
 }

@@ -70,7 +70,7 @@ pub proof fn finds_every_chain(records: Records, affected: Affected, chain: [Nam
   }
 }
 
-spec fn is_followed(records: Records, affected: Affected, source: Name) -> Bool {
+pub spec fn is_followed(records: Records, affected: Affected, source: Name) -> Bool {
   every target: Name {
     if went_into(records, source, target) { affected.has(target) }
   }

@@ -39,6 +39,13 @@ pub fn update(
 
   claim never uses Servers.send except [Progress.exchange]
 
+  // Only the ledger changes, so whatever is saved has the suspect lots and the traced steps.
+  claim before folder.save_recall(_, saved) {
+    identical(saved, Recall { ..old recall, ledger: saved.ledger })
+  }
+
+  claim identical(recall, Recall { ..old recall, ledger: recall.ledger })
+
   var progress = Progress {}
   for lot, _ in affected { recall.ledger.watch(:stock(lot)) }
   progress.tell(holds, path, servers, edit recall, affected)
