@@ -5,7 +5,7 @@
 // reply can't lead to a second notice, and a late release can't overtake a newer hold.
 import json { Json }
 import ./records { Name, PositiveQuantity, Quantity, Records }
-import ./stock { Stock }
+import ./stock { Shipment, Stock }
 import ./tracing { Affected }
 
 // Units of one shipment. `units_before` is how many of its units earlier notices cover, which is 0
@@ -17,6 +17,17 @@ pub data Delivery {
   customer: Name,
   units_before: Quantity,
   quantity: PositiveQuantity,
+}
+
+// The units of one lot in one shipment. Claims number them from 0.
+pub data Consignment { lot: Name, shipment: Name, customer: Name }
+
+pub fn Delivery.consignment(self) -> Consignment {
+  Consignment { lot: @lot, shipment: @shipment, customer: @customer }
+}
+
+pub spec fn Delivery.covers(self, consignment: Consignment, unit: Int) -> Bool {
+  @consignment() == consignment and @units_before <= unit < @units_before + @quantity
 }
 
 pub type Subject = stock(Name) | delivery(Delivery)
@@ -73,6 +84,12 @@ pub type Thread { heard: List<News> = [], settled_count: Int = 0, open: News? = 
   claim @heard.first() != :released
   claim @open != (@heard.last() else :released)
 
+spec fn Thread.follows(self, earlier: Thread) -> Bool {
+  earlier.heard.is_prefix_of(@heard)
+    and @settled_count >= earlier.settled_count
+    and (earlier.open is none or @open == earlier.open or @settled_count > earlier.settled_count)
+}
+
 fn Thread.last_heard(self) -> News { @heard.last() else :released }
 
 fn Thread.open_message(self, subject: Subject) -> Message? {
@@ -92,40 +109,198 @@ fn Thread.settle(edit self, news: News, outcome: Outcome) {
 }
 
 pub type Ledger { threads: Map<Subject, Thread> = Map() }
+  // No unit gets a second thread. Testing that whenever recall.json is read would be slow, so the
+  // claim is that a new ledger starts this way and that no method changes it.
+  claim every method {
+    if (old self).counts_units_once() { @counts_units_once() }
+  }
+
+  // Nothing that was heard is forgotten, and an open message stays as it is until it's settled.
+  claim every method {
+    every subject, earlier in old @threads {
+      @threads.get(subject) is some(thread) and thread.follows(earlier)
+    }
+  }
+
+pub spec fn Ledger.watches(self, subject: Subject) -> Bool { @threads.has(subject) }
+
+pub spec fn Ledger.covers(self, consignment: Consignment, unit: Int) -> Bool {
+  any delivery: Delivery {
+    @watches(:delivery(delivery)) and delivery.covers(consignment, unit)
+  }
+}
+
+// A consignment's deliveries don't overlap, and leave no gap.
+pub spec fn Ledger.counts_units_once(self) -> Bool {
+  every delivery: Delivery {
+    if @watches(:delivery(delivery)) {
+      every other: Delivery {
+        if @watches(:delivery(other)) and other != delivery {
+          not other.covers(delivery.consignment(), delivery.units_before)
+        }
+      } and every unit in 0..delivery.units_before { @covers(delivery.consignment(), unit) }
+    }
+  }
+}
+
+pub spec fn Ledger.covers_shipments(self, stocks: Map<Name, Stock>) -> Bool {
+  every lot, stock in stocks {
+    every shipment in stock.shipments {
+      every unit in 0..shipment.quantity {
+        @covers(Consignment { lot, shipment: shipment.id, customer: shipment.customer }, unit)
+      }
+    }
+  }
+}
+
+// What `counts_units_once` means for one unit.
+pub proof fn no_unit_has_two_threads(ledger: Ledger, a: Delivery, b: Delivery, unit: Int) {
+  require ledger.counts_units_once()
+  require ledger.watches(:delivery(a)) and ledger.watches(:delivery(b))
+  claim if a.covers(a.consignment(), unit) and b.covers(a.consignment(), unit) { a == b }
+}
 
 pub Thread is Json
 pub Ledger is Json
 
-pub fn Ledger.new() -> Ledger { Ledger {} }
+pub fn Ledger.new() -> Ledger {
+  claim result.counts_units_once()
 
-// From now on, the subject gets a message whenever its news changes.
-pub fn Ledger.watch(edit self, subject: Subject) {
-  if not @threads.has(subject) { @threads[subject] = Thread {} }
+  Ledger {}
+}
+
+// From now on, each of these lots gets an order whenever its news changes.
+pub fn Ledger.watch_lots(edit self, affected: Affected) {
+  claim every subject: Subject {
+    @watches(subject)
+      == ((old self).watches(subject) or (subject is :stock(lot) and affected.has(lot)))
+  }
+
+  for lot, _ in affected { _ = @threads.get_or_insert(:stock(lot), Thread {}) }
 }
 
 // Watches the shipped units that no delivery covers yet.
 pub fn Ledger.watch_shipments(edit self, records: Records, stocks: Map<Name, Stock>) {
-  var covered = Map<(Name, Name, Name), Quantity>()
-  for subject, _ in @threads {
-    if subject is :delivery(units) {
-      covered.get_or_insert((units.lot, units.shipment, units.customer), 0) += units.quantity
+  // No shipped unit is left out.
+  claim if (old self).counts_units_once() { @covers_shipments(stocks) }
+
+  // No notice is made up.
+  claim every subject: Subject {
+    if @watches(subject) and not (old self).watches(subject) {
+      subject is :delivery(delivery) and was_shipped(delivery, records, stocks)
     }
   }
 
+  var covered = @covered_units()
   for lot, stock in stocks {
-    for shipment in stock.shipments {
-      units_before = covered.get((lot, shipment.id, shipment.customer)) else 0
+    invariant @has_within(covered)
+    invariant if (old self).counts_units_once() { @counts_units_once() and @has_all_of(covered) }
+    invariant every done, done_stock in stocks {
+      _rest.has(done) or reaches(covered, done, done_stock.shipments)
+    }
+
+    invariant @has_added_shipments(old self, records, stocks)
+
+    spec covered_earlier = covered
+    for at, shipment in stock.shipments {
+      invariant @has_within(covered)
+      invariant if (old self).counts_units_once() { @counts_units_once() and @has_all_of(covered) }
+      invariant every other: Consignment {
+        (covered.get(other) else 0) >= (covered_earlier.get(other) else 0)
+      }
+
+      invariant reaches(covered, lot, stock.shipments[..at])
+      invariant @has_added_shipments(old self, records, stocks)
+
+      consignment = Consignment { lot, shipment: shipment.id, customer: shipment.customer }
+      units_before = covered.get(consignment) else 0
       if shipment.quantity <= units_before { continue }
-      @watch(:delivery(Delivery {
+      delivery = Delivery {
         product: records.lots[lot].product,
         lot,
         shipment: shipment.id,
         customer: shipment.customer,
         units_before,
         quantity: shipment.quantity - units_before,
-      }))
+      }
+
+      @threads[Subject.delivery(delivery)] = Thread {}
+      covered[consignment] = shipment.quantity
     }
   }
+}
+
+// How many units of each consignment have a delivery.
+type Covered = Map<Consignment, Quantity>
+
+fn Ledger.covered_units(self) -> Covered {
+  claim @has_within(result)
+  claim if @counts_units_once() { @has_all_of(result) }
+
+  var covered = Covered()
+  for subject, _ in @threads {
+    invariant every delivery: Delivery {
+      if @watches(:delivery(delivery)) and not _rest.has(:delivery(delivery)) {
+        delivery.units_before + delivery.quantity <= (covered.get(delivery.consignment()) else 0)
+      }
+    }
+
+    invariant if @counts_units_once() { @has_all_of(covered) }
+
+    if subject is :delivery(delivery) {
+      edit units = covered.get_or_insert(delivery.consignment(), 0)
+      units = max(units, delivery.units_before + delivery.quantity)
+    }
+  }
+
+  covered
+}
+
+spec fn Ledger.has_within(self, covered: Covered) -> Bool {
+  every delivery: Delivery {
+    if @watches(:delivery(delivery)) {
+      delivery.units_before + delivery.quantity <= (covered.get(delivery.consignment()) else 0)
+    }
+  }
+}
+
+spec fn Ledger.has_all_of(self, covered: Covered) -> Bool {
+  every consignment, units in covered {
+    every unit in 0..units { @covers(consignment, unit) }
+  }
+}
+
+spec fn reaches(covered: Covered, lot: Name, shipments: [Shipment]) -> Bool {
+  every shipment in shipments {
+    shipment.quantity
+      <= (covered.get(Consignment { lot, shipment: shipment.id, customer: shipment.customer })
+        else 0)
+  }
+}
+
+spec fn Ledger.has_added_shipments(
+  self,
+  earlier: Ledger,
+  records: Records,
+  stocks: Map<Name, Stock>,
+) -> Bool {
+  every subject, thread in earlier.threads { @threads.get(subject) == thread }
+    and every subject: Subject {
+      if @watches(subject) and not earlier.watches(subject) {
+        subject is :delivery(delivery) and was_shipped(delivery, records, stocks)
+      }
+    }
+}
+
+spec fn was_shipped(delivery: Delivery, records: Records, stocks: Map<Name, Stock>) -> Bool {
+  records.lots.get(delivery.lot) is some(lot)
+    and lot.product == delivery.product
+    and stocks.get(delivery.lot) is some(stock)
+    and any shipment in stock.shipments {
+      shipment.id == delivery.shipment
+        and shipment.customer == delivery.customer
+        and shipment.quantity == delivery.units_before + delivery.quantity
+    }
 }
 
 pub fn Ledger.is_open(self, message: Message) -> Bool {

@@ -10,8 +10,7 @@ fn about_a(number: Int, news: News) -> Message { Message { subject: :stock("A"),
 
 fn ledger_with_open_hold() -> Ledger {
   var ledger = Ledger()
-  ledger.watch(:stock("A"))
-  ledger.watch(:stock("B"))
+  ledger.watch_lots(affecting(["A", "B"]))
   expect ledger.open_changes(recall_notices, affecting(["A"])).is_empty()
   expect ledger.open_changes(holds, affecting(["A"])) == [about_a(0, :recalled)]
   ledger
@@ -20,7 +19,7 @@ fn ledger_with_open_hold() -> Ledger {
 test "news that was delivered isn't sent again, but a change is" {
   var ledger = ledger_with_open_hold()
   ledger.settle(about_a(0, :recalled), :delivered)
-  ledger.watch(:stock("A"))
+  ledger.watch_lots(affecting(["A"]))
   expect ledger.open_changes(holds, affecting(["A"])).is_empty()
   expect ledger.unconfirmed(affecting(["A"])).is_empty()
   expect ledger.open_changes(releases, affecting([])) == [about_a(1, :released)]

@@ -47,7 +47,7 @@ pub fn update(
   claim identical(recall, Recall { ..old recall, ledger: recall.ledger })
 
   var progress = Progress {}
-  for lot, _ in affected { recall.ledger.watch(:stock(lot)) }
+  recall.ledger.watch_lots(affected)
   progress.tell(holds, path, servers, edit recall, affected)
 
   // This has to come after the holds, or it could miss a shipment that left just before one.
@@ -86,7 +86,7 @@ pub fn survey(
   claim never uses files
 
   var progress = Progress {}
-  for lot, _ in affected { recall.ledger.watch(:stock(lot)) }
+  recall.ledger.watch_lots(affected)
   progress.read_stocks(servers, affected.keys())
   recall.ledger.watch_shipments(records, progress.stocks)
   progress
