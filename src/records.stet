@@ -14,6 +14,20 @@ fn is_name(text: Str) -> Bool {
     and not text.chars.any(char => char.is_unsafe_to_print())
 }
 
+pub proof fn name_is_one_line(name: Name) {
+  claim not name.bytes.has('\n')
+
+  if name.bytes.find('\n') is some(at) {
+    utf8_chars_cut(name, at)
+    utf8_chars_cut(name.bytes[at..], 1)
+    prove utf8_chars(name.bytes[at..][..1]) == [10]
+    prove utf8_chars(name).has(10)
+    chars = name.char_list()
+    prove chars.map(char => Int(u32(char))) == utf8_chars(name)
+    prove every char in chars { Int(u32(char)) != 10 }
+  }
+}
+
 pub type Quantity = Int where it >= 0
 pub type PositiveQuantity = Int where it >= 1
 

@@ -3,7 +3,7 @@ import codec
 import json { Json }
 import sha256
 import web
-import ./ledger { Message, Outcome }
+import ./ledger { Ledger, Message, Outcome }
 import ./recall { Recall }
 import ./records { Name }
 import ./stock { Stock }
@@ -41,13 +41,57 @@ fn answer_of<T: Json + Owned>(sent: web.SendResult) -> T {
 
 // A message has the same id in every run, so that its server can recognize a repeat.
 fn id_of(recall_id: Name, message: Message) -> Text {
+  claim result == codec.hex(sha256.sha256(id_text(recall_id, message)))
+
+  codec.hex(sha256.sha256(id_text(recall_id, message)))
+}
+
+fn id_text(recall_id: Name, message: Message) -> Text {
+  claim result.parts('\n') == id_lines(recall_id, message)
+
+  proof records.name_is_one_line(recall_id)
+  proof records.name_is_one_line(message.subject.lot())
   about = match message.subject {
     :stock(lot) => "{lot}"
-    :delivery(units) => "{units.lot}\n{units.shipment}\n{units.customer}\n{units.units_before}"
+    :delivery(units) => {
+      proof records.name_is_one_line(units.shipment)
+      proof records.name_is_one_line(units.customer)
+      "{units.lot}\n{units.shipment}\n{units.customer}\n{units.units_before}"
+    }
   }
 
-  // No name has a line break in it, so different messages give different texts.
-  codec.hex(sha256.sha256("{recall_id}\n{message.number}\n{message.news.name}\n{about}"))
+  "{recall_id}\n{message.number}\n{message.news.name}\n{about}"
+}
+
+spec fn id_lines(recall_id: Name, message: Message) -> [[u8]] {
+  start = [recall_id.bytes, signed_decimal(message.number), message.news.name.bytes]
+  match message.subject {
+    :stock(lot) => start + [lot.bytes]
+    :delivery(units) => start + [
+      units.lot.bytes,
+      units.shipment.bytes,
+      units.customer.bytes,
+      signed_decimal(units.units_before),
+    ]
+  }
+}
+
+// Different messages hash different texts, so only a collision of SHA-256 could give them one id.
+// The text leaves out a delivery's product and quantity, which is safe because no two deliveries in
+// a ledger start at the same unit.
+pub proof fn ids_differ(ledger: Ledger, recall_a: Name, a: Message, recall_b: Name, b: Message) {
+  claim if recall_a != recall_b { id_text(recall_a, a) != id_text(recall_b, b) }
+  claim if a != b
+      and ledger.counts_units_once()
+      and ledger.watches(a.subject)
+      and ledger.watches(b.subject) {
+    id_text(recall_a, a) != id_text(recall_a, b)
+  }
+
+  distinct_ints_print_differently(a.number, b.number)
+  if a.subject is :delivery(units_a) and b.subject is :delivery(units_b) {
+    distinct_ints_print_differently(units_a.units_before, units_b.units_before)
+  }
 }
 
 type Action = hold | release

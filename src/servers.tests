@@ -19,3 +19,54 @@ test "an answer that claims to be gigabytes long is refused" {
   )
   expect outcome.result == "responded with 200, but its body is over the call's max_body"
 }
+
+fn notice(
+  lot: Name,
+  shipment: Name,
+  customer: Name,
+  units_before: records.Quantity,
+) -> ledger.Subject {
+  :delivery(ledger.Delivery {
+    product: "Catheter",
+    lot,
+    shipment,
+    customer,
+    units_before,
+    quantity: 5,
+  })
+}
+
+// A recall that's under way may have open messages, which new ids would send a second time.
+test "ids never change" {
+  expect id_of("R-1", Message { subject: :stock("PACK-1"), number: 0, news: :recalled })
+    == "97b096fe852231a3d0785fc63c034c75988829534182e353b84fa067a86101c6"
+  expect id_of("R-1", Message {
+    subject: notice("CATH-3", "S1", "Acme", 80),
+    number: 1,
+    news: :released,
+  }) == "b57a4e935643edd70f9b51133473e593bdff1047a5090e4475f503d649c8ef0c"
+}
+
+test "different messages have different ids, even if their names and numbers run together" {
+  names: List<Name> = ["1", "11", "1 1"]
+  var subjects = List<ledger.Subject>()
+  for lot in names {
+    subjects.push(:stock(lot))
+    for shipment in names {
+      for customer in names {
+        subjects.extend([notice(lot, shipment, customer, 1), notice(lot, shipment, customer, 11)])
+      }
+    }
+  }
+
+  var ids = Set<Text>()
+  for subject in subjects {
+    for recall_id in names {
+      for number in [1, 11] {
+        for news in ledger.News.all { ids.add(id_of(recall_id, Message { subject, number, news })) }
+      }
+    }
+  }
+
+  expect ids.size == subjects.size * names.size * 2 * 2
+}
