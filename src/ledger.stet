@@ -111,9 +111,7 @@ fn Thread.settle(edit self, news: News, outcome: Outcome) {
 pub type Ledger { threads: Map<Subject, Thread> = Map() }
   // No unit gets a second thread. Testing that whenever recall.json is read would be slow, so the
   // claim is that a new ledger starts this way and that no method changes it.
-  claim every method {
-    if (old self).counts_units_once() { @counts_units_once() }
-  }
+  claim every method { @continues(old self) }
 
   // Nothing that was heard is forgotten, and an open message stays as it is until it's settled.
   claim every method {
@@ -151,6 +149,13 @@ pub spec fn Ledger.covers_shipments(self, stocks: Map<Name, Stock>) -> Bool {
       }
     }
   }
+}
+
+// `self` has every thread that `earlier` had, and still counts each unit once if that did.
+pub spec fn Ledger.continues(self, earlier: Ledger) -> Bool {
+  every subject: Subject {
+    if earlier.watches(subject) { @watches(subject) }
+  } and (not earlier.counts_units_once() or @counts_units_once())
 }
 
 // What `counts_units_once` means for one unit.
@@ -362,11 +367,20 @@ pub fn Ledger.note_no_hold(edit self, lot: Name) {
   if thread.open is none and thread.last_heard() == :recalled { thread.heard.push(:released) }
 }
 
+// The subject's last word is this news, and no other message may still reach it.
+pub spec fn Ledger.is_settled(self, subject: Subject, news: News) -> Bool {
+  @threads.get(subject) is some(thread)
+    and thread.open is none
+    and (thread.heard.last() == :recalled) == (news == :recalled)
+}
+
+pub spec fn Ledger.is_all_settled(self, affected: Affected) -> Bool {
+  every subject, _ in @threads { @is_settled(subject, subject.true_news(affected)) }
+}
+
 // Returns the subjects that aren't known to have the true news as their last word.
 pub fn Ledger.unconfirmed(self, affected: Affected) -> List<Subject> {
-  claim result.is_empty() == every subject, thread in @threads {
-    thread.open is none and (thread.heard.last() == :recalled) == affected.has(subject.lot())
-  }
+  claim result.is_empty() == @is_all_settled(affected)
 
   @threads.filter_map((subject, thread) => {
     is_confirmed = thread.open is none and thread.last_heard() == subject.true_news(affected)

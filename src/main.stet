@@ -53,6 +53,15 @@ claim before servers.Servers.send(_, _, message) {
   last folder.save_recall(_, saved) returned _ and saved.ledger.is_open(message)
 }
 
+// Each unit has one thread in a new recall.json, and so in every later one.
+claim before folder.create_recall(_, created) { created.ledger.counts_units_once() }
+
+claim before folder.save_recall(_, saved) {
+  last folder.load_recall(_) returned loaded and saved.ledger.continues(loaded.ledger)
+}
+
+claim never uses files except [files.read, folder.create_recall, folder.save_recall, folder.lock]
+
 claim never uses network except [
   servers.Servers.send,
   servers.Servers.cancel,
@@ -92,6 +101,15 @@ fn update_recall(path: Path, change: Change) -> u8 {
     are_links_of(to_save.traced_links, records, affected)
   }
 
+  // Exit code 0 means that no work is left, and that this has been saved.
+  claim if succeeds and result == 0 {
+    last folder.load_recall(_) returned loaded
+      and last tracing.affected_lots returned affected
+      and last update.update returned progress
+      and last folder.save_recall(_, saved) returned _
+      and (not loaded.ledger.counts_units_once() or progress.leaves_no_work(saved, affected))
+  }
+
   apis = servers.from_settings()
   _lock = folder.lock(path)
   records = folder.read_records(path)
@@ -106,6 +124,15 @@ fn update_recall(path: Path, change: Change) -> u8 {
 }
 
 fn report_recall(path: Path) -> u8 {
+  // Exit code 0 means the same here.
+  claim if succeeds and result == 0 {
+    last folder.load_recall(_) returned loaded
+      and last tracing.affected_lots returned affected
+      and any update.survey(_, surveyed, _, _) returned progress {
+        not loaded.ledger.counts_units_once() or progress.leaves_no_work(surveyed, affected)
+      }
+  }
+
   apis = servers.from_settings()
   _lock = folder.lock(path)
   records = folder.read_records(path)
@@ -118,6 +145,10 @@ fn report_recall(path: Path) -> u8 {
 }
 
 fn print_result(recall: Recall, records: Records, affected: Affected, progress: Progress) -> u8 {
+  claim if succeeds {
+    result == if progress.is_finished(recall, affected) { 0 } else { 3 }
+  }
+
   tallies = reconciliation.reconcile(recall.id, records, affected, progress.stocks)
   io.write_stdout(report.deliveries(progress.delivered) + report.summary(recall, records, tallies))
   for problem in progress.problems { Log.line("recall: {system.unquoted_line(problem)}") }
@@ -136,6 +167,14 @@ fn run(command: Command) -> u8 {
 }
 
 fn main() -> u8 {
+  // Neither a failure nor unfinished work turns into exit code 0 on its way out.
+  claim if result == 0 {
+    update_recall never failed
+      and report_recall never failed
+      and every update_recall returned code { code == 0 }
+      and every report_recall returned code { code == 0 }
+  }
+
   command = cli.read<Command>("recall") catch e { return cli.report(e) }
 
   // The commands report failed calls themselves.

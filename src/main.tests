@@ -131,6 +131,16 @@ test "a 200 that isn't a receipt doesn't confirm a hold" {
   })
 }
 
+test "a confirmed hold that the stock doesn't show leaves work" {
+  with_recall(() => {
+    body = `{"state": "delivered"}`
+    set_peer_behavior("warehouse", Behavior { path: "/orders", response: :status(200), body })
+    ran = run_update("--suspect CATH-3", ["CATH-3"])
+    expect ran.exit_code == 3 and ran.stdout.contains("Confirmed: hold on lot CATH-3")
+    expect run_command("report r").exit_code == 3
+  })
+}
+
 test "an update that's refused changes nothing" {
   with_recall(() => {
     expect run_update("--suspect TUBE-1", from_tube_1).exit_code == 0

@@ -2,7 +2,7 @@
 // and its message stays open for the next run.
 import tasks
 import ./folder
-import ./ledger { Audience, Message, Outcome, Stage }
+import ./ledger { Audience, Consignment, Delivery, Ledger, Message, Outcome, Stage, Subject }
 import ./recall { Recall }
 import ./records { Name, Records }
 import ./servers { Servers, Trouble }
@@ -46,6 +46,15 @@ pub fn update(
 
   claim identical(recall, Recall { ..old recall, ledger: recall.ledger })
 
+  claim before folder.save_recall(_, saved) { saved.ledger.continues(old recall.ledger) }
+  claim if succeeds {
+    last folder.save_recall(_, saved) returned _ and identical(saved, recall)
+  }
+
+  claim if succeeds and (old recall.ledger).counts_units_once() {
+    result.is_watched_by(recall.ledger, affected)
+  }
+
   var progress = Progress {}
   recall.ledger.watch_lots(affected)
   progress.tell(holds, path, servers, edit recall, affected)
@@ -54,7 +63,10 @@ pub fn update(
   progress.read_stocks(servers, affected.keys())
 
   // A hold that somebody lifted is placed again, and its lot may have shipped meanwhile.
+  spec before_lifts = recall.ledger
   for lot, stock in progress.stocks {
+    invariant recall.ledger.continues(before_lifts)
+
     if not stock.held_by.has(recall.id) { recall.ledger.note_no_hold(lot) }
   }
 
@@ -84,6 +96,8 @@ pub fn survey(
 ) -> Progress {
   claim Servers.send never called and Servers.cancel never called
   claim never uses files
+  claim recall.id == old recall.id
+  claim if (old recall.ledger).counts_units_once() { result.is_watched_by(recall.ledger, affected) }
 
   var progress = Progress {}
   recall.ledger.watch_lots(affected)
@@ -101,8 +115,63 @@ fn Progress.read_stocks(edit self, servers: Servers, lots: [Name]) {
   }
 }
 
+// The ledger has a thread for each affected lot, and for each unit that's known to have shipped.
+pub spec fn Progress.is_watched_by(self, ledger: Ledger, affected: Affected) -> Bool {
+  every lot, _ in affected { ledger.watches(:stock(lot)) } and ledger.covers_shipments(@stocks)
+}
+
+// What exit code 0 means. Each affected lot's hold is confirmed, its stock was read under that
+// hold, and each unit that had shipped by then has a confirmed recall notice. All else is released.
+pub spec fn Progress.leaves_no_work(self, recall: Recall, affected: Affected) -> Bool {
+  every lot, _ in affected {
+    recall.ledger.is_settled(:stock(lot), :recalled)
+      and @stocks.get(lot) is some(stock)
+      and stock.held_by.has(recall.id)
+      and every shipment in stock.shipments {
+        every unit in 0..shipment.quantity {
+          is_recalled(
+            recall.ledger,
+            Consignment { lot, shipment: shipment.id, customer: shipment.customer },
+            unit,
+          )
+        }
+      }
+  }
+    and every subject: Subject {
+      if recall.ledger.watches(subject) and not affected.has(subject.lot()) {
+        recall.ledger.is_settled(subject, :released)
+      }
+    }
+}
+
+spec fn is_recalled(ledger: Ledger, consignment: Consignment, unit: Int) -> Bool {
+  any delivery: Delivery {
+    delivery.covers(consignment, unit) and ledger.is_settled(:delivery(delivery), :recalled)
+  }
+}
+
 // A lot whose stock wasn't read under its hold may have shipments that nobody knows of.
 pub fn Progress.is_finished(self, recall: Recall, affected: Affected) -> Bool {
+  claim if result and @is_watched_by(recall.ledger, affected) { @leaves_no_work(recall, affected) }
+
+  prove every delivery: Delivery {
+    if recall.ledger.is_all_settled(affected)
+        and recall.ledger.watches(:delivery(delivery))
+        and affected.has(delivery.lot) {
+      recall.ledger.is_settled(:delivery(delivery), :recalled)
+    }
+  }
+
+  prove every consignment: Consignment {
+    every unit: Int {
+      if recall.ledger.is_all_settled(affected)
+          and affected.has(consignment.lot)
+          and recall.ledger.covers(consignment, unit) {
+        is_recalled(recall.ledger, consignment, unit)
+      }
+    }
+  }
+
   recall.ledger.unconfirmed(affected).is_empty()
     and affected.all((lot, _) => @stocks.get(lot) is some(stock) and stock.held_by.has(recall.id))
 }
@@ -115,6 +184,9 @@ fn Progress.tell(
   edit recall: Recall,
   affected: Affected,
 ) {
+  claim identical(@stocks, old @stocks) and recall.ledger.continues(old recall.ledger)
+  claim before folder.save_recall(_, saved) { saved.ledger.continues(old recall.ledger) }
+
   _ = recall.ledger.open_changes(stage, affected)
   @exchange(
     stage,
@@ -141,6 +213,8 @@ fn Progress.exchange(
 ) {
   proved require every message in messages { recall.ledger.is_open(message) }
   proved require every message in messages { message.subject.stage(affected) == stage }
+  claim identical(@stocks, old @stocks) and recall.ledger.continues(old recall.ledger)
+  claim before folder.save_recall(_, saved) { saved.ledger.continues(old recall.ledger) }
   claim before Servers.send(_, _, message) {
     message.subject.audience() == stage.audience and message.news == stage.news
   }
