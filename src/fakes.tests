@@ -17,12 +17,30 @@ data Landing { at: Moment, kind: Text, line: Text }
 // Holds and recall notices are slow, so a release that's sent beside one lands first.
 const slow_ms = 300
 
+// Where one recall stands. `notices` has the quantity of each recall notice that's in force, under
+// its customer, shipment and lot.
+pub data Standing {
+  reason: Text,
+  affected: Set<Text> = Set(),  // The test sets this.
+  held: Set<Text> = Set(),
+  lifted: Set<Text> = Set(),  // Lots whose hold somebody at the warehouse has removed.
+  notices: Map<Text, List<Int>> = Map(),
+}
+
+pub fn Standing.recalled_units(self) -> Map<Text, Int> {
+  Map.of_pairs(@notices.filter_map((units, quantities) => {
+    if quantities.is_empty() { none } else { (units, quantities.sum()) }
+  }))
+}
+
+pub fn Sale.label(self, lot: Str) -> Text { "{@customer} {@id} {lot}" }
+
 pub shared type World {
   pub shelves: Map<Text, Shelf>,
   pub last_moment_sales: Map<Text, Sale> = Map(),  // Each ships just before its lot is held.
-  pub affected: Set<Text> = Set(),                 // The test sets this.
-  pub recalled_units: Set<Text> = Set(),           // What customers believe to be recalled.
-  pub held: Set<Text> = Set(),
+  pub recalls: Map<Text, Standing> =
+    Map.of_pairs([("R-1", Standing { reason: "Cracks" }), ("R-2", Standing { reason: "Leaks" })]),
+  pub most_reported: Map<Text, Int> = Map(),  // The highest quantity given for each sale's label.
   log: List<Landing> = [],
   states: Map<Text, Text> = Map(),
 }
@@ -46,8 +64,17 @@ pub fn World.new() -> World {
   world
 }
 
+pub fn World.held_by(self, lot: Str) -> List<Text> {
+  @recalls.keys().filter(id => @recalls[id].held.has(lot))
+}
+
+pub fn World.lift_hold(edit self, recall_id: Str, lot: Str) {
+  expect @recalls[recall_id].held.swap_remove(lot)
+  @recalls[recall_id].lifted.add(lot)
+}
+
 pub fn World.ship(edit self, lot: Str, sale: Sale) {
-  expect not @held.has(lot)
+  expect @held_by(lot).is_empty()
   @shelves[lot].on_hand -= sale.quantity
   @shelves[lot].shipments.push(sale)
 }
@@ -62,11 +89,7 @@ pub World is Peers {
         FakeResponse { ..@receipt(id, "delivered"), delay_ms }
       }
       ("warehouse", ["DELETE", "orders", id]) => @receipt(id, "canceled")
-      ("warehouse", ["GET", "stock"]) => {
-        lot = request.query["lot"]
-        held_by: List<Text> = if @held.has(lot) { ["R-1"] } else { [] }
-        FakeResponse { body: json.encode(Shelf { ..(@shelves.get(lot) else Shelf {}), held_by }) }
-      }
+      ("warehouse", ["GET", "stock"]) => @report_stock(request.query["lot"])
       ("notices", ["PUT", "notices", id]) => {
         delay_ms = if request.text_at("kind") == "recall" { slow_ms } else { 0 }
         if not @states.has(id) { @notify(request, request.at + Duration.from_ms(delay_ms)) }
@@ -83,17 +106,32 @@ fn World.receipt(edit self, id: Str, state: Str) -> FakeResponse {
   FakeResponse { body: "\{\"state\": \"{@states.get_or_insert(id, state)}\"\}" }
 }
 
+fn World.report_stock(edit self, lot: Str) -> FakeResponse {
+  shelf = Shelf { ..(@shelves.get(lot) else Shelf {}), held_by: @held_by(lot) }
+  for sale in shelf.shipments {
+    edit most = @most_reported.get_or_insert(sale.label(lot), 0)
+    most = max(most, sale.quantity)
+  }
+
+  FakeResponse { body: json.encode(shelf) }
+}
+
 fn World.carry_out(edit self, order: PeerRequest, at: Moment) {
   lot = order.text_at("lot")
   action = order.text_at("action")
-  expect order.text_at("recall") == "R-1"
+  if @held_by(lot).is_empty() and @last_moment_sales.swap_remove(lot) is some(sale) {
+    @ship(lot, sale)
+  }
+
+  edit recall = @recalls[order.text_at("recall")]
+  was_lifted = recall.lifted.swap_remove(lot)
   if action == "hold" {
-    expect not @held.has(lot)
-    if @last_moment_sales.swap_remove(lot) is some(sale) { @ship(lot, sale) }
-    @held.add(lot)
+    expect not recall.held.has(lot) and recall.affected.has(lot)
+    recall.held.add(lot)
   } else {
-    expect action == "release" and @held.has(lot) and not @affected.has(lot)
-    _ = @held.swap_remove(lot)
+    expect action == "release" and (recall.held.has(lot) or was_lifted)
+    expect not recall.affected.has(lot)
+    _ = recall.held.swap_remove(lot)
   }
 
   @log.push(Landing { at, kind: "{action} order", line: "{action} {lot}" })
@@ -102,17 +140,22 @@ fn World.carry_out(edit self, order: PeerRequest, at: Moment) {
 fn World.notify(edit self, notice: PeerRequest, at: Moment) {
   lot = notice.text_at("lot")
   kind = notice.text_at("kind")
-  units =
-    "{notice.text_at("customer")} {notice.text_at("shipment")} {lot} {notice.int_at("quantity")}"
+  units = "{notice.text_at("customer")} {notice.text_at("shipment")} {lot}"
+  quantity = notice.int_at("quantity")
+  edit recall = @recalls[notice.text_at("recall")]
+  expect notice.text_at("reason") == recall.reason
+  expect recall.affected.has(lot) == (kind == "recall")
+
+  edit in_force = recall.notices.get_or_insert(units, [])
   if kind == "recall" {
-    expect not @recalled_units.has(units)
-    @recalled_units.add(units)
+    in_force.push(quantity)
+    expect in_force.sum() <= @most_reported[units]  // More would name some unit twice.
   } else {
-    expect kind == "release" and @recalled_units.has(units) and not @affected.has(lot)
-    _ = @recalled_units.swap_remove(units)
+    expect kind == "release"
+    in_force.remove(in_force.find(quantity) else panic("a release notice follows a recall notice"))
   }
 
-  @log.push(Landing { at, kind: "{kind} notice", line: "{kind} {units}" })
+  @log.push(Landing { at, kind: "{kind} notice", line: "{kind} {units} {quantity}" })
 }
 
 // Returns what has landed since the last call, in order. Only neighbors of the same kind are

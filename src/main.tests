@@ -41,7 +41,7 @@ const from_tube_2: List<Text> = ["CATH-2", "CATH-3", "PACK-1", "TUBE-2"]
 
 // Runs an update, and tells the fakes which lots mustn't be released from now on.
 fn run_update(options: Str, affected: [Text]) -> CommandResult {
-  Peers.affected = Set.of(affected)
+  Peers.recalls["R-1"].affected = Set.of(affected)
   run_command("update r {options}")
 }
 
@@ -93,17 +93,17 @@ test "open starts a recall, and never replaces one" {
 test "as the recall widens and narrows, only additions and releases are sent" {
   with_recall(() => {
     expect run_update("--suspect TUBE-1", from_tube_1).exit_code == 0
-    expect Peers.held == Set.of(from_tube_1)
+    expect Peers.recalls["R-1"].held == Set.of(from_tube_1)
 
     since = checkpoint()
     expect run_update("--suspect TUBE-2", from_tube_1 + from_tube_2).exit_code == 0
-    expect Peers.held == Set.of(from_tube_1 + from_tube_2)
+    expect Peers.recalls["R-1"].held == Set.of(from_tube_1 + from_tube_2)
     expect since.outgoing_calls("PUT /orders").size == 2
 
     // CATH-2 and PACK-1 have tubing of both lots in them, so they stay on hold.
     for _ in 0..2 {
       expect run_update("--clear TUBE-1", from_tube_2).exit_code == 0
-      expect Peers.held == Set.of(from_tube_2)
+      expect Peers.recalls["R-1"].held == Set.of(from_tube_2)
       expect since.outgoing_calls("PUT /orders").size == 4
     }
   })
@@ -118,7 +118,7 @@ test "a release that arrives late doesn't free stock that is suspect again" {
     set_peer("warehouse", :ok)
     expect run_update("--suspect TUBE-1", from_tube_1).exit_code == 0
     wait(1m)
-    expect Peers.held == Set.of(from_tube_1)
+    expect Peers.recalls["R-1"].held == Set.of(from_tube_1)
   })
 }
 
@@ -251,7 +251,7 @@ test "one lot's invalid stock leaves work, but doesn't keep back other lots' not
     Peers.ship("CATH-1", Sale { id: "S1", customer: "Acme", quantity: 120 })
     ran = run_update("--suspect TUBE-1", from_tube_1)
     expect ran.exit_code == 3 and ran.stderr.contains("a shipment is listed twice")
-    expect Peers.recalled_units.keys() == ["Borealis S2 PACK-1 60"]
+    expect Peers.recalls["R-1"].recalled_units() == Map.of_pairs([("Borealis S2 PACK-1", 60)])
   })
 }
 
@@ -323,7 +323,7 @@ test "a hold that was lifted at the warehouse is placed again, and what got out 
   with_recall(() => {
     expect run_update("--suspect CATH-3", ["CATH-3"]).exit_code == 0
     _ = Peers.take_log()
-    Peers.held = Set()
+    Peers.lift_hold("R-1", "CATH-3")
     Peers.last_moment_sales["CATH-3"] = Sale { id: "S9", customer: "Cedar", quantity: 5 }
 
     expect run_command("report r").exit_code == 3
@@ -382,7 +382,7 @@ test "a hold that has to be placed again lands before any release" {
   with_recall(() => {
     expect run_update("--suspect CATH-3 --suspect PACK-1", ["CATH-3", "PACK-1"]).exit_code == 0
     _ = Peers.take_log()
-    _ = Peers.held.swap_remove("CATH-3")
+    Peers.lift_hold("R-1", "CATH-3")
     expect run_update("--clear PACK-1", ["CATH-3"]).exit_code == 0
     expect Peers.take_log() == ["hold CATH-3", "release PACK-1", "release Borealis S2 PACK-1 60"]
   })
@@ -424,16 +424,14 @@ test "releases wait for the next run if their server is out, but not if it refus
 // ## Failures and races
 
 // The warehouse holds just these lots, and just their buyers believe that they have recalled units.
-fn expect_recalled(lots: [Text]) {
-  var units = Set<Text>()
+fn expect_recalled(lots: [Text], recall_id: Str = "R-1") {
+  var units = Map<Text, Int>()
   for lot in lots {
-    for sale in Peers.shelves[lot].shipments {
-      units.add("{sale.customer} {sale.id} {lot} {sale.quantity}")
-    }
+    for sale in Peers.shelves[lot].shipments { units[sale.label(lot)] = sale.quantity }
   }
 
-  expect Peers.held == Set.of(lots)
-  expect Peers.recalled_units == units
+  expect Peers.recalls[recall_id].held == Set.of(lots)
+  expect Peers.recalls[recall_id].recalled_units() == units
 }
 
 // Does what a user would do after a failure, and lets any late call arrive.
@@ -477,9 +475,46 @@ test "whatever fails while the recall widens, it can be narrowed again" {
   })
 }
 
+test "whatever fails, a lifted hold is placed again and a raised shipment gets one more notice" {
+  with_recall(() => {
+    finish("--suspect CATH-3", ["CATH-3"])
+    _ = Peers.take_log()
+    Peers.lift_hold("R-1", "CATH-3")
+    Peers.last_moment_sales["CATH-3"] = Sale { id: "S9", customer: "Cedar", quantity: 5 }
+    Peers.shelves["CATH-3"].shipments[0].quantity = 160
+
+    ran = simulate(() => run_update("", ["CATH-3"]))
+    if ran.exit_code == 0 { expect_recalled(["CATH-3"]) }
+
+    finish("", ["CATH-3"])
+    expect Peers.take_log().sorted()
+      == ["hold CATH-3", "recall Acme S1 CATH-3 80", "recall Cedar S9 CATH-3 5"]
+  })
+}
+
+test "two recalls can run at once, and each releases only its own holds and notices" {
+  with_recall(() => {
+    for name in ["lots", "assembly", "repacking"] {
+      write_file("r2/{name}.csv", read_file("r/{name}.csv") else panic("the records are there"))
+    }
+
+    expect run_command("open r2 --id R-2 --reason Leaks").exit_code == 0
+    Peers.recalls["R-1"].affected = Set.of(from_tube_1)
+    Peers.recalls["R-2"].affected = Set.of(from_tube_2)
+    commands = ["update r --suspect TUBE-1", "update r2 --suspect TUBE-2"]
+    runs = simulate(only: [], () => tasks.map(commands, command => run_command(command)))
+    expect runs.all(ran => ran.exit_code == 0)
+    expect_recalled(from_tube_1)
+
+    finish("--clear TUBE-1", [])
+    expect_recalled(from_tube_2, "R-2")
+  })
+}
+
 test "three investigators can update at once" {
   with_recall(() => {
     lots = ["TUBE-1", "TUBE-2", "TUBE-1"]
+    Peers.recalls["R-1"].affected = Set.of(from_tube_1 + from_tube_2)
     runs = simulate(only: [], () => tasks.map(lots, lot => run_command("update r --suspect {lot}")))
     expect runs.all(ran => ran.exit_code == 0)
     expect_recalled(from_tube_1 + from_tube_2)
