@@ -169,3 +169,12 @@ pub fn World.take_log(edit self) -> List<Text> {
 
   lines
 }
+
+// Looks at what has landed since the last `take_log`.
+pub fn World.have_releases_come_last(self) -> Bool {
+  @log.all(early => @log.all(late => {
+    late.at < early.at
+      or (early.kind, late.kind) is not ("release order", "hold order")
+        | ("release notice", "recall notice")
+  }))
+}

@@ -1,0 +1,106 @@
+// A plain model of a maker's records and of a recall, for drawn tests. It shares no code with the
+// program. Lots are known by their numbers.
+import ./fakes { Shelf }
+
+pub data Row { from: Int, to: Int, units: Int, is_repacking: Bool = false }
+
+// Every row goes from a lot to a later one, so there's no circle.
+pub data Factory { lot_count: Int, rows: List<Row> = [] }
+
+pub fn name_of(lot: Int) -> Text { "L{lot}" }
+fn product_of(lot: Int) -> Text { "P{lot % 3}" }
+
+pub fn Factory.made(self, lot: Int) -> Int {
+  repacked = @rows.filter(row => row.is_repacking and row.to == lot).sum(row => row.units)
+  if repacked > 0 { repacked } else { 1000 + lot }
+}
+
+pub fn Factory.passed_on(self, lot: Int) -> Int {
+  @rows.filter(row => row.from == lot).sum(row => row.units)
+}
+
+// Does nothing if some lot would then pass on more units than were made.
+pub fn Factory.try_rows(edit self, take rows: List<Row>) {
+  changed = Factory { lot_count: @lot_count, rows }
+  if every lot in 0..@lot_count { changed.passed_on(lot) <= changed.made(lot) } { self = changed }
+}
+
+pub fn Factory.files(self) -> List<(Text, Text)> {
+  var lots = "lot,product,quantity\n"
+  for lot in 0..@lot_count { lots += "{name_of(lot)},{product_of(lot)},{@made(lot)}\n" }
+
+  var assembly = "from_lot,to_lot,quantity\n", repacking = copy assembly
+  for row in @rows {
+    line = "{name_of(row.from)},{name_of(row.to)},{row.units}\n"
+    if row.is_repacking { repacking += line } else { assembly += line }
+  }
+
+  [("lots.csv", lots), ("assembly.csv", assembly), ("repacking.csv", repacking)]
+}
+
+pub fn Factory.affected_by(self, suspects: Set<Int>) -> List<Int> {
+  var affected = List<Int>()
+  for lot in 0..@lot_count {
+    if suspects.has(lot) or @rows.any(row => row.to == lot and affected.has(row.from)) {
+      affected.push(lot)
+    }
+  }
+
+  affected
+}
+
+// `traced` has the rows that the last update followed.
+pub data Inquiry {
+  id: Text,
+  suspects: Set<Int> = Set(),
+  affected: List<Int> = [],
+  traced: List<Row> = [],
+}
+
+// Returns none if the records should be refused, for having lost a step.
+pub fn Inquiry.updated(
+  self,
+  factory: Factory,
+  toggled: Set<Int>,
+  accepts_corrections: Bool,
+) -> Inquiry? {
+  suspects = @suspects.union(toggled).difference(@suspects.intersection(toggled))
+  affected = factory.affected_by(suspects)
+  for earlier in @traced {
+    is_kept = factory.rows.any(row => row.from == earlier.from and row.to == earlier.to)
+    if affected.has(earlier.from) and not is_kept and not accepts_corrections { return none }
+  }
+
+  traced = factory.rows.filter(row => affected.has(row.from))
+  Inquiry { id: @id, suspects, affected, traced }
+}
+
+// The reconciliation's rows once all of `lots` are held, with single spaces and no subtotals.
+pub fn Factory.reconciliation(self, lots: [Int], shelves: Map<Text, Shelf>) -> List<Text> {
+  var rows = List<Text>(), totals = List.filled(8, 0)
+  for lot in lots {
+    shelf = shelves[name_of(lot)]
+    shipped = shelf.shipments.sum(sale => sale.quantity - sale.returned)
+    seen = shelf.on_hand + shipped + shelf.scrapped
+    left = @made(lot) - @passed_on(lot)
+    affected = max(left, seen)
+    counts = [
+      @made(lot),
+      @passed_on(lot),
+      affected - left,
+      affected,
+      shelf.on_hand,
+      shipped,
+      shelf.scrapped,
+      affected - seen,
+    ]
+    for at, count in counts { totals[at] += count }
+    rows.push("{product_of(lot)} {name_of(lot)} {spaced(counts)}")
+  }
+
+  rows.sort()
+  if not lots.is_empty() { rows.push("Total {spaced(totals)}") }
+  rows
+}
+
+fn spaced(counts: [Int]) -> Text { counts.map(count => "{count}").join(" ") }
