@@ -21,11 +21,21 @@ pub fn create_recall(folder: Path, recall: Recall) {
 }
 
 pub fn load_recall(folder: Path) -> Recall {
+  claim if succeeds { result.ledger.counts_units_once() }
+
   saved = io.read(recall_file(folder)) catch io.Error { reason: :missing, .. } {
     fail error.other("this folder has no recall.json. Start a recall with `recall open`")
   }
 
-  json.decode_saved<Recall>(saved) catch e { fail error.other("recall.json is damaged: {e}") }
+  loaded = json.decode_saved<Recall>(saved) catch e {
+    fail error.other("recall.json is damaged: {e}")
+  }
+
+  if not loaded.ledger.is_intact() {
+    fail error.other("recall.json is damaged: its counts don't add up")
+  }
+
+  loaded
 }
 
 pub fn save_recall(folder: Path, recall: Recall) {

@@ -109,8 +109,7 @@ fn Thread.settle(edit self, news: News, outcome: Outcome) {
 }
 
 pub type Ledger { threads: Map<Subject, Thread> = Map() }
-  // No unit gets a second thread. Testing that whenever recall.json is read would be slow, so the
-  // claim is that a new ledger starts this way and that no method changes it.
+  // No thread is lost, and no unit gets a second one.
   claim every method { @continues(old self) }
 
   // Nothing that was heard is forgotten, and an open message stays as it is until it's settled.
@@ -172,6 +171,38 @@ pub fn Ledger.new() -> Ledger {
   claim result.counts_units_once()
 
   Ledger {}
+}
+
+// Checks a ledger that was read from a file. Each delivery has to start where the last one of its
+// consignment ended, and each count has to be one that could have been reached.
+pub fn Ledger.is_intact(self) -> Bool {
+  claim if result { @counts_units_once() }
+
+  var covered = Covered()
+  for subject, thread in @threads {
+    invariant @has_all_of(covered)
+    invariant every delivery: Delivery {
+      if @watches(:delivery(delivery)) and not _rest.has(:delivery(delivery)) {
+        delivery.units_before + delivery.quantity <= (covered.get(delivery.consignment()) else 0)
+          and every other: Delivery {
+            if @watches(:delivery(other))
+                and not _rest.has(:delivery(other))
+                and other != delivery {
+              not other.covers(delivery.consignment(), delivery.units_before)
+            }
+          }
+      }
+    }
+
+    if Size.of(thread.settled_count) is none { return false }
+    if subject is :delivery(delivery) {
+      edit units = covered.get_or_insert(delivery.consignment(), 0)
+      if units != delivery.units_before { return false }
+      units = units.checked_add(delivery.quantity) else return false
+    }
+  }
+
+  true
 }
 
 // From now on, each of these lots gets an order whenever its news changes.

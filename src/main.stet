@@ -53,11 +53,13 @@ claim before servers.Servers.send(_, _, message) {
   last folder.save_recall(_, saved) returned _ and saved.ledger.is_open(message)
 }
 
-// Each unit has one thread in a new recall.json, and so in every later one.
+// In any recall.json that's written, each unit has one thread, and no thread has been lost.
 claim before folder.create_recall(_, created) { created.ledger.counts_units_once() }
 
 claim before folder.save_recall(_, saved) {
-  last folder.load_recall(_) returned loaded and saved.ledger.continues(loaded.ledger)
+  last folder.load_recall(_) returned loaded
+    and saved.ledger.continues(loaded.ledger)
+    and saved.ledger.counts_units_once()
 }
 
 claim never uses files except [files.read, folder.create_recall, folder.save_recall, folder.lock]
@@ -103,11 +105,10 @@ fn update_recall(path: Path, change: Change) -> u8 {
 
   // Exit code 0 means that no work is left, and that this has been saved.
   claim if succeeds and result == 0 {
-    last folder.load_recall(_) returned loaded
-      and last tracing.affected_lots returned affected
+    last tracing.affected_lots returned affected
       and last update.update returned progress
       and last folder.save_recall(_, saved) returned _
-      and (not loaded.ledger.counts_units_once() or progress.leaves_no_work(saved, affected))
+      and progress.leaves_no_work(saved, affected)
   }
 
   apis = servers.from_settings()
@@ -126,10 +127,9 @@ fn update_recall(path: Path, change: Change) -> u8 {
 fn report_recall(path: Path) -> u8 {
   // Exit code 0 means the same here.
   claim if succeeds and result == 0 {
-    last folder.load_recall(_) returned loaded
-      and last tracing.affected_lots returned affected
+    last tracing.affected_lots returned affected
       and any update.survey(_, surveyed, _, _) returned progress {
-        not loaded.ledger.counts_units_once() or progress.leaves_no_work(surveyed, affected)
+        progress.leaves_no_work(surveyed, affected)
       }
   }
 

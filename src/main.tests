@@ -164,6 +164,26 @@ test "an update that's refused changes nothing" {
   })
 }
 
+test "a recall.json whose counts don't add up is refused" {
+  with_recall(() => {
+    expect run_update("--suspect CATH-3", ["CATH-3"]).exit_code == 0
+    Peers.shelves["CATH-3"].shipments[0].quantity = 95
+    expect run_update("", ["CATH-3"]).exit_code == 0
+
+    most = Int.max_value()
+    (intact, damaged) = each(
+      (`"units_before":80`, "\"units_before\":79"),
+      (`"units_before":80`, "\"units_before\":81"),
+      (`"units_before":80`, "\"units_before\":{most}"),
+      (`"quantity":15`, "\"quantity\":{most}"),
+      (`"settled_count":1`, "\"settled_count\":{most}"),
+    )
+    saved = read_file("r/recall.json") else panic("the recall was saved")
+    write_file("r/recall.json", saved.replace(intact, damaged))
+    expect run_command("update r") == refusal("recall.json is damaged: its counts don't add up")
+  })
+}
+
 // ## Notices
 
 test "customers hear once of each change, and not at all of units that stay recalled" {
