@@ -43,8 +43,8 @@ const exit_unfinished: u8 = 3
 // A release is only sent for a lot that the remaining suspect lots don't lead to, and a hold or a
 // recall notice only for one that they do.
 claim before servers.Servers.send(_, recall, message) {
-  last tracing.affected_lots(_, suspects) returned affected
-    and identical(suspects, recall.suspects)
+  last tracing.affected_lots returned affected
+    and was_traced_from(recall.suspects)
     and (message.news == :recalled) == affected.has(message.subject.lot())
 }
 
@@ -78,6 +78,14 @@ fn find_affected(records: Records, suspects: Set<Name>) -> Affected {
   tracing.affected_lots(records, suspects)
 }
 
+// The latest trace followed these lots through the records that this run read.
+spec fn was_traced_from(suspects: Set<Name>) -> Bool {
+  last tracing.affected_lots(followed, traced) returned _
+    and last folder.read_records returned supplied
+    and identical(followed, supplied)
+    and identical(traced, suspects)
+}
+
 fn print_trace(path: Path, lots: [Name]) -> u8 {
   records = folder.read_records(path)
   io.write_stdout(report.affected_table(records, find_affected(records, Set.of(lots))))
@@ -105,9 +113,10 @@ fn update_recall(path: Path, change: Change) -> u8 {
 
   // Exit code 0 means that no work is left, and that this has been saved.
   claim if succeeds and result == 0 {
-    last tracing.affected_lots returned affected
-      and last update.update returned progress
+    last update.update returned progress
       and last folder.save_recall(_, saved) returned _
+      and last tracing.affected_lots returned affected
+      and was_traced_from(saved.suspects)
       and progress.leaves_no_work(saved, affected)
   }
 
@@ -129,7 +138,7 @@ fn report_recall(path: Path) -> u8 {
   claim if succeeds and result == 0 {
     last tracing.affected_lots returned affected
       and any update.survey(_, surveyed, _, _) returned progress {
-        progress.leaves_no_work(surveyed, affected)
+        was_traced_from(surveyed.suspects) and progress.leaves_no_work(surveyed, affected)
       }
   }
 

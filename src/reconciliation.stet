@@ -84,6 +84,9 @@ pub fn reconcile(
 }
 
 pub fn total(tallies: [Tally]) -> Tally {
+  claim result.made == tallies.sum(tally => tally.made)
+  claim result.passed_on == tallies.sum(tally => tally.passed_on)
+  claim result.surplus == tallies.sum(tally => tally.surplus)
   claim result.held == tallies.sum(tally => tally.held)
   claim result.shipped == tallies.sum(tally => tally.shipped)
   claim result.scrapped == tallies.sum(tally => tally.scrapped)

@@ -96,7 +96,7 @@ pub fn survey(
 ) -> Progress {
   claim Servers.send never called and Servers.cancel never called
   claim never uses files
-  claim recall.id == old recall.id
+  claim identical(recall, Recall { ..old recall, ledger: recall.ledger })
   claim if (old recall.ledger).counts_units_once() { result.is_watched_by(recall.ledger, affected) }
 
   var progress = Progress {}
