@@ -150,7 +150,6 @@ fn with_lots(rows: [LotRow]) -> Records {
   var records = Records { lots: Map() }
   for at, row in rows {
     invariant has_lots(records, rows[..at])
-    invariant every _, lot in records.lots { lot.passed_on == 0 and lot.went_into.is_empty() }
 
     if records.lots.has(row.lot) { fail BadRecords.duplicate_lot(row.lot) }
     records.lots[row.lot] = Lot { product: row.product, made: row.quantity }
@@ -208,8 +207,6 @@ fn Records.check_repacked_counts(self, repackings: [Transfer]) {
     invariant every lot: Name {
       (repacked.get(lot) else 0) == units_into(lot, repackings[..at])
     }
-
-    invariant every earlier in repackings[..at] { repacked.has(earlier.to_lot) }
 
     repacked.get_or_insert(transfer.to_lot, 0) += transfer.quantity
   }

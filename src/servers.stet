@@ -87,11 +87,6 @@ pub proof fn ids_differ(ledger: Ledger, recall_a: Name, a: Message, recall_b: Na
       and ledger.watches(b.subject) {
     id_text(recall_a, a) != id_text(recall_a, b)
   }
-
-  distinct_ints_print_differently(a.number, b.number)
-  if a.subject is :delivery(units_a) and b.subject is :delivery(units_b) {
-    distinct_ints_print_differently(units_a.units_before, units_b.units_before)
-  }
 }
 
 type Action = hold | release

@@ -154,14 +154,6 @@ spec fn is_recalled(ledger: Ledger, consignment: Consignment, unit: Int) -> Bool
 pub fn Progress.is_finished(self, recall: Recall, affected: Affected) -> Bool {
   claim if result and @is_watched_by(recall.ledger, affected) { @leaves_no_work(recall, affected) }
 
-  prove every delivery: Delivery {
-    if recall.ledger.is_all_settled(affected)
-        and recall.ledger.watches(:delivery(delivery))
-        and affected.has(delivery.lot) {
-      recall.ledger.is_settled(:delivery(delivery), :recalled)
-    }
-  }
-
   prove every consignment: Consignment {
     every unit: Int {
       if recall.ledger.is_all_settled(affected)
