@@ -66,15 +66,22 @@ A hold is in force by the time that it's confirmed, and a lot doesn't ship while
 ## What's proved, and what isn't
 
 Proved:
+- The records have just the lots, links and quantities that are in the CSV rows, and the units repacked into a lot add up to its quantity. Turning the files' text into rows is only tested.
 - The trace finds every lot that a suspect lot leads to, and no other. A change of suspects drops only the lots that it clears by name.
+- An update saves every step that it traced. Without `--accept-corrections`, it sends and saves nothing if the records have lost a remembered step from a lot that's still affected. A row that's missing before any update has traced it can't be noticed.
 - A release is sent, to the warehouse or to a customer, only for a lot that the trace of the remaining suspect lots didn't find. A hold or a recall notice is sent only for one that it did.
+- An update never sends a hold after a release, or a recall notice after a release notice. The order in which they land is only tested.
+- The notices that are drawn up for a shipment cover each of its units exactly once, however its quantity is corrected, and each comes from a shipment in the warehouse's answer.
+- In recall.json, no lot and no shipped unit gets the same news twice running, and none is dropped. A new message is made only when the news has changed, and is saved before it's sent.
+- Different messages of a recall, and messages of recalls with different ids, get different ids, unless SHA-256 has a collision.
+- `update` and `report` exit with 0 only if each affected lot's hold is confirmed, the answer about its stock shows that hold, each shipped unit in that answer has a confirmed recall notice, and no other lot has a hold or a recall notice that's in force or unconfirmed. An update has saved all of that by then. "Confirmed" means marked so in recall.json. Matching each server's answer to the message or the lot that it's about is only tested.
 - The reconciliation counts each affected lot once. Its held, shipped and scrapped units are the warehouse's figures, and with those unaccounted for, they add up to its affected units. None of the four is negative.
-- In recall.json, no lot and no customer's units get the same news twice running. A new message is made only when the news has changed, and is saved before it's sent.
 - `report`'s survey of the stock sends no order or notice, and saves nothing.
 
 Only tested:
-- Reading the CSV files, forming the HTTP calls and their ids, and printing.
-- That every affected lot gets its hold, and every shipment its notice, even one that leaves just before the hold.
+- Forming the HTTP calls, reading their answers, printing, and that recall.json reads back as it was saved.
+- That valid records are accepted, that records with a circle or a repeated lot are refused, and that an update does reach exit code 0 when the servers are well.
 - That no customer hears the same news twice and the next run finishes the work, through kills, power cuts, lost or late calls and runs at the same time. This relies on the servers' promises above.
+- That the servers end up agreeing with a plain model, in drawn investigations of two recalls and up to 20 lots. Between updates, units ship or come back, shipments are corrected, holds are lifted, rows are added or lost, and the servers fail.
 
-Checked on every run: the records agree with each other, and the warehouse shows a hold on each affected lot.
+Checked on every run: the records agree with each other, recall.json covers no shipped unit twice, and the warehouse shows a hold on each affected lot.
