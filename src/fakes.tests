@@ -41,6 +41,9 @@ pub shared type World {
   pub recalls: Map<Text, Standing> =
     Map.of_pairs([("R-1", Standing { reason: "Cracks" }), ("R-2", Standing { reason: "Leaks" })]),
   pub most_reported: Map<Text, Int> = Map(),  // The highest quantity given for each sale's label.
+  // Every call about one of these gets that response, and does nothing. A key is "order LOT",
+  // "stock LOT" or "notice CUSTOMER".
+  pub stuck: Map<Text, FakeResponse> = Map(),
   log: List<Landing> = [],
   states: Map<Text, Text> = Map(),
 }
@@ -82,6 +85,7 @@ pub fn World.ship(edit self, lot: Str, sale: Sale) {
 pub World is Peers {
   fn respond(edit self, request: PeerRequest) -> FakeResponse {
     expect request.header("authorization") == "Bearer {request.peer}-token"
+    if topic_of(request) is some(topic) and @stuck.get(topic) is some(response) { return response }
     match (request.peer, request.route) {
       ("warehouse", ["PUT", "orders", id]) => {
         delay_ms = if request.text_at("action") == "hold" { slow_ms } else { 0 }
@@ -98,6 +102,15 @@ pub World is Peers {
       ("notices", ["DELETE", "notices", id]) => @receipt(id, "canceled")
       else => FakeResponse { status: 404 }
     }
+  }
+}
+
+fn topic_of(request: PeerRequest) -> Text? {
+  match request.route {
+    ["PUT", "orders", _] => "order {request.text_at("lot")}"
+    ["GET", "stock"] => "stock {request.query["lot"]}"
+    ["PUT", "notices", _] => "notice {request.text_at("customer")}"
+    else => none
   }
 }
 

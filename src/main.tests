@@ -1,8 +1,8 @@
 // These tests run the real main on a simulated machine, with the demo's records in the folder r.
 import tasks
 import server/scenarios {
-  CommandResult, Behavior, Peers, checkpoint, peer_address, read_file, remove_file, run_command,
-  set_peer, set_peer_behavior, wait, write_file,
+  CommandResult, Behavior, FakeResponse, Peers, checkpoint, peer_address, read_file, remove_file,
+  run_command, set_peer, set_peer_behavior, wait, write_file,
 }
 import ./factory { Factory, Inquiry, Row, name_of }
 import ./fakes { Sale, World }
@@ -610,6 +610,18 @@ test "a large recall stops calling a server that is out, and finishes later" {
 
     set_peer("notices", :ok)
     finish("", ["CATH-3"])
+  })
+}
+
+test "a customer who can't be reached doesn't keep back another's notice" {
+  with_recall(() => {
+    for number in 0..15 {
+      Peers.ship("CATH-1", Sale { id: "T{number}", customer: "Acme", quantity: 1 })
+    }
+
+    Peers.stuck["notice Acme"] = FakeResponse { status: 502 }
+    expect run_update("--suspect TUBE-1", from_tube_1).exit_code == 3
+    expect Peers.recalls["R-1"].recalled_units() == Map.of_pairs([("Borealis S2 PACK-1", 60)])
   })
 }
 
