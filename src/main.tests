@@ -821,3 +821,77 @@ test "two recalls keep every rule while the stock and the records change" (
 const last_turns: List<Turn> = [false, true].map(is_second_recall => {
   Turn { events: [], is_second_recall, toggled: [], accepts_corrections: true, outage: none }
 })
+
+// ## Calls that always fail
+
+type Topic = order | stock | notice
+
+table Fault   | status: Int | delay_ms: Int {
+  refused     | 422         | 0
+  throttled   | 429         | 0
+  broken      | 500         | 0
+  unreachable | 502         | 0
+  dropped     | 0           | 0
+  hung        | 504         | 20_000
+}
+
+// The calls about a run of neighboring lots fail, or those about their buyers.
+data Jam { topic: Topic, first: Pick, count: Units, fault: Fault }
+type Jams = List<Jam> where it.size <= 3
+
+test "calls that always fail keep back only their own work" (
+  cleared_count: LotCount,
+  suspect_count: LotCount,
+  jams: Jams,
+) {
+  set_time_limit(120s)
+  with_records(() => {
+    maker = Factory { lot_count: cleared_count + suspect_count }
+    for (name, text) in maker.files() { write_file("r/{name}", text) }
+
+    // Each lot has one buyer, who is named after it.
+    lots = List.filled_by(maker.lot_count, lot => name_of(lot))
+    for at, lot in lots {
+      Peers.shelves[lot] = fakes.Shelf { on_hand: 990 }
+      Peers.ship(lot, Sale { id: "S1", customer: lot, quantity: at + 1 })
+    }
+
+    (suspects, cleared) = (lots[..suspect_count], lots[suspect_count..])
+    expect run_command("open r --id R-1 --reason Cracks").exit_code == 0
+    finish("--suspect {cleared.join(" --suspect ")}", cleared)
+
+    for jam in jams {
+      for lot in lots[jam.first % lots.size..].first_items(jam.count) {
+        Peers.stuck["{jam.topic.name} {lot}"] = FakeResponse {
+          status: jam.fault.status,
+          delay_ms: jam.fault.delay_ms,
+        }
+      }
+    }
+
+    options = "--suspect {suspects.join(" --suspect ")} --clear {cleared.join(" --clear ")}"
+    ran = run_update(options, suspects)
+    standing = copy Peers.recalls["R-1"]
+    recalled = standing.recalled_units()
+    var is_finished = true
+    for lot in lots {
+      is_suspect = suspects.has(lot)
+      can_order = not Peers.stuck.has("order {lot}")
+      is_buyer_known = not (is_suspect and Peers.stuck.has("stock {lot}"))
+      can_notify = is_buyer_known and not Peers.stuck.has("notice {lot}")
+      expect (standing.held.has(lot) == is_suspect) == can_order
+      expect (recalled.has("{lot} S1 {lot}") == is_suspect) == can_notify
+
+      // Each failure is put down to its own lot.
+      expect ran.stderr.contains("lot {lot} isn't confirmed") == (not can_order)
+      expect ran.stderr.contains("the stock of lot {lot}:") == (not is_buyer_known)
+      expect ran.stderr.contains("notice to {lot} ") == (is_buyer_known and not can_notify)
+      if not (can_order and can_notify) { is_finished = false }
+    }
+
+    expect ran.exit_code == if is_finished { 0 } else { 3 }
+
+    Peers.stuck.clear()
+    finish("", suspects)
+  })
+}
