@@ -29,6 +29,6 @@
 - Returned units aren't counted as shipped, but a notice gives the whole quantity that was shipped.
 - There's one notice for each lot in each shipment. If the warehouse raises a shipment's quantity, only the extra units get another. If it lowers it, the first notice stands.
 - Holds are sent before releases, and recall notices before release notices. No release is sent until each of those has been answered or has used up its tries (question 5).
-- Calls go 16 at a time, and each is tried up to four times. If a whole batch finds its server out, the rest of that step waits for the next run. If they were holds or recall notices, so do that server's releases.
+- Calls go 16 at a time, and each is tried up to four times. If a whole batch gets no answer, or a 401, 429, 502, 503 or 504, one more call is made, about no real lot or message. Only if that fails in such a way too is the server out, and then the rest of that step waits for the next run. If they were holds or recall notices, so do that server's releases.
 - recall.json is refused as damaged if its notices for a shipment overlap or leave a gap, or if it has a count that couldn't have been reached.
 - Runs in the same folder wait for each other.

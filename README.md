@@ -58,6 +58,8 @@ Calls have a bearer token, and bodies are JSON.
 
 The first call about an ID decides it for good: a PUT is acted on, and a DELETE means that no PUT ever will be. Every call about that ID is answered with a 2xx and `{"state": "delivered"}` or `{"state": "canceled"}`.
 
+To learn whether a server is out, or just can't deal with some lots or customers, the program may DELETE the ID that's 64 zeros, or ask for the stock of `no-such-lot`.
+
 A hold is in force by the time that it's confirmed, and a lot doesn't ship while any recall holds it. A release lifts only its own recall's hold. The answer about stock is up to date, has zeros and empty lists for a lot that the warehouse never had, and looks like this:
 
     {"on_hand": 165, "scrapped": 5, "held_by": ["R-1"],

@@ -68,6 +68,7 @@ claim never uses network except [
   servers.Servers.send,
   servers.Servers.cancel,
   servers.Servers.stock_of,
+  servers.Servers.is_out_for_messages,
 ]
 
 fn find_affected(records: Records, suspects: Set<Name>) -> Affected {

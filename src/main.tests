@@ -613,6 +613,22 @@ test "a large recall stops calling a server that is out, and finishes later" {
   })
 }
 
+test "a warehouse that hangs is given up on after one batch of each kind of call" {
+  with_records(() => {
+    for (name, text) in Factory { lot_count: 17 }.files() { write_file("r/{name}", text) }
+    lots = List.filled_by(17, lot => name_of(lot))
+    expect run_command("open r --id R-1 --reason Cracks").exit_code == 0
+
+    set_peer("warehouse", :stall)
+    since = checkpoint()
+    expect run_update("--suspect {lots.join(" --suspect ")}", lots).exit_code == 3
+    for kind in ["PUT /orders", "GET /stock"] {
+      expect since.outgoing_calls(kind).any(call => call.contains("L15"))
+      expect not since.outgoing_calls(kind).any(call => call.contains("L16"))
+    }
+  })
+}
+
 test "a customer who can't be reached doesn't keep back another's notice" {
   with_recall(() => {
     for number in 0..15 {

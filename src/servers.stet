@@ -3,7 +3,7 @@ import codec
 import json { Json }
 import sha256
 import web
-import ./ledger { Ledger, Message, Outcome }
+import ./ledger { Audience, Ledger, Message, Outcome }
 import ./recall { Recall }
 import ./records { Name }
 import ./stock { Stock }
@@ -23,19 +23,19 @@ fn with_retries(api: web.Client) -> web.Client {
   web.Client { ..api, retry }
 }
 
-// A call with no usable answer, which may still take effect. `is_outage` means that the fault is
-// with the whole server, and not with this call.
-pub data Trouble { reason: Text, is_outage: Bool }
+// A call with no usable answer, which may still take effect. `may_be_outage` means that a server
+// that's out would fail in this way. So might a working one, for just one lot or customer.
+pub data Trouble { reason: Text, may_be_outage: Bool }
 
 fn answer_of<T: Json + Owned>(sent: web.SendResult) -> T {
-  :response(response) = sent else fail Trouble { reason: sent.describe(), is_outage: true }
+  :response(response) = sent else fail Trouble { reason: sent.describe(), may_be_outage: true }
   if response.status is not 200..=299 {
-    is_outage = response.status is 401 | 429 | 502..=504
-    fail Trouble { reason: "the server answered {response.status}", is_outage }
+    may_be_outage = response.status is 401 | 429 | 502..=504
+    fail Trouble { reason: "the server answered {response.status}", may_be_outage }
   }
 
   json.decode<T>(response.body) catch e {
-    fail Trouble { reason: "the server's answer is invalid: {e}", is_outage: false }
+    fail Trouble { reason: "the server's answer is invalid: {e}", may_be_outage: false }
   }
 }
 
@@ -140,8 +140,11 @@ pub fn Servers.cancel(self, recall_id: Name, message: Message) -> Outcome {
 }
 
 fn Servers.call_about(self, recall_id: Name, message: Message, call: web.Request) -> Outcome {
-  id = id_of(recall_id, message)
-  sent = match message.subject.audience() {
+  @call_with_id(message.subject.audience(), id_of(recall_id, message), call)
+}
+
+fn Servers.call_with_id(self, audience: Audience, id: Str, call: web.Request) -> Outcome {
+  sent = match audience {
     :warehouse => @warehouse.send("/orders/{id}", call)
     :customers => @notices.send("/notices/{id}", call)
   }
@@ -155,4 +158,23 @@ const max_stock_bytes = 64 << 20
 
 pub fn Servers.stock_of(self, lot: Name) -> Stock {
   answer_of<Stock>(@warehouse.send("/stock?lot={lot}", web.Request { max_body: max_stock_bytes }))
+}
+
+// A call about these changes nothing, and no one lot or customer can be to blame if it fails.
+const unused_id: Text = "0".repeat(64)
+const unused_lot: Name = "no-such-lot"
+
+pub fn Servers.is_out_for_messages(self, audience: Audience) -> Bool {
+  claim before web.Client.send(_, _, call) { call.method == "DELETE" }
+
+  _ = @call_with_id(audience, unused_id, web.Request { method: "DELETE" }) catch trouble {
+    return trouble.may_be_outage
+  }
+
+  false
+}
+
+pub fn Servers.is_out_for_stock(self) -> Bool {
+  _ = @stock_of(unused_lot) catch trouble { return trouble.may_be_outage }
+  false
 }

@@ -21,7 +21,7 @@ pub data Progress {
   delivered: List<Message> = [],
   stocks: Map<Name, Stock> = Map(),
   problems: List<Text> = [],
-  outages: Set<Audience> = Set(),  // Those whose server was out for a whole batch of messages.
+  outages: Set<Audience> = Set(),  // Those whose server was found to be out.
 }
 
 pub fn update(
@@ -95,6 +95,7 @@ pub fn survey(
   affected: Affected,
 ) -> Progress {
   claim Servers.send never called and Servers.cancel never called
+  claim never uses network except [Servers.stock_of]
   claim never uses files
   claim identical(recall, Recall { ..old recall, ledger: recall.ledger })
   claim if (old recall.ledger).counts_units_once() { result.is_watched_by(recall.ledger, affected) }
@@ -107,7 +108,8 @@ pub fn survey(
 }
 
 fn Progress.read_stocks(edit self, servers: Servers, lots: [Name]) {
-  for at, reply in call_each(lots, lot => servers.stock_of(lot)).replies {
+  calls = call_each(lots, lot => servers.stock_of(lot), () => servers.is_out_for_stock())
+  for at, reply in calls.replies {
     match reply {
       :answered(stock) => @stocks[lots[at]] = stock
       :failed(trouble) => @problems.push("can't read the stock of lot {lots[at]}: {trouble.reason}")
@@ -216,7 +218,11 @@ fn Progress.exchange(
   // If this run is killed, the next one has to know what may have been sent.
   folder.save_recall(path, recall)
 
-  calls = call_each(messages, message => send_or_cancel(servers, recall, affected, message))
+  calls = call_each(
+    messages,
+    message => send_or_cancel(servers, recall, affected, message),
+    () => servers.is_out_for_messages(stage.audience),
+  )
   if calls.met_outage { @outages.add(stage.audience) }
   for at, reply in calls.replies {
     message = messages[at]
@@ -247,20 +253,22 @@ fn send_or_cancel(
 type Reply<T> = answered(T) | failed(Trouble)
 data Calls<T> { replies: List<Reply<T>>, met_outage: Bool }
 
-// Returns the replies in order. It leaves the remaining items untried if a whole batch meets an
-// outage, since waiting for each of thousands to time out would take hours.
+// Returns the replies in order. It leaves the remaining items untried if the server is out, since
+// waiting for each of thousands to time out would take hours. A batch that fails isn't enough to
+// show that: the same items may fail in every run, and would keep back the rest for good.
 fn call_each<Item, T: Owned>(
   items: [Item],
   call: concurrent fn(Item) -> T fails Trouble,
+  is_server_out: fn() -> Bool,
 ) -> Calls<T> {
   var replies = List<Reply<T>>()
   while replies.size < items.size {
     batch = items[replies.size..].first_items(calls_at_once)
     latest =
       tasks.map(batch, item => Reply<T>.answered(call(item)) catch trouble { :failed(trouble) })
-    is_outage = latest.all(reply => reply is :failed(trouble) and trouble.is_outage)
+    may_be_outage = latest.all(reply => reply is :failed(trouble) and trouble.may_be_outage)
     replies.append(latest)
-    if is_outage { return Calls { replies, met_outage: true } }
+    if may_be_outage and is_server_out() { return Calls { replies, met_outage: true } }
   }
 
   Calls { replies, met_outage: false }
