@@ -385,6 +385,18 @@ test "rows that vanish from the records release nothing until that's accepted" {
   })
 }
 
+test "a row that vanishes before its lot is suspect doesn't free what that lot went into" {
+  with_recall(() => {
+    expect run_update("--suspect TUBE-1", from_tube_1).exit_code == 0
+    write_file("r/assembly.csv", assembly_csv.replace("TUBE-2,CATH-2,200\n", ""))
+    if each(false, true) { expect run_update("", from_tube_1).exit_code == 0 }
+
+    ran = run_update(to_tube_2, from_tube_2)
+    expect ran.exit_code == 1 and ran.stderr.contains("lot TUBE-2 went into CATH-2")
+    expect_recalled(from_tube_1)
+  })
+}
+
 test "an export that's cut short at any byte releases nothing" (at: Size, is_assembly: Bool) {
   with_recall(() => {
     expect run_update("--suspect TUBE-1 --suspect TUBE-2", from_tube_1 + from_tube_2).exit_code == 0
