@@ -49,12 +49,12 @@ pub fn Factory.affected_by(self, suspects: Set<Int>) -> List<Int> {
   affected
 }
 
-// `traced` has the rows that the last update followed.
+// `seen` has every row that an update has read, apart from those whose loss the user has accepted.
 pub data Inquiry {
   id: Text,
   suspects: Set<Int> = Set(),
   affected: List<Int> = [],
-  traced: List<Row> = [],
+  seen: List<Row> = [],
 }
 
 // Returns none if the records should be refused, for having lost a step.
@@ -66,13 +66,17 @@ pub fn Inquiry.updated(
 ) -> Inquiry? {
   suspects = @suspects.union(toggled).difference(@suspects.intersection(toggled))
   affected = factory.affected_by(suspects)
-  for earlier in @traced {
-    is_kept = factory.rows.any(row => row.from == earlier.from and row.to == earlier.to)
-    if affected.has(earlier.from) and not is_kept and not accepts_corrections { return none }
+  var seen = copy factory.rows
+  for earlier in @seen {
+    if factory.rows.any(row => row.from == earlier.from and row.to == earlier.to) { continue }
+    if not affected.has(earlier.from) {
+      seen.push(earlier)
+    } else if not accepts_corrections {
+      return none
+    }
   }
 
-  traced = factory.rows.filter(row => affected.has(row.from))
-  Inquiry { id: @id, suspects, affected, traced }
+  Inquiry { id: @id, suspects, affected, seen }
 }
 
 // The reconciliation's rows once all of `lots` are held, with single spaces and no subtotals.

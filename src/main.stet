@@ -5,7 +5,7 @@ import error
 import io
 import system
 import ./folder
-import ./recall { Reason, Recall, are_links_of }
+import ./recall { Reason, Recall }
 import ./reconciliation
 import ./records { Name, Records }
 import ./report
@@ -107,9 +107,9 @@ fn update_recall(path: Path, change: Change) -> u8 {
       and (change.accept_corrections or loaded.has_lost_no_link(records, affected))
   }
 
-  // The update is given its own steps to save, for the next run to check.
+  // The update is given every known step to save, for later runs to check.
   claim before update.update(_, _, to_save, records, affected) {
-    are_links_of(to_save.traced_links, records, affected)
+    last folder.load_recall(_) returned loaded and to_save.knows_links(loaded, records, affected)
   }
 
   // Exit code 0 means that no work is left, and that this has been saved.

@@ -100,6 +100,20 @@ pub fn Recall.remember_links(edit self, records: Records, affected: Affected) {
   }
 }
 
+// It knows each step in the records, and each one that they have lost without the user being asked.
+pub spec fn Recall.knows_links(
+  self,
+  earlier: Recall,
+  records: Records,
+  affected: Affected,
+) -> Bool {
+  every link: Link {
+    @traced_links.has(link)
+      == (tracing.went_into(records, link.source, link.target)
+        or (earlier.traced_links.has(link) and not affected.has(link.source)))
+  }
+}
+
 // `links` has every step in the records that starts at an affected lot, and no other.
 pub spec fn are_links_of(links: [Link], records: Records, affected: Affected) -> Bool {
   every link: Link {
