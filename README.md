@@ -43,7 +43,7 @@ Each recall has a folder, in which you supply three CSV files, each with a heade
 | assembly.csv | `from_lot,to_lot,quantity` | that this many units of one lot were built into another |
 | repacking.csv | `from_lot,to_lot,quantity` | that this many units moved to another lot. They have to add up to that lot's quantity |
 
-The program keeps recall.json there, with what everyone has been told. Don't delete it, edit it or put back an older copy.
+The program keeps recall.json there, with what everyone has been told and the steps that the records have had. Don't delete it, edit it or put back an older copy.
 
 ## The servers
 
@@ -70,7 +70,7 @@ A hold is in force by the time that it's confirmed, and a lot doesn't ship while
 Proved:
 - The records have just the lots, links and quantities that are in the CSV rows, and the units repacked into a lot add up to its quantity. Turning the files' text into rows is only tested.
 - The trace finds every lot that a suspect lot leads to, and no other. A change of suspects drops only the lots that it clears by name.
-- An update saves every step that it traced. Without `--accept-corrections`, it sends and saves nothing if the records have lost a remembered step from a lot that's still affected. A row that's missing before any update has traced it can't be noticed.
+- An update remembers every step in the records, affected or not, and forgets one only when its loss is accepted. Without `--accept-corrections`, it sends and saves nothing if the records have lost a remembered step from a lot that's now affected. It can't notice the loss of a row that no update has saved.
 - A release is sent, to the warehouse or to a customer, only for a lot that the trace of the remaining suspect lots didn't find. A hold or a recall notice is sent only for one that it did.
 - An update never sends a hold after a release, or a recall notice after a release notice. The order in which they land is only tested.
 - The notices that are drawn up for a shipment cover each of its units exactly once, however its quantity is corrected, and each comes from a shipment in the warehouse's answer.

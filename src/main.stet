@@ -30,7 +30,7 @@ data Opening {
 data Change {
   suspect: List<Name>,       // a lot that is now suspect
   clear: List<Name>,         // a lot that is no longer suspect
-  accept_corrections: Bool,  // go on even if the records have lost a step that was traced before
+  accept_corrections: Bool,  // go on even if the records have lost a step that they had before
 }
 
 Command is cli.Cli

@@ -8,21 +8,28 @@ pub type Reason = Text where not it.is_blank(), "can't be blank"
 
 pub data Link { source: Name, target: Name }
 
-// `ever_suspected` tells a command that's run again from one with a mistyped lot. `traced_links`
-// has each step in the records that the last update followed.
+fn Link.is_in(self, records: Records) -> Bool {
+  records.lots.get(@source) is some(lot) and lot.went_into.has(@target)
+}
+
+// `ever_suspected` tells a command that's run again from one with a mistyped lot. `known_links`
+// has each step that an update has read in the records, unless its loss has been accepted.
 pub data Recall {
   id: Name,
   reason: Reason,
   suspects: Set<Name>,
   ever_suspected: Set<Name>,
-  traced_links: List<Link>,
+  known_links: List<Link>,
   ledger: Ledger,
 }
 
-pub Recall is Json { is_saved = true }
+pub Recall is Json {
+  is_saved = true
+  known_links as "traced_links"
+}
 
 pub fn Recall.new(id: Name, reason: Reason) -> Recall {
-  Recall { id, reason, suspects: Set(), ever_suspected: Set(), traced_links: [], ledger: Ledger() }
+  Recall { id, reason, suspects: Set(), ever_suspected: Set(), known_links: [], ledger: Ledger() }
 }
 
 pub type Refusal = suspected_and_cleared(Name) | never_suspected(Name) | link_lost(Link)
@@ -57,7 +64,7 @@ pub fn Recall.change_suspects(edit self, suspected: [Name], cleared: [Name]) {
 }
 
 pub spec fn Recall.has_lost_no_link(self, records: Records, affected: Affected) -> Bool {
-  every link in @traced_links {
+  every link in @known_links {
     if affected.has(link.source) { tracing.went_into(records, link.source, link.target) }
   }
 }
@@ -66,36 +73,34 @@ pub spec fn Recall.has_lost_no_link(self, records: Records, affected: Affected) 
 pub fn Recall.check_no_link_lost(self, records: Records, affected: Affected) {
   claim succeeds == @has_lost_no_link(records, affected)
 
-  for link in @traced_links {
-    if affected.has(link.source) and not records.lots[link.source].went_into.has(link.target) {
-      fail Refusal.link_lost(link)
-    }
+  for link in @known_links {
+    if affected.has(link.source) and not link.is_in(records) { fail Refusal.link_lost(link) }
   }
 }
 
+// Steps from unaffected lots are remembered too, since any lot may be the next suspect.
 pub fn Recall.remember_links(edit self, records: Records, affected: Affected) {
-  claim are_links_of(@traced_links, records, affected)
-  claim identical(self, Recall { ..old self, traced_links: @traced_links })
+  claim @knows_links(old self, records, affected)
+  claim identical(self, Recall { ..old self, known_links: @known_links })
 
-  @traced_links.clear()
-  for source, _ in affected {
+  @known_links.retain(link => not link.is_in(records) and not affected.has(link.source))
+  spec lost = @known_links
+  for source, lot in records.lots {
     invariant every link: Link {
-      @traced_links.has(link)
-        == (affected.has(link.source)
-          and not _rest.has(link.source)
-          and tracing.went_into(records, link.source, link.target))
+      @known_links.has(link)
+        == (lost.has(link) or (not _rest.has(link.source) and link.is_in(records)))
     }
 
-    spec earlier = @traced_links
-    targets = records.lots[source].went_into
+    spec earlier = @known_links
+    targets = lot.went_into
     for target in targets {
       invariant every link: Link {
-        @traced_links.has(link)
+        @known_links.has(link)
           == (earlier.has(link)
             or (link.source == source and targets.has(link.target) and not _rest.has(link.target)))
       }
 
-      @traced_links.push(Link { source, target })
+      @known_links.push(Link { source, target })
     }
   }
 }
@@ -108,43 +113,32 @@ pub spec fn Recall.knows_links(
   affected: Affected,
 ) -> Bool {
   every link: Link {
-    @traced_links.has(link)
+    @known_links.has(link)
       == (tracing.went_into(records, link.source, link.target)
-        or (earlier.traced_links.has(link) and not affected.has(link.source)))
+        or (earlier.known_links.has(link) and not affected.has(link.source)))
   }
 }
 
-// `links` has every step in the records that starts at an affected lot, and no other.
-pub spec fn are_links_of(links: [Link], records: Records, affected: Affected) -> Bool {
-  every link: Link {
-    links.has(link)
-      == (affected.has(link.source) and tracing.went_into(records, link.source, link.target))
-  }
-}
-
-// Take any chain of lots that the last update traced, from a lot that's still suspect. However the
-// records have changed since, either they're refused or the lot at its end is still affected.
+// Take any chain of known steps from a suspect lot. However the records have changed since those
+// were read, either they're refused or the lot at its end is affected.
 pub proof fn lost_rows_free_nothing(
   recall: Recall,
-  old_records: Records,
-  old_affected: Affected,
   records: Records,
   affected: Affected,
   chain: [Name],
 ) {
-  // This is what `affected_lots`, `remember_links` and `check_no_link_lost` claim.
-  require every lot, _ in old_affected { tracing.is_followed(old_records, old_affected, lot) }
+  // This is what `affected_lots` and `check_no_link_lost` claim.
   require every lot, _ in affected { tracing.is_followed(records, affected, lot) }
-  require are_links_of(recall.traced_links, old_records, old_affected)
   require recall.has_lost_no_link(records, affected)
 
-  require chain.size > 0 and old_affected.has(chain[0]) and affected.has(chain[0])
-  require every at in 1..chain.size { tracing.went_into(old_records, chain[at - 1], chain[at]) }
-  claim old_affected.has(chain[chain.size - 1]) and affected.has(chain[chain.size - 1])
+  require chain.size > 0 and affected.has(chain[0])
+  require every at in 1..chain.size {
+    recall.known_links.has(Link { source: chain[at - 1], target: chain[at] })
+  }
+
+  claim affected.has(chain[chain.size - 1])
 
   if chain.size > 1 {
-    last = chain.size - 1
-    lost_rows_free_nothing(recall, old_records, old_affected, records, affected, chain[..last])
-    prove recall.traced_links.has(Link { source: chain[last - 1], target: chain[last] })
+    lost_rows_free_nothing(recall, records, affected, chain[..chain.size - 1])
   }
 }
