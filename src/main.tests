@@ -376,6 +376,7 @@ test "rows that vanish from the records release nothing until that's accepted" {
       ran = run_command(command)
       expect ran.exit_code == 1
         and ran.stderr.contains("no longer say that lot CATH-1 went into PACK-1")
+      expect ran.stderr.contains("no longer say that lot CATH-2 went into PACK-1")
     }
 
     expect Peers.take_log().is_empty()
