@@ -57,25 +57,28 @@ pub data Inquiry {
   seen: List<Row> = [],
 }
 
-// Returns none if the records should be refused, for having lost a step.
+// The records should be refused, for having lost the steps between these pairs of lots.
+pub data Lost { steps: Set<(Int, Int)> }
+
 pub fn Inquiry.updated(
   self,
   factory: Factory,
   toggled: Set<Int>,
   accepts_corrections: Bool,
-) -> Inquiry? {
+) -> Inquiry {
   suspects = @suspects.union(toggled).difference(@suspects.intersection(toggled))
   affected = factory.affected_by(suspects)
-  var seen = copy factory.rows
+  var seen = copy factory.rows, steps = Set<(Int, Int)>()
   for earlier in @seen {
     if factory.rows.any(row => row.from == earlier.from and row.to == earlier.to) { continue }
     if not affected.has(earlier.from) {
       seen.push(earlier)
     } else if not accepts_corrections {
-      return none
+      steps.add((earlier.from, earlier.to))
     }
   }
 
+  if not steps.is_empty() { fail Lost { steps } }
   Inquiry { id: @id, suspects, affected, seen }
 }
 

@@ -668,6 +668,7 @@ type Event =
   | lift_hold(Pick)
   | add_row(from: Pick, to: Pick, Units, is_repacking: Bool)
   | lose_row(Pick)
+  | cut_rows(kept: Pick)
 
 type Events = List<Event> where it.size <= 6
 type Toggles = List<Pick> where it.size <= 2
@@ -732,6 +733,7 @@ fn apply(event: Event, edit maker: Factory) {
     :lose_row(at) => if pick(maker.rows, at) is some(lost) {
       maker.try_rows(maker.rows.filter(row => row != lost))
     }
+    :cut_rows(kept) => maker.try_rows(copy maker.rows.first_items(kept))
   }
 }
 
@@ -765,6 +767,14 @@ fn expect_finished(ran: CommandResult, maker: Factory, inquiry: Inquiry) {
     == maker.reconciliation(inquiry.affected, Peers.shelves)
 }
 
+// The user is shown just the losses that --accept-corrections would accept, each once.
+fn expect_refused(ran: CommandResult, lost: factory.Lost) {
+  expect ran.exit_code == 1 and ran.stderr.count("the records no longer say") == lost.steps.size
+  for (from, to) in lost.steps {
+    expect ran.stderr.contains("no longer say that lot {name_of(from)} went into {name_of(to)}")
+  }
+}
+
 fn take_turn(turn: Turn, maker: Factory, edit inquiry: Inquiry) {
   toggled = Set.of(turn.toggled.map(at => at % maker.lot_count))
   var command = "update {inquiry.id}"
@@ -780,9 +790,8 @@ fn take_turn(turn: Turn, maker: Factory, edit inquiry: Inquiry) {
   _ = Peers.take_log()
 
   since = checkpoint()
-  updated = inquiry.updated(maker, toggled, turn.accepts_corrections) else {
-    ran = run_command(command)
-    expect ran.exit_code == 1 and ran.stderr.contains("the records no longer say")
+  updated = inquiry.updated(maker, toggled, turn.accepts_corrections) catch lost {
+    expect_refused(run_command(command), lost)
     expect since.outgoing_calls("").is_empty()
     return
   }
@@ -806,8 +815,8 @@ fn check_report(maker: Factory, inquiry: Inquiry) {
   ran = run_command("report {inquiry.id}")
   expect since.outgoing_calls("").size == since.outgoing_calls("GET").size
 
-  current = inquiry.updated(maker, Set(), accepts_corrections: false) else {
-    expect ran.exit_code == 1
+  current = inquiry.updated(maker, Set(), accepts_corrections: false) catch lost {
+    expect_refused(ran, lost)
     return
   }
 
