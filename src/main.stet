@@ -5,7 +5,7 @@ import error
 import io
 import system
 import ./folder
-import ./recall { Reason, Recall }
+import ./recall { Reason, Recall, Refusal }
 import ./reconciliation
 import ./records { Name, Records }
 import ./report
@@ -189,6 +189,16 @@ fn main() -> u8 {
 
   // The commands report failed calls themselves.
   with Http = client.new_pool(quiet: true) {
-    run(command) catch e { io.report(exit_failed, "recall: {e}") }
+    run(command) catch e {
+      if e is Refusal(:links_lost(links)) {
+        for link in links {
+          Log.line(
+            "recall: the records no longer say that lot {link.source} went into {link.target}"
+          )
+        }
+      }
+
+      io.report(exit_failed, "recall: {e}")
+    }
   }
 }

@@ -32,14 +32,14 @@ pub fn Recall.new(id: Name, reason: Reason) -> Recall {
   Recall { id, reason, suspects: Set(), ever_suspected: Set(), known_links: [], ledger: Ledger() }
 }
 
-pub type Refusal = suspected_and_cleared(Name) | never_suspected(Name) | link_lost(Link)
+pub type Refusal = suspected_and_cleared(Name) | never_suspected(Name) | links_lost(List<Link>)
 
 pub Refusal is Shown {
   fn text(self) -> LogLine {
     match self {
       :suspected_and_cleared(lot) => "lot {lot} can't be both suspected and cleared"
       :never_suspected(lot) => "lot {lot} can't be cleared, since it was never a suspect lot"
-      :link_lost(link) => "the records no longer say that lot {link.source} went into {link.target}. Restore them, or run `recall update` with --accept-corrections"
+      :links_lost(links) => "the records have lost {links.size.with_noun("step", "steps")}. Restore them, or add --accept-corrections to your update to accept every loss above"
     }
   }
 }
@@ -73,9 +73,18 @@ pub spec fn Recall.has_lost_no_link(self, records: Records, affected: Affected) 
 pub fn Recall.check_no_link_lost(self, records: Records, affected: Affected) {
   claim succeeds == @has_lost_no_link(records, affected)
 
-  for link in @known_links {
-    if affected.has(link.source) and not link.is_in(records) { fail Refusal.link_lost(link) }
+  // The refusal has every loss that accepting the corrections would accept.
+  claim if fails Refusal(:links_lost(named)) {
+    every link: Link {
+      named.has(link)
+        == (@known_links.has(link)
+          and affected.has(link.source)
+          and not tracing.went_into(records, link.source, link.target))
+    }
   }
+
+  lost = @known_links.filter(link => affected.has(link.source) and not link.is_in(records))
+  if not lost.is_empty() { fail Refusal.links_lost(lost) }
 }
 
 // Steps from unaffected lots are remembered too, since any lot may be the next suspect.
