@@ -41,3 +41,8 @@ test "the largest quantities add up" {
   huge = tally_of("R-1", lot, stock_of(Int.max_value()))
   expect total([huge, huge]).held == i128(Int.max_value()) * 2
 }
+
+test "units beyond the records are counted even if they aren't held" {
+  tally = tally_of("R-1", lot, stock_of(52, holder: "R-2"))
+  expect tally.summary() == "87 = 0 held + 30 shipped + 5 scrapped + 52" and tally.surplus == 7
+}
