@@ -49,15 +49,17 @@ fn tally_of(recall_id: Name, lot: Lot, stock: read Stock?) -> Tally {
   }
 }
 
-// Nothing counts as held, shipped or scrapped without the warehouse's word for it.
+// Nothing counts as held, shipped or scrapped without the warehouse's word for it. Every unit on
+// hand is counted, held or not, and a surplus adds no unit that wasn't seen.
 spec fn is_true_count(tally: Tally, recall_id: Name, lot: Lot, stock: read Stock?) -> Bool {
   tally.made == lot.made
     and tally.passed_on == lot.passed_on
-    and (tally.surplus == 0 or tally.unaccounted == 0)
     and if stock is some(seen) {
       tally.held == (if seen.held_by.has(recall_id) { seen.on_hand } else { 0 })
         and tally.shipped == seen.shipments.sum(shipment => shipment.quantity - shipment.returned)
         and tally.scrapped == seen.scrapped
+        and tally.held + tally.unaccounted >= seen.on_hand
+        and (tally.surplus == 0 or tally.held + tally.unaccounted == seen.on_hand)
     } else {
       tally.unaccounted == lot.made - lot.passed_on and tally.surplus == 0
     }
