@@ -77,7 +77,7 @@ Proved:
 - In recall.json, no lot and no shipped unit gets the same news twice running, and none is dropped. A new message is made only when the news has changed, and is saved before it's sent.
 - Different messages of a recall, and messages of recalls with different ids, get different ids, unless SHA-256 has a collision.
 - `update` and `report` exit with 0 only if each affected lot's hold is confirmed, the answer about its stock shows that hold, each shipped unit in that answer has a confirmed recall notice, and no other lot has a hold or a recall notice that's in force or unconfirmed. An update has saved all of that by then. "Confirmed" means marked so in recall.json. Matching each server's answer to the message or the lot that it's about is only tested.
-- The reconciliation counts each affected lot once. Its held, shipped and scrapped units are the warehouse's figures, and with those unaccounted for, they add up to its affected units. None of the four is negative.
+- The reconciliation counts each affected lot once. Its held, shipped and scrapped units are the warehouse's figures, and with those unaccounted for, they add up to its affected units. None of the four is negative, and every unit on hand is counted, held or not.
 - `report`'s survey of the stock sends no order or notice, and saves nothing.
 
 Only tested:

@@ -30,14 +30,15 @@ pub fn Tally.affected(self) -> i128 {
 fn tally_of(recall_id: Name, lot: Lot, stock: read Stock?) -> Tally {
   claim is_true_count(result, recall_id, lot, stock)
 
-  var held: i128 = 0, shipped: i128 = 0, scrapped: i128 = 0
+  var on_hand: i128 = 0, held: i128 = 0, shipped: i128 = 0, scrapped: i128 = 0
   if stock is some(seen) {
-    if seen.held_by.has(recall_id) { held = seen.on_hand }
+    on_hand = seen.on_hand
+    if seen.held_by.has(recall_id) { held = on_hand }
     shipped = seen.shipments.sum(shipment => i128(shipment.quantity - shipment.returned))
     scrapped = seen.scrapped
   }
 
-  missing = i128(lot.made - lot.passed_on) - held - shipped - scrapped
+  missing = i128(lot.made - lot.passed_on) - on_hand - shipped - scrapped
   Tally {
     made: lot.made,
     passed_on: lot.passed_on,
@@ -45,7 +46,7 @@ fn tally_of(recall_id: Name, lot: Lot, stock: read Stock?) -> Tally {
     held,
     shipped,
     scrapped,
-    unaccounted: max(missing, 0),
+    unaccounted: max(missing, 0) + on_hand - held,
   }
 }
 
