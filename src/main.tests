@@ -89,6 +89,14 @@ test "open starts a recall, and never replaces one" {
   })
 }
 
+test "open refuses a reason that isn't UTF-8, and accepts one that is" {
+  with_records(() => {
+    latin_1 = system.decode_file_name(['d', 0xe9, 'f', 'a', 'u', 't'])
+    expect run_command("open r --id R-1 --reason {latin_1}").exit_code == 2
+    expect run_command("open r --id R-1 --reason 'défaut\n欠陥'").exit_code == 0
+  })
+}
+
 // ## Holds
 
 test "as the recall widens and narrows, only additions and releases are sent" {
