@@ -18,6 +18,7 @@
 
 ## Other rules
 - Names are compared exactly. One that's blank, has a space at either end or has a control character is refused.
+- A recall's reason has to be UTF-8, and not blank. It can't be changed once the recall is open.
 - A quantity in the records is a whole number, at least 1. Several rows for the same two lots add up.
 - Any mistake in the records refuses them all, even in a lot that isn't affected: a lot that's listed twice or not at all, more units passed on than were made, or lots that go into each other in a circle.
 - The records are read afresh on each run, so a new row can widen the recall. If they lose a step that any earlier update saved, they're refused whenever the lot that it started from is affected, until such an update has `--accept-corrections`. The refusal lists every loss that the option would accept.

@@ -25,7 +25,7 @@ type Lots = List<Name> where it.size > 0
 data Opening {
   id: Name,        // what the servers know this recall by, which no other recall may have
   reason: Reason,  // what customers are told is wrong
-}
+} where system.raw_name_bytes(reason).utf8() is not none, "--reason isn't UTF-8"
 
 data Change {
   suspect: List<Name>,       // a lot that is now suspect
