@@ -385,8 +385,16 @@ pub fn Ledger.open_changes(edit self, stage: Stage, affected: Affected) -> List<
   changes
 }
 
+// A change to any other thread would count as heard something that nobody was sent.
+spec fn Ledger.differs_only_in(self, changed: Subject, earlier: Ledger) -> Bool {
+  every subject: Subject {
+    subject == changed or @threads.get(subject) == earlier.threads.get(subject)
+  }
+}
+
 pub fn Ledger.settle(edit self, message: Message, outcome: Outcome) {
   require @is_open(message)
+  claim @differs_only_in(message.subject, old self)
 
   @threads[message.subject].settle(message.news, outcome)
 }
@@ -394,6 +402,8 @@ pub fn Ledger.settle(edit self, message: Message, outcome: Outcome) {
 // Notes that the warehouse has no hold on this lot. If one had been confirmed, somebody there has
 // released it, and another is now due.
 pub fn Ledger.note_no_hold(edit self, lot: Name) {
+  claim @differs_only_in(:stock(lot), old self)
+
   edit thread = @threads[Subject.stock(lot)]
   if thread.open is none and thread.last_heard() == :recalled { thread.heard.push(:released) }
 }

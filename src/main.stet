@@ -101,6 +101,14 @@ fn open_recall(path: Path, opening: Opening) -> u8 {
 }
 
 fn update_recall(path: Path, change: Change) -> u8 {
+  // The suspect lots are the saved ones, changed only as the command line says.
+  claim before update.update(_, _, changed, _, _) {
+    last folder.load_recall(_) returned loaded and every lot: Name {
+      changed.suspects.has(lot)
+        == (change.suspect.has(lot) or (loaded.suspects.has(lot) and not change.clear.has(lot)))
+    }
+  }
+
   // Unless corrections are accepted, nothing is sent or saved from records that have lost a step.
   claim before update.update(_, _, _, records, affected) {
     last folder.load_recall(_) returned loaded
@@ -135,6 +143,10 @@ fn update_recall(path: Path, change: Change) -> u8 {
 }
 
 fn report_recall(path: Path) -> u8 {
+  claim before update.survey(_, surveyed, _, _) {
+    last folder.load_recall(_) returned loaded and identical(surveyed, loaded)
+  }
+
   // Exit code 0 means the same here.
   claim if succeeds and result == 0 {
     last tracing.affected_lots returned affected
