@@ -400,8 +400,12 @@ test "a row that vanishes before its lot is suspect doesn't free what that lot w
     write_file("r/assembly.csv", assembly_csv.replace("TUBE-2,CATH-2,200\n", ""))
     if each(false, true) { expect run_update("", from_tube_1).exit_code == 0 }
 
-    ran = run_update(to_tube_2, from_tube_2)
-    expect ran.exit_code == 1 and ran.stderr.contains("lot TUBE-2 went into CATH-2")
+    stderr = """
+      recall: the records no longer say that lot TUBE-2 went into CATH-2
+      recall: restore the records, or add --accept-corrections to your update to accept every loss above
+
+      """
+    expect run_update(to_tube_2, from_tube_2) == CommandResult { exit_code: 1, stderr }
     expect_recalled(from_tube_1)
   })
 }

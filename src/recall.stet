@@ -39,7 +39,8 @@ pub Refusal is Shown {
     match self {
       :suspected_and_cleared(lot) => "lot {lot} can't be both suspected and cleared"
       :never_suspected(lot) => "lot {lot} can't be cleared, since it was never a suspect lot"
-      :links_lost(links) => "the records have lost {links.size.with_noun("step", "steps")}. Restore them, or add --accept-corrections to your update to accept every loss above"
+      :links_lost(_) =>
+        "restore the records, or add --accept-corrections to your update to accept every loss above"
     }
   }
 }
