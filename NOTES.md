@@ -6,6 +6,10 @@
 3. **Is all of a mixed lot affected?** We say yes. The records have no serial numbers, so a lot that took in any affected unit is recalled whole.
 4. **Do two recalls know of each other?** We say no. Each has its own holds and its own reason, so a customer hears once from each recall that covers their units.
 5. **Should one hold that fails keep back every release?** We say no, and the same for notices. Otherwise one message that its server always refuses would keep cleared stock frozen for good. So a release can land before a hold that the update reported as unconfirmed.
+6. **What if recall.json is lost, or a recall's id is used twice?** README.md forbids both, but the program can't tell. The servers take its messages for repeats, so it can print "Confirmed" and exit with 0 while a customer's last word is a release. A random part in the ids would stop that, but would tell customers the same news twice. To avoid both, the servers would have to list what they have for a recall.
+7. **What makes two shipments the same?** We say the same lot, shipment id and customer name. If the warehouse renames a customer or renumbers a shipment, the buyer gets a second notice about the same units. Ignoring the name would miss a buyer who really was recorded wrongly. A lasting customer id from the warehouse would tell the two apart.
+8. **Should one malformed shipment keep back its lot's other notices?** Today it does: a customer name with a stray space refuses the whole answer, and the update says so and exits with 3. The alternative is to notify the other buyers from an answer that's partly wrong.
+9. **Should unaccounted units stop a release?** We say no. But they're the only sign of a row that no update ever saw, as when it was never exported, or two stray quotes in a column of notes make it part of a cell. A lot that only that row leads to is never held, or is released.
 
 ## Rules that must always hold
 1. Every lot that a suspect lot went into, by however many steps, is put on hold, and no other lot is.
@@ -28,7 +32,7 @@
 - Stock on hand without this recall's hold is unaccounted for, and so is all of a lot whose stock couldn't be read. Units that are merely missing, or a surplus, don't change the exit code.
 - An answer about one lot's stock is refused if it lists a shipment twice, or is over 64 MiB.
 - Returned units aren't counted as shipped, but a notice gives the whole quantity that was shipped.
-- There's one notice for each lot in each shipment. If the warehouse raises a shipment's quantity, only the extra units get another. If it lowers it, the first notice stands.
+- There's one notice for each lot in each shipment. If the warehouse raises a shipment's quantity, only the extra units get another. If it lowers it or withdraws the shipment, the first notice stands, and is released and recalled again along with its lot.
 - Holds are sent before releases, and recall notices before release notices. No release is sent until each of those has been answered or has used up its tries (question 5).
 - Calls go 16 at a time, and each is tried up to four times. If a whole batch gets no answer, or a 401, 429, 502, 503 or 504, one more call is made, about no real lot or message. Only if that fails in such a way too is the server out, and then the rest of that step waits for the next run. If they were holds or recall notices, so do that server's releases.
 - recall.json is refused as damaged if its notices for a shipment overlap or leave a gap, or if it has a count that couldn't have been reached.

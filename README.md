@@ -43,7 +43,7 @@ Each recall has a folder, in which you supply three CSV files, each with a heade
 | assembly.csv | `from_lot,to_lot,quantity` | that this many units of one lot were built into another |
 | repacking.csv | `from_lot,to_lot,quantity` | that this many units moved to another lot. They have to add up to that lot's quantity |
 
-The program keeps recall.json there, with what everyone has been told and the steps that the records have had. Don't delete it, edit it or put back an older copy.
+The program keeps recall.json there, with what everyone has been told and the steps that the records have had. Don't delete it, edit it or put back an older copy. Never give `open` an id that has been used before, even if that recall's file is lost: the servers would take new messages for repeats, and drop them.
 
 ## The servers
 
@@ -69,7 +69,7 @@ A hold is in force by the time that it's confirmed, and a lot doesn't ship while
 
 Proved:
 - The records have just the lots, links and quantities that are in the CSV rows, and the units repacked into a lot add up to its quantity. Turning the files' text into rows is only tested.
-- The trace finds every lot that a suspect lot leads to, and no other. A change of suspects drops only the lots that it clears by name.
+- The trace finds every lot that a suspect lot leads to, and no other. An update uses the saved suspect lots, changed only as its command line says, and `report` uses them as they are.
 - An update remembers every step in the records, affected or not, and forgets one only when its loss is accepted. Without `--accept-corrections`, it sends and saves nothing if the records have lost a remembered step from a lot that's now affected. It can't notice the loss of a row that no update has saved.
 - A release is sent, to the warehouse or to a customer, only for a lot that the trace of the remaining suspect lots didn't find. A hold or a recall notice is sent only for one that it did.
 - An update never sends a hold after a release, or a recall notice after a release notice. The order in which they land is only tested.
@@ -84,6 +84,7 @@ Only tested:
 - Forming the HTTP calls, reading their answers, printing, and that recall.json reads back as it was saved.
 - That valid records are accepted, that records with a circle or a repeated lot are refused, and that an update does reach exit code 0 when the servers are well.
 - That no customer hears the same news twice and the next run finishes the work, through kills, power cuts, lost or late calls and runs at the same time. This relies on the servers' promises above.
+- That a lot or a customer whose calls always fail keeps back no other's work, and that a server that's out is given up on.
 - That the servers end up agreeing with a plain model, in drawn investigations of two recalls and up to 20 lots. Between updates, units ship or come back, shipments are corrected, holds are lifted, rows are added or lost, and the servers fail.
 
 Checked on every run: the records agree with each other, recall.json covers no shipped unit twice, and the warehouse shows a hold on each affected lot.
