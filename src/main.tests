@@ -97,6 +97,78 @@ test "open refuses a reason that isn't UTF-8, and accepts one that is" {
   })
 }
 
+// ## Cells with line breaks
+
+const short_lots =
+  "lot,product,quantity\nT,Tubing,100\nA,Catheter,10\nB,Catheter,10\nC,Catheter,10\n"
+
+const transfer_header = "from_lot,to_lot,quantity"
+
+fn write_short_records() {
+  write_file("r/lots.csv", short_lots)
+  write_file("r/assembly.csv", "{transfer_header}\nT,A,10\n")
+  write_file("r/repacking.csv", "{transfer_header}\n")
+}
+
+fn line_break_refusal(file: Str, line: Int) -> CommandResult {
+  refusal("{file}: a cell has a line break or an unclosed quote, on line {line}")
+}
+
+test "ditto marks that swallow a row refuse every command, which sends and saves nothing" {
+  with_recall(() => {
+    saved = read_file("r/recall.json")
+    write_file(
+      "r/assembly.csv",
+      "{transfer_header},notes\nTUBE-2,CATH-2,200,\"\nTUBE-2,CATH-3,200,\"\n",
+    )
+
+    since = checkpoint()
+    refused = line_break_refusal("assembly.csv", 2)
+    expect run_update("--suspect TUBE-2", from_tube_2) == refused
+    for command in ["trace r TUBE-2", "report r", "open r --id R-2 --reason Leaks"] {
+      expect run_command(command) == refused
+    }
+
+    expect since.outgoing_calls("").is_empty() and read_file("r/recall.json") == saved
+  })
+}
+
+test "a line break is refused in each file, and in a header" {
+  with_records(() => {
+    write_short_records()
+    (file, text, line) = each(
+      ("assembly.csv", "{transfer_header},notes\nT,C,10,night shift\nT,A,10,\"\nT,B,10,\"\n", 3),
+      ("repacking.csv", "{transfer_header},\"notes\r\nA,B,10,cut to 12\"\r\n", 1),
+      (
+        "lots.csv",
+        "lot,product,quantity,notes\nT,Tubing,100,\"came damp\ndried on arrival\"\nA,Catheter,10,\n",
+        2,
+      ),
+    )
+    write_file("r/{file}", text)
+    expect run_command("trace r T") == line_break_refusal(file, line)
+    expect run_command("open r --id R-1 --reason Cracks") == line_break_refusal(file, line)
+    expect read_file("r/recall.json") is none
+  })
+}
+
+test "quoted cells on one line are accepted, with CRLF line ends" {
+  with_records(() => {
+    write_short_records()
+    rows = [`T,A,10,"rush, night shift"`, `T,B,10,"cut to 12"""`, `T,C,10,""""`]
+    write_file("r/assembly.csv", "{transfer_header},notes\r\n{rows.join("\r\n")}\r\n")
+    stdout = """
+      Lot  Product   Made  Affected because
+      T    Tubing     100  it is suspect
+      A    Catheter    10  T went into it
+      B    Catheter    10  T went into it
+      C    Catheter    10  T went into it
+
+      """
+    expect run_command("trace r T") == CommandResult { stdout }
+  })
+}
+
 // ## Holds
 
 test "as the recall widens and narrows, only additions and releases are sent" {
