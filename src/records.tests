@@ -98,3 +98,64 @@ test "valid files are accepted, with every row's link and quantity" (
     expect parse(texts[0], texts[1], texts[2]) fails :overdrawn(_)
   }
 }
+
+// What somebody might type in a column of notes. `is_sound` means that it's one cell on one line.
+table Note      | typed: Str      | is_sound: Bool {
+  empty         | ""              | true
+  plain         | "night shift"   | true
+  with_comma    | `"rush, night"` | true
+  with_quote    | `"cut to 12"""` | true
+  quoted_ditto  | `""""`          | true
+  ditto         | `"`             | false
+  opening_quote | `"came damp`    | false
+  closing_quote | `cut to 12"`    | false
+  with_lf       | "\"a\nb\""      | false
+  with_crlf     | "\"a\r\nb\""    | false
+  with_cr       | "\"a\rb\""      | false
+}
+
+type Column = Int where 0 <= it <= 3
+data NotedLine { note: Note, follows_a_blank: Bool }
+
+// Each file is valid without any of its later rows, so only the result can show that one was lost.
+table plain_lines(file: RecordFile) -> [Str; 4] {
+  :lots      => ["lot,product,quantity", "X,Hub,1", "Y,Hub,1", "Z,Hub,1"]
+  :assembly  => ["from_lot,to_lot,quantity", "A,B,1", "A,C,1", "A,D,1"]
+  :repacking => ["from_lot,to_lot,quantity", "A,B,1", "A,C,1", "A,D,1"]
+}
+
+fn parse_one(file: RecordFile, text: Str) -> Records {
+  lots = "lot,product,quantity\nA,Tubing,9\nB,Catheter,1\nC,Catheter,1\nD,Catheter,1\n"
+  no_transfers = "from_lot,to_lot,quantity\n"
+  match file {
+    :lots => parse(text, no_transfers, no_transfers)
+    :assembly => parse(lots, text, no_transfers)
+    :repacking => parse(lots, no_transfers, text)
+  }
+}
+
+test "whatever is in a column of notes, every line counts or the first bad one is named" (
+  file: RecordFile,
+  column: Column,
+  lines: [NotedLine; 4],
+  is_crlf: Bool,
+  ends_in_a_break: Bool,
+) {
+  var written = List<Text>(), first_bad_line: Int? = none
+  for at, line in lines {
+    if line.follows_a_blank { written.push("") }
+    var cells: List<Text> = plain_lines(file)[at].split(',').map(plain => "{plain}")
+    cells.insert(column, line.note.typed)
+    written.push(cells.join(","))
+    if not line.note.is_sound and first_bad_line is none { first_bad_line = written.size }
+  }
+
+  if ends_in_a_break { written.push("") }
+  text = written.join(if is_crlf { "\r\n" } else { "\n" })
+  if first_bad_line is some(number) {
+    refusal = "accepted {parse_one(file, text).lots.size} lots" catch e { "{e}" }
+    expect refusal.starts_with("{file.name}.csv: ") and refusal.contains("on line {number}")
+  } else {
+    expect parse_one(file, text) == parse_one(file, plain_lines(file).join("\n"))
+  }
+}
