@@ -9,7 +9,7 @@
 6. **What if recall.json is lost, or a recall's id is used twice?** README.md forbids both, but the program can't tell. The servers take its messages for repeats, so it can print "Confirmed" and exit with 0 while a customer's last word is a release. A random part in the ids would stop that, but would tell customers the same news twice. To avoid both, the servers would have to list what they have for a recall.
 7. **What makes two shipments the same?** We say the same lot, shipment id and customer name. If the warehouse renames a customer or renumbers a shipment, the buyer gets a second notice about the same units. Ignoring the name would miss a buyer who really was recorded wrongly. A lasting customer id from the warehouse would tell the two apart.
 8. **Should one malformed shipment keep back its lot's other notices?** Today it does: a customer name with a stray space refuses the whole answer, and the update says so and exits with 3. The alternative is to notify the other buyers from an answer that's partly wrong.
-9. **Should unaccounted units stop a release?** We say no. But they're the only sign of a row that no update ever saw, as when it was never exported, or two stray quotes in a column of notes make it part of a cell. A lot that only that row leads to is never held, or is released.
+9. **Should unaccounted units stop a release?** We say no. But they're the only sign of a row that no update ever saw, as when it was never exported. A lot that only that row leads to is never held, or is released.
 
 ## Rules that must always hold
 1. Every lot that a suspect lot went into, by however many steps, is put on hold, and no other lot is.
@@ -19,11 +19,13 @@
 5. Anything that shipped before its hold landed becomes a notice to its buyer.
 6. When the suspect lots change, only the additions and releases are sent.
 7. A run that's cut short never passes for a finished one, and the next run finishes its work.
+8. No row of the records is passed over in silence.
 
 ## Other rules
 - Names are compared exactly. One that's blank, has a space at either end or has a control character is refused.
 - A recall's reason has to be UTF-8, and not blank. It can't be changed once the recall is open.
 - A quantity in the records is a whole number, at least 1. Several rows for the same two lots add up.
+- A line break in a cell is an LF or a CR. A blank line, or one whose cells are all empty, isn't a row.
 - Any mistake in the records refuses them all, even in a lot that isn't affected: a lot that's listed twice or not at all, more units passed on than were made, or lots that go into each other in a circle.
 - The records are read afresh on each run, so a new row can widen the recall. If they lose a step that any earlier update saved, they're refused whenever the lot that it started from is affected, until such an update has `--accept-corrections`. The refusal lists every loss that the option would accept.
 - `--clear` is refused for a lot that was never suspect, and does nothing for one that's already cleared.

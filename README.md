@@ -43,6 +43,8 @@ Each recall has a folder, in which you supply three CSV files, each with a heade
 | assembly.csv | `from_lot,to_lot,quantity` | that this many units of one lot were built into another |
 | repacking.csv | `from_lot,to_lot,quantity` | that this many units moved to another lot. They have to add up to that lot's quantity |
 
+Other columns are ignored, and cells may be quoted. But no cell may have a line break, in any column or in the header, since a note of two lines looks just like a row that two stray quotes have swallowed. Every command refuses such records, and names the file and the line on which the cell starts.
+
 The program keeps recall.json there, with what everyone has been told and the steps that the records have had. Don't delete it, edit it or put back an older copy. Never give `open` an id that has been used before, even if that recall's file is lost: the servers would take new messages for repeats, and drop them.
 
 ## The servers
@@ -82,7 +84,7 @@ Proved:
 
 Only tested:
 - Forming the HTTP calls, reading their answers, printing, and that recall.json reads back as it was saved.
-- That valid records are accepted, that records with a circle or a repeated lot are refused, and that an update does reach exit code 0 when the servers are well.
+- That valid records are accepted, that records with a circle, a repeated lot or a line break in a cell are refused, and that an update does reach exit code 0 when the servers are well.
 - That no customer hears the same news twice and the next run finishes the work, through kills, power cuts, lost or late calls and runs at the same time. This relies on the servers' promises above.
 - That a lot or a customer whose calls always fail keeps back no other's work, and that a server that's out is given up on.
 - That the servers end up agreeing with a plain model, in drawn investigations of two recalls and up to 20 lots. Between updates, units ship or come back, shipments are corrected, holds are lifted, rows are added or lost, and the servers fail.

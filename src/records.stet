@@ -141,7 +141,26 @@ spec fn keeps_repacked_units(records: Records, repackings: [Transfer]) -> Bool {
 }
 
 fn rows_of<Row: csv.Csv + Owned>(file: RecordFile, text: Str) -> List<Row> {
+  if first_broken_cell(text) is some(line) {
+    fail BadRecords.unreadable(file, "a cell has a line break or an unclosed quote, on line {line}")
+  }
+
   csv.decode<Row>(text, ',') catch e { fail BadRecords.unreadable(file, "{e}") }
+}
+
+// Two stray quotes make one cell of the rows between them, and that looks just like a note of
+// several lines. Returns the line on which such a cell starts, unless the CSV is invalid earlier.
+fn first_broken_cell(text: Str) -> Int? {
+  for at, line in text.lines() {
+    if line.count(`"`) % 2 == 0 and not line.has('\r') { continue }
+    _ = csv.rows(line, ',') catch e {
+      return if e.kind == :unclosed_quote { at + 1 } else { none }
+    }
+
+    return at + 1  // The line is valid by itself, so its CR is inside a cell.
+  }
+
+  none
 }
 
 fn with_lots(rows: [LotRow]) -> Records {
