@@ -2,14 +2,18 @@
 import json { Json }
 import server/scenarios { FakeResponse, PeerRequest, Peers }
 
-pub data Sale { id: Text, customer: Text, quantity: Int, returned: Int = 0 }
-
-pub data Shelf is Json {
-  on_hand: Int = 0,
-  scrapped: Int = 0,
-  shipments: List<Sale> = [],
-  held_by: List<Text> = [],
+// If a sale is `garbled`, the warehouse lists those bytes in its place.
+pub data Sale {
+  id: Text,
+  customer: Text,
+  quantity: Int,
+  returned: Int = 0,
+  garbled: List<u8>? = none,
 }
+
+pub Sale is Json
+
+pub data Shelf { on_hand: Int = 0, scrapped: Int = 0, shipments: List<Sale> = [] }
 
 // A message that was acted on. Its `kind` names its server and its news.
 data Landing { at: Moment, kind: Text, line: Text }
@@ -120,13 +124,19 @@ fn World.receipt(edit self, id: Str, state: Str) -> FakeResponse {
 }
 
 fn World.report_stock(edit self, lot: Str) -> FakeResponse {
-  shelf = Shelf { ..(@shelves.get(lot) else Shelf {}), held_by: @held_by(lot) }
+  shelf = copy (@shelves.get(lot) else Shelf {})
   for sale in shelf.shipments {
     edit most = @most_reported.get_or_insert(sale.label(lot), 0)
-    most = max(most, sale.quantity)
+    if sale.garbled is none { most = max(most, sale.quantity) }
   }
 
-  FakeResponse { body: json.encode(shelf) }
+  entries = shelf.shipments.map(sale => sale.garbled else json.encode(sale).into_bytes())
+  body = concat([
+    "\{\"on_hand\":{shelf.on_hand},\"scrapped\":{shelf.scrapped},\"shipments\":[",
+    entries.join(","),
+    "],\"held_by\":{json.encode(@held_by(lot))}\}",
+  ])
+  FakeResponse { binary_body: body }
 }
 
 fn World.carry_out(edit self, order: PeerRequest, at: Moment) {

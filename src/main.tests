@@ -367,6 +367,69 @@ test "a lot's name can have characters that mean something in a URL" {
   })
 }
 
+// ## Malformed shipments
+
+// The places that standard error names in this lot's list of shipments.
+fn named_entries(ran: CommandResult, lot: Str) -> List<Int> {
+  ran.stderr.lines().filter_map(line => {
+    (place, rest) = (try line.strip_prefix("recall: entry ")).cut(' ')
+    if rest?.starts_with("in the shipments of lot {lot} ") == true { place.to_int() } else { none }
+  })
+}
+
+fn row_of(ran: CommandResult, lot: Str) -> Text? {
+  row = try ran.stdout.lines().first_where(line => line.words().get(1) == lot)
+  row.words().list()[2..].join(" ")
+}
+
+test "a malformed shipment is set aside until it's corrected, and the lot's other buyer is told" {
+  with_recall(() => {
+    Peers.ship("CATH-3", Sale { id: "S9", customer: "Cedar ", quantity: 10 })
+    updated = run_update("--suspect CATH-3", ["CATH-3"])
+    expect Peers.take_log() == ["hold CATH-3", "recall Acme S1 CATH-3 80"]
+    stderr = """
+      recall: entry 2 in the shipments of lot CATH-3 is set aside: "customer": can't be blank, have a space at either end or have a control character
+      recall: there is work left, so run `recall update` to finish it
+
+      """
+    for ran in [updated, run_command("report r")] {
+      expect ran.exit_code == 3 and ran.stderr == stderr
+      expect row_of(ran, "CATH-3") == "200 0 0 200 110 80 0 10"
+    }
+
+    Peers.shelves["CATH-3"].shipments[1].customer = "Cedar"
+    corrected = run_update("", ["CATH-3"])
+    expect Peers.take_log() == ["recall Cedar S9 CATH-3 10"]
+    expect corrected.exit_code == 0 and row_of(corrected, "CATH-3") == "200 0 0 200 110 90 0 0"
+  })
+}
+
+test "a notice stands when its shipment is set aside, and is released with its lot" {
+  with_recall(() => {
+    expect run_update("--suspect CATH-3", ["CATH-3"]).exit_code == 0
+    expect Peers.take_log() == ["hold CATH-3", "recall Acme S1 CATH-3 80"]
+    Peers.shelves["CATH-3"] = fakes.Shelf {
+      on_hand: 90,
+      shipments: [
+        Sale { id: "S1", customer: "Acme", quantity: 80 },
+        Sale { id: "S1", customer: "Acme", quantity: 80 },
+        Sale { id: "", customer: "", quantity: 0, garbled: copy "null".bytes },
+        Sale { id: "S7", customer: "Dune", quantity: 0 },
+        Sale { id: "S8", customer: "Elm", quantity: 30 },
+      ],
+    }
+
+    ran = run_update("", ["CATH-3"])
+    expect Peers.take_log() == ["recall Elm S8 CATH-3 30"]
+    expect ran.exit_code == 3 and named_entries(ran, "CATH-3") == [1, 2, 3, 4]
+    expect row_of(ran, "CATH-3") == "200 0 0 200 90 30 0 80"
+
+    expect run_update("--clear CATH-3", []).exit_code == 0
+    expect Peers.take_log()
+      == ["release CATH-3", "release Acme S1 CATH-3 80", "release Elm S8 CATH-3 30"]
+  })
+}
+
 // ## The reconciliation
 
 const tube_1_summary = """
