@@ -1080,3 +1080,92 @@ test "calls that always fail keep back only their own work" (
     finish("", suspects)
   })
 }
+
+// ## Lists of shipments with anything in them
+
+// The ways to spoil an entry. ID stands for its id, and % for a byte that isn't UTF-8.
+table Flaw       | entry: Str {
+  spaced_name    | `{"id":"ID","customer":"Cedar ","quantity":5}`
+  latin_1_name   | `{"customer":"C%dar","id":"ID","quantity":5}`
+  latin_1_note   | `{"id":"ID","customer":"Cedar","quantity":5,"note":"%"}`
+  raw_tab        | "\{\"id\":\"ID\",\"customer\":\"Ce\tdar\",\"quantity\":5\}"
+  bad_escape     | `{"id":"ID","customer":"C\edar, \"]}\\","quantity":5}`
+  no_customer    | `{"id":"ID","quantity":5}`
+  no_units       | `{"id":"ID","customer":"Cedar","quantity":0}`
+  too_many_units | `{"id":"ID","customer":"Cedar","quantity":99999999999999999999}`
+  quoted_units   | `{"id":"ID","customer":"Cedar","quantity":"5"}`
+  not_a_number   | `{ "quantity" : NaN , "id" : "ID" , "customer" : "Cedar" }`
+  over_returned  | `{"id":"ID","customer":"Cedar","quantity":5,"returned":6}`
+  two_ids        | `{"id":"other","id":"ID","customer":"Cedar","quantity":5}`
+  spaced_id      | `{"id":"S0 ","customer":"Cedar","quantity":5}`
+  nested_id      | `{"replaces":{"id":"S0"},"customer":"Cedar","quantity":5}`
+  a_list         | `[{"id":"S0","customer":"Cedar","quantity":5},[]]`
+  a_text         | `"S0, Cedar, 5"`
+  null           | "null"
+}
+
+type ShipmentNumber = Int where 0 <= it < 5
+data Listed { number: ShipmentNumber, is_acme: Bool, quantity: Units, flaw: Flaw? }
+type Listing = List<Listed> where it.size <= 5
+
+// The warehouse lists CATH-3's shipments afresh, and PACK-1 becomes suspect or is cleared.
+data Round { listing: Listing, lifts_hold: Bool }
+type Rounds = List<Round> where it.size <= 4
+
+fn Listed.sale(self) -> Sale {
+  id = "S{@number}"
+  garbled = @flaw.map(flaw => flaw.entry.replace("ID", id).bytes.replace("%", [u8(0xe9)]))
+  Sale { id, customer: if @is_acme { "Acme" } else { "Elm" }, quantity: @quantity, garbled }
+}
+
+fn Listed.is_sound_in(self, listing: [Listed]) -> Bool {
+  @flaw is none
+    and listing.count(other => {
+      other.number == @number and other.flaw?.entry.contains("ID") != false
+    }) == 1
+}
+
+test "whatever else is listed, each sound shipment gets one notice and each other one is named" (
+  rounds: Rounds,
+) {
+  with_recall(() => {
+    finish("--suspect CATH-3", ["CATH-3"])
+    var told: Map<Text, Int> = Map.of_pairs([("Acme S1 CATH-3", 80)])
+    for turn, round in rounds {
+      Peers.shelves["CATH-3"] = fakes.Shelf {
+        on_hand: 0,
+        shipments: round.listing.map(listed => listed.sale()),
+      }
+
+      if round.lifts_hold { Peers.lift_hold("R-1", "CATH-3") }
+
+      var set_aside = List<Int>(), shipped = 0
+      for at, listed in round.listing {
+        if listed.is_sound_in(round.listing) {
+          edit units = told.get_or_insert(listed.sale().label("CATH-3"), 0)
+          units = max(units, listed.quantity)
+          shipped += listed.quantity
+        } else {
+          set_aside.push(at + 1)
+        }
+      }
+
+      var lots: List<Text> = ["CATH-3"], expected = copy told
+      if turn % 2 == 0 {
+        lots.push("PACK-1")
+        expected["Borealis S2 PACK-1"] = 60
+      }
+
+      updated = run_update(if turn % 2 == 0 { "--suspect PACK-1" } else { "--clear PACK-1" }, lots)
+      expect Peers.recalls["R-1"].held == Set.of(lots)
+      expect Peers.recalls["R-1"].recalled_units() == expected
+      for ran in [updated, run_command("report r")] {
+        expect named_entries(ran, "CATH-3") == set_aside
+        expect ran.exit_code == if set_aside.is_empty() { 0 } else { 3 }
+        expect row_of(ran, "CATH-3") == "200 0 0 200 0 {shipped} 0 {200 - shipped}"
+      }
+    }
+
+    finish("--clear CATH-3{if rounds.size % 2 == 1 { " --clear PACK-1" } else { "" }}", [])
+  })
+}
