@@ -8,8 +8,7 @@
 5. **Should one hold that fails keep back every release?** We say no, and the same for notices. Otherwise one message that its server always refuses would keep cleared stock frozen for good. So a release can land before a hold that the update reported as unconfirmed.
 6. **What if recall.json is lost, or a recall's id is used twice?** README.md forbids both, but the program can't tell. The servers take its messages for repeats, so it can print "Confirmed" and exit with 0 while a customer's last word is a release. A random part in the ids would stop that, but would tell customers the same news twice. To avoid both, the servers would have to list what they have for a recall.
 7. **What makes two shipments the same?** We say the same lot, shipment id and customer name. If the warehouse renames a customer or renumbers a shipment, the buyer gets a second notice about the same units. Ignoring the name would miss a buyer who really was recorded wrongly. A lasting customer id from the warehouse would tell the two apart.
-8. **Should one malformed shipment keep back its lot's other notices?** Today it does: a customer name with a stray space refuses the whole answer, and the update says so and exits with 3. The alternative is to notify the other buyers from an answer that's partly wrong.
-9. **Should unaccounted units stop a release?** We say no. But they're the only sign of a row that no update ever saw, as when it was never exported. A lot that only that row leads to is never held, or is released.
+8. **Should unaccounted units stop a release?** We say no. But they're the only sign of a row that no update ever saw, as when it was never exported. A lot that only that row leads to is never held, or is released.
 
 ## Rules that must always hold
 1. Every lot that a suspect lot went into, by however many steps, is put on hold, and no other lot is.
@@ -20,6 +19,7 @@
 6. When the suspect lots change, only the additions and releases are sent.
 7. A run that's cut short never passes for a finished one, and the next run finishes its work.
 8. No row of the records is passed over in silence.
+9. Every sound shipment of an affected lot gets its notice, once, and a malformed one there never passes for finished work.
 
 ## Other rules
 - Names are compared exactly. One that's blank, has a space at either end or has a control character is refused.
@@ -32,7 +32,8 @@
 - A release that was sent while it was true may still land after its lot is suspect again. The update cancels it, or else follows it with a new hold or recall notice.
 - If somebody lifts a hold at the warehouse, the next update places it again and notifies the buyers of what shipped meanwhile.
 - Stock on hand without this recall's hold is unaccounted for, and so is all of a lot whose stock couldn't be read. Units that are merely missing, or a surplus, don't change the exit code.
-- An answer about one lot's stock is refused if it lists a shipment twice, or is over 64 MiB.
+- A shipment that's set aside keeps back no release. Notices that were already drawn up for it stand, and are released and recalled again along with their lot.
+- An entry is set aside even if it isn't valid JSON or UTF-8. If its id can be read, any other entry with that id is set aside too. But if the list's quotes or brackets don't pair up, or a comma is doubled, left over or missing between shipments, the entries can't be told apart, and the answer is refused whole.
 - Returned units aren't counted as shipped, but a notice gives the whole quantity that was shipped.
 - There's one notice for each lot in each shipment. If the warehouse raises a shipment's quantity, only the extra units get another. If it lowers it or withdraws the shipment, the first notice stands, and is released and recalled again along with its lot.
 - Holds are sent before releases, and recall notices before release notices. No release is sent until each of those has been answered or has used up its tries (question 5).

@@ -31,7 +31,7 @@ Units that were *passed on* are counted in the lots that they went into. A *surp
 
 For real servers, set `WAREHOUSE_URL`, `WAREHOUSE_TOKEN`, `NOTICES_URL` and `NOTICES_TOKEN`. A URL has to be https unless it's on the same machine.
 
-The exit code is 0 if nothing is left to send, 1 for an error, 2 for a wrong command line, and 3 if work is left. After a 3, run `update`, which needs no options. After an error or a crash, run the same command again.
+The exit code is 0 if nothing is left to send, 1 for an error, 2 for a wrong command line, and 3 if work is left. After a 3, deal with what it names and run `update`, which needs no options. After an error or a crash, run the same command again.
 
 ## The folder
 
@@ -67,6 +67,8 @@ A hold is in force by the time that it's confirmed, and a lot doesn't ship while
     {"on_hand": 165, "scrapped": 5, "held_by": ["R-1"],
      "shipments": [{"id": "S1", "customer": "Acme", "quantity": 120, "returned": 0}]}
 
+An entry in `shipments` is *set aside* if anything is wrong with it, or if another entry has its id. The rest of the answer is used as usual. Such an entry gets no new notice, and its units show as unaccounted for. `update` and `report` name its lot, its place in the list and its fault, and exit with 3 for as long as an affected lot has one. Once the warehouse corrects it, the next update notifies its buyer of the units that no notice covers yet. An answer that's wrong outside its entries, or over 64 MiB, is refused whole.
+
 ## What's proved, and what isn't
 
 Proved:
@@ -76,9 +78,10 @@ Proved:
 - A release is sent, to the warehouse or to a customer, only for a lot that the trace of the remaining suspect lots didn't find. A hold or a recall notice is sent only for one that it did.
 - An update never sends a hold after a release, or a recall notice after a release notice. The order in which they land is only tested.
 - The notices that are drawn up for a shipment cover each of its units exactly once, however its quantity is corrected, and each comes from a shipment in the warehouse's answer.
+- When an answer has a bad entry, each well-formed shipment whose id no other entry has is used, and every other entry is set aside under its own place. Cutting the answer into entries, and reading each one and its id, is only tested.
 - In recall.json, no lot and no shipped unit gets the same news twice running, and none is dropped. A new message is made only when the news has changed, and is saved before it's sent.
 - Different messages of a recall, and messages of recalls with different ids, get different ids, unless SHA-256 has a collision.
-- `update` and `report` exit with 0 only if each affected lot's hold is confirmed, the answer about its stock shows that hold, each shipped unit in that answer has a confirmed recall notice, and no other lot has a hold or a recall notice that's in force or unconfirmed. An update has saved all of that by then. "Confirmed" means marked so in recall.json. Matching each server's answer to the message or the lot that it's about is only tested.
+- `update` and `report` exit with 0 only if each affected lot's hold is confirmed, the answer about its stock shows that hold and has no entry set aside, each shipped unit in that answer has a confirmed recall notice, and no other lot has a hold or a recall notice that's in force or unconfirmed. An update has saved all of that by then. "Confirmed" means marked so in recall.json. Matching each server's answer to the message or the lot that it's about is only tested.
 - The reconciliation counts each affected lot once. Its held, shipped and scrapped units are the warehouse's figures, and with those unaccounted for, they add up to its affected units. None of the four is negative, and every unit on hand is counted, held or not.
 - `report`'s survey of the stock sends no order or notice, and saves nothing.
 
@@ -86,6 +89,7 @@ Only tested:
 - Forming the HTTP calls, reading their answers, printing, and that recall.json reads back as it was saved.
 - That valid records are accepted, that records with a circle, a repeated lot or a line break in a cell are refused, and that an update does reach exit code 0 when the servers are well.
 - That no customer hears the same news twice and the next run finishes the work, through kills, power cuts, lost or late calls and runs at the same time. This relies on the servers' promises above.
+- That an entry that's set aside keeps back no other notice, hold or release, and that an answer that's wrong elsewhere is refused.
 - That a lot or a customer whose calls always fail keeps back no other's work, and that a server that's out is given up on.
 - That the servers end up agreeing with a plain model, in drawn investigations of two recalls and up to 20 lots. Between updates, units ship or come back, shipments are corrected, holds are lifted, rows are added or lost, and the servers fail.
 

@@ -173,7 +173,9 @@ fn print_result(recall: Recall, records: Records, affected: Affected, progress: 
 
   tallies = reconciliation.reconcile(recall.id, records, affected, progress.stocks)
   io.write_stdout(report.deliveries(progress.delivered) + report.summary(recall, records, tallies))
-  for problem in progress.problems { Log.line("recall: {system.unquoted_line(problem)}") }
+  for problem in progress.problems + report.set_aside_entries(progress.stocks) {
+    Log.line("recall: {system.unquoted_line(problem)}")
+  }
 
   if progress.is_finished(recall, affected) { return 0 }
   io.report(exit_unfinished, "recall: there is work left, so run `recall update` to finish it")

@@ -349,9 +349,18 @@ test "a recall notice that arrived unconfirmed is followed by a release notice" 
 
 test "one lot's invalid stock leaves work, but doesn't keep back other lots' notices" {
   with_recall(() => {
+    Peers.shelves["CATH-1"].scrapped = -1
+    ran = run_update("--suspect TUBE-1", from_tube_1)
+    expect ran.exit_code == 3 and ran.stderr.contains("can't read the stock of lot CATH-1")
+    expect Peers.recalls["R-1"].recalled_units() == Map.of_pairs([("Borealis S2 PACK-1", 60)])
+  })
+}
+
+test "a shipment that's listed twice leaves work, and gets no notice" {
+  with_recall(() => {
     Peers.ship("CATH-1", Sale { id: "S1", customer: "Acme", quantity: 120 })
     ran = run_update("--suspect TUBE-1", from_tube_1)
-    expect ran.exit_code == 3 and ran.stderr.contains("a shipment is listed twice")
+    expect ran.exit_code == 3 and named_entries(ran, "CATH-1") == [1, 2]
     expect Peers.recalls["R-1"].recalled_units() == Map.of_pairs([("Borealis S2 PACK-1", 60)])
   })
 }

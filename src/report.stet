@@ -4,6 +4,7 @@ import ./ledger { Message }
 import ./recall { Recall }
 import ./reconciliation { Tally }
 import ./records { Name, Records }
+import ./stock { Stock }
 import ./tracing { Affected }
 
 pub fn affected_table(records: Records, affected: Affected) -> Text {
@@ -20,6 +21,17 @@ pub fn affected_table(records: Records, affected: Affected) -> Text {
 pub fn deliveries(messages: [Message]) -> Text {
   if messages.is_empty() { return "" }
   messages.map(message => "Confirmed: {message.describe()}\n").join("") + "\n"
+}
+
+pub fn set_aside_entries(stocks: Map<Name, Stock>) -> List<Text> {
+  var lines = List<Text>()
+  for lot, stock in stocks {
+    for entry in stock.set_aside {
+      lines.push("entry {entry.place} in the shipments of lot {lot} is set aside: {entry.reason}")
+    }
+  }
+
+  lines
 }
 
 pub fn summary(recall: Recall, records: Records, tallies: Map<Name, Tally>) -> Text {

@@ -27,14 +27,14 @@ fn with_retries(api: web.Client) -> web.Client {
 // that's out would fail in this way. So might a working one, for just one lot or customer.
 pub data Trouble { reason: Text, may_be_outage: Bool }
 
-fn answer_of<T: Json + Owned>(sent: web.SendResult) -> T {
+fn answer_of<T: Owned>(sent: web.SendResult, parse: fn([u8]) -> T fails json.Error) -> T {
   :response(response) = sent else fail Trouble { reason: sent.describe(), may_be_outage: true }
   if response.status is not 200..=299 {
     may_be_outage = response.status is 401 | 429 | 502..=504
     fail Trouble { reason: "the server answered {response.status}", may_be_outage }
   }
 
-  json.decode<T>(response.body) catch e {
+  parse(response.body) catch e {
     fail Trouble { reason: "the server's answer is invalid: {e}", may_be_outage: false }
   }
 }
@@ -149,7 +149,7 @@ fn Servers.call_with_id(self, audience: Audience, id: Str, call: web.Request) ->
     :customers => @notices.send("/notices/{id}", call)
   }
 
-  answer_of<Receipt>(sent).state
+  answer_of(sent, body => json.decode<Receipt>(body)).state
 }
 
 // This is room for about a million shipments of one lot. The client sets aside as much memory as an
@@ -157,7 +157,8 @@ fn Servers.call_with_id(self, audience: Audience, id: Str, call: web.Request) ->
 const max_stock_bytes = 64 << 20
 
 pub fn Servers.stock_of(self, lot: Name) -> Stock {
-  answer_of<Stock>(@warehouse.send("/stock?lot={lot}", web.Request { max_body: max_stock_bytes }))
+  sent = @warehouse.send("/stock?lot={lot}", web.Request { max_body: max_stock_bytes })
+  answer_of(sent, stock.parse)
 }
 
 // A call about these changes nothing, and no one lot or customer can be to blame if it fails.

@@ -123,12 +123,14 @@ pub spec fn Progress.is_watched_by(self, ledger: Ledger, affected: Affected) -> 
 }
 
 // What exit code 0 means. Each affected lot's hold is confirmed, its stock was read under that
-// hold, and each unit that had shipped by then has a confirmed recall notice. All else is released.
+// hold with no entry set aside, and each unit that had shipped by then has a confirmed recall
+// notice. All else is released.
 pub spec fn Progress.leaves_no_work(self, recall: Recall, affected: Affected) -> Bool {
   every lot, _ in affected {
     recall.ledger.is_settled(:stock(lot), :recalled)
       and @stocks.get(lot) is some(stock)
       and stock.held_by.has(recall.id)
+      and stock.set_aside.is_empty()
       and every shipment in stock.shipments {
         every unit in 0..shipment.quantity {
           is_recalled(
@@ -152,7 +154,7 @@ spec fn is_recalled(ledger: Ledger, consignment: Consignment, unit: Int) -> Bool
   }
 }
 
-// A lot whose stock wasn't read under its hold may have shipments that nobody knows of.
+// A lot whose stock wasn't read in full under its hold may have shipments that nobody knows of.
 pub fn Progress.is_finished(self, recall: Recall, affected: Affected) -> Bool {
   claim if result and @is_watched_by(recall.ledger, affected) { @leaves_no_work(recall, affected) }
 
@@ -166,8 +168,9 @@ pub fn Progress.is_finished(self, recall: Recall, affected: Affected) -> Bool {
     }
   }
 
-  recall.ledger.unconfirmed(affected).is_empty()
-    and affected.all((lot, _) => @stocks.get(lot) is some(stock) and stock.held_by.has(recall.id))
+  recall.ledger.unconfirmed(affected).is_empty() and affected.all((lot, _) => {
+    @stocks.get(lot) is some(stock) and stock.held_by.has(recall.id) and stock.set_aside.is_empty()
+  })
 }
 
 fn Progress.tell(
