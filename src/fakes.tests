@@ -27,7 +27,8 @@ pub data Standing {
   reason: Text,
   affected: Set<Text> = Set(),  // The test sets this.
   held: Set<Text> = Set(),
-  lifted: Set<Text> = Set(),  // Lots whose hold somebody at the warehouse has removed.
+  lifted: Set<Text> = Set(),     // Lots whose hold somebody at the warehouse has removed.
+  inherited: Set<Text> = Set(),  // Lots that a lost recall with the same id still holds.
   notices: Map<Text, List<Int>> = Map(),
 }
 
@@ -49,7 +50,7 @@ pub shared type World {
   // "stock LOT" or "notice CUSTOMER".
   pub stuck: Map<Text, FakeResponse> = Map(),
   log: List<Landing> = [],
-  states: Map<Text, Text> = Map(),
+  pub states: Map<Text, Text> = Map(),
 }
 
 // The stock fits the demo's records, except that 10 units of CATH-1 are lost.
@@ -72,7 +73,13 @@ pub fn World.new() -> World {
 }
 
 pub fn World.held_by(self, lot: Str) -> List<Text> {
-  @recalls.keys().filter(id => @recalls[id].held.has(lot))
+  @recalls.keys().filter(id => @recalls[id].held.has(lot) or @recalls[id].inherited.has(lot))
+}
+
+// From now on the rules are checked for a new recall with this id. The servers forget nothing.
+pub fn World.lose_recall(edit self, recall_id: Str) {
+  edit lost = @recalls[recall_id]
+  lost = Standing { reason: copy lost.reason, inherited: lost.inherited.union(lost.held) }
 }
 
 pub fn World.lift_hold(edit self, recall_id: Str, lot: Str) {
@@ -148,6 +155,7 @@ fn World.carry_out(edit self, order: PeerRequest, at: Moment) {
 
   edit recall = @recalls[order.text_at("recall")]
   was_lifted = recall.lifted.swap_remove(lot)
+  _ = recall.inherited.swap_remove(lot)
   if action == "hold" {
     expect not recall.held.has(lot) and recall.affected.has(lot)
     recall.held.add(lot)

@@ -570,6 +570,48 @@ test "an export that's cut short at any byte releases nothing" (at: Size, is_ass
   })
 }
 
+// ## An id that's used again
+
+fn lose_and_reopen() {
+  remove_file("r/recall.json")
+  Peers.lose_recall("R-1")
+  expect run_command("open r --id R-1 --reason Cracks").exit_code == 0
+}
+
+test "a recall that's opened again under its id is news to the servers" {
+  with_recall(() => {
+    expect run_update("--suspect CATH-3", ["CATH-3"]).exit_code == 0
+    expect run_update("--clear CATH-3", []).exit_code == 0
+    _ = Peers.take_log()
+    lose_and_reopen()
+
+    since = checkpoint()
+    ran = run_update("--suspect CATH-3", ["CATH-3"])
+    expect Peers.take_log() == ["hold CATH-3", "recall Acme S1 CATH-3 80"]
+    expect ran.exit_code == 0
+    expect run_update("", ["CATH-3"]).exit_code == 0
+
+    calls = since.outgoing_calls("PUT")
+    expect calls.size == 2 and calls.all(call => call.contains(`"recall":"R-1"`))
+  })
+}
+
+// An earlier version saved this when it had held CATH-3, and Acme's notice was unconfirmed.
+const recall_without_nonce: [u8] = embed "../test/recall_without_nonce.json"
+
+test "a recall that an earlier version opened keeps its message ids" {
+  with_records(() => {
+    write_file("r/recall.json", recall_without_nonce)
+    Peers.recalls["R-1"].held.add("CATH-3")
+    Peers.recalls["R-1"].notices["Acme S1 CATH-3"] = [80]
+    Peers.states["505f9d1df6a219a03c70b6e6de3b23b6bfdc1708eb103af306c730c283cdff0b"] = "delivered"
+
+    ran = run_update("", ["CATH-3"])
+    expect ran.exit_code == 0 and ran.stdout.starts_with("Confirmed: recall notice to Acme for 80")
+    expect Peers.take_log().is_empty() and Peers.states.size == 1
+  })
+}
+
 // ## The order of the messages
 
 test "a hold that has to be placed again lands before any release" {
