@@ -777,34 +777,59 @@ table response_of(health: Health) -> scenarios.PeerResponse {
 data Step { toggled: Suspect, warehouse: Health, notices: Health }
 type Steps = List<Step> where it.size <= 8
 
+// Takes a newly opened recall through these steps, and returns the lots that are then affected.
+fn investigate(steps: [Step]) -> List<Text> {
+  var suspects = Set<Suspect>(), lots = List<Text>(), confirmed_count = 0, landed_count = 0
+  for step in steps {
+    option = if suspects.has(step.toggled) { "--clear" } else { "--suspect" }
+    if suspects.has(step.toggled) {
+      _ = suspects.swap_remove(step.toggled)
+    } else {
+      suspects.add(step.toggled)
+    }
+
+    lots.clear()
+    for suspect in suspects {
+      for lot in suspect.leads_to.words() { lots.push(lot) }
+    }
+
+    set_peer("warehouse", response_of(step.warehouse), optional: true)
+    set_peer("notices", response_of(step.notices), optional: true)
+    ran = run_update("{option} {step.toggled.lot}", lots)
+    if ran.exit_code == 0 { expect_recalled(lots) }
+
+    // The fakes judge a release by when it arrives, so it has to arrive before the next step.
+    wait(1m)
+
+    confirmed_count += ran.stdout.count("Confirmed:")
+    landed_count += Peers.take_log().size
+    expect confirmed_count <= landed_count
+  }
+
+  for peer in ["warehouse", "notices"] { set_peer(peer, :ok, optional: true) }
+  lots
+}
+
 test "any investigation, with any outages, ends with just its affected lots recalled" (
   steps: Steps,
 ) {
+  with_recall(() => finish("", investigate(steps)))
+}
+
+type LostRecalls = List<Steps> where 1 <= it.size <= 2
+
+test "whatever lost recalls did under its id, the servers act on all that a recall confirms" (
+  lost_recalls: LostRecalls,
+  steps: Steps,
+) {
+  set_time_limit(120s)
   with_recall(() => {
-    var suspects = Set<Suspect>(), lots = List<Text>()
-    for step in steps {
-      option = if suspects.has(step.toggled) { "--clear" } else { "--suspect" }
-      if suspects.has(step.toggled) {
-        _ = suspects.swap_remove(step.toggled)
-      } else {
-        suspects.add(step.toggled)
-      }
-
-      lots.clear()
-      for suspect in suspects {
-        for lot in suspect.leads_to.words() { lots.push(lot) }
-      }
-
-      set_peer("warehouse", response_of(step.warehouse), optional: true)
-      set_peer("notices", response_of(step.notices), optional: true)
-      if run_update("{option} {step.toggled.lot}", lots).exit_code == 0 { expect_recalled(lots) }
-
-      // The fakes judge a release by when it arrives, so it has to arrive before the next step.
-      wait(1m)
+    for lost_steps in lost_recalls {
+      _ = investigate(lost_steps)
+      lose_and_reopen()
     }
 
-    for peer in ["warehouse", "notices"] { set_peer(peer, :ok, optional: true) }
-    finish("", lots)
+    finish("", investigate(steps))
   })
 }
 
