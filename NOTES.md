@@ -6,20 +6,20 @@
 3. **Is all of a mixed lot affected?** We say yes. The records have no serial numbers, so a lot that took in any affected unit is recalled whole.
 4. **Do two recalls know of each other?** We say no. Each has its own holds and its own reason, so a customer hears once from each recall that covers their units.
 5. **Should one hold that fails keep back every release?** We say no, and the same for notices. Otherwise one message that its server always refuses would keep cleared stock frozen for good. So a release can land before a hold that the update reported as unconfirmed.
-6. **What if recall.json is lost, or a recall's id is used twice?** README.md forbids both, but the program can't tell. The servers take its messages for repeats, so it can print "Confirmed" and exit with 0 while a customer's last word is a release. A random part in the ids would stop that, but would tell customers the same news twice. To avoid both, the servers would have to list what they have for a recall.
-7. **What makes two shipments the same?** We say the same lot, shipment id and customer name. If the warehouse renames a customer or renumbers a shipment, the buyer gets a second notice about the same units. Ignoring the name would miss a buyer who really was recorded wrongly. A lasting customer id from the warehouse would tell the two apart.
-8. **Should unaccounted units stop a release?** We say no. But they're the only sign of a row that no update ever saw, as when it was never exported. A lot that only that row leads to is never held, or is released.
+6. **What makes two shipments the same?** We say the same lot, shipment id and customer name. If the warehouse renames a customer or renumbers a shipment, the buyer gets a second notice about the same units. Ignoring the name would miss a buyer who really was recorded wrongly. A lasting customer id from the warehouse would tell the two apart.
+7. **Should unaccounted units stop a release?** We say no. But they're the only sign of a row that no update ever saw, as when it was never exported. A lot that only that row leads to is never held, or is released.
 
 ## Rules that must always hold
 1. Every lot that a suspect lot went into, by however many steps, is put on hold, and no other lot is.
 2. Every affected unit is counted exactly once as held, shipped, scrapped or unaccounted for.
-3. No customer is notified twice about the same units, unless the news has changed (question 1).
+3. Within one recall, no customer is notified twice about the same units, unless the news has changed (question 1).
 4. Stock is released only when no remaining suspect lot leads to it. The same goes for telling a customer that their units are released.
 5. Anything that shipped before its hold landed becomes a notice to its buyer.
 6. When the suspect lots change, only the additions and releases are sent.
 7. A run that's cut short never passes for a finished one, and the next run finishes its work.
 8. No row of the records is passed over in silence.
 9. Every sound shipment of an affected lot gets its notice, once, and a malformed one there never passes for finished work.
+10. A message is called confirmed only if its server acted on it for this recall.
 
 ## Other rules
 - Names are compared exactly. One that's blank, has a space at either end or has a control character is refused.
@@ -39,4 +39,5 @@
 - Holds are sent before releases, and recall notices before release notices. No release is sent until each of those has been answered or has used up its tries (question 5).
 - Calls go 16 at a time, and each is tried up to four times. If a whole batch gets no answer, or a 401, 429, 502, 503 or 504, one more call is made, about no real lot or message. Only if that fails in such a way too is the server out, and then the rest of that step waits for the next run. If they were holds or recall notices, so do that server's releases.
 - recall.json is refused as damaged if its notices for a shipment overlap or leave a gap, or if it has a count that couldn't have been reached.
+- A recall.json that has a nonce is refused by older versions of the program, which would send its messages under other ids.
 - Runs in the same folder wait for each other.

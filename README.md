@@ -45,7 +45,11 @@ Each recall has a folder, in which you supply three CSV files, each with a heade
 
 Other columns are ignored, and cells may be quoted. But no cell may have a line break, in any column or in the header, since a note of two lines looks just like a row that two stray quotes have swallowed. Every command refuses such records, and names the file and the line on which the cell starts.
 
-The program keeps recall.json there, with what everyone has been told and the steps that the records have had. Don't delete it, edit it or put back an older copy. Never give `open` an id that has been used before, even if that recall's file is lost: the servers would take new messages for repeats, and drop them.
+The program keeps recall.json there, with what everyone has been told and the steps that the records have had. Don't delete it, edit it or put back an older copy. The program can't notice an older copy, and the servers may then drop new messages as repeats.
+
+Every `open` begins a new recall, whose messages the servers never take for an earlier one's, even if it has the same id. So if recall.json is lost, open the recall again and name its suspect lots. There are limits:
+- The new recall knows nothing of the lost one's holds and notices. Customers may hear again what it told them, and a lot that only the lost recall affected stays held, with no release notice.
+- Two live recalls mustn't share an id, since the warehouse would take either one's release for the other's.
 
 ## The servers
 
@@ -80,7 +84,7 @@ Proved:
 - The notices that are drawn up for a shipment cover each of its units exactly once, however its quantity is corrected, and each comes from a shipment in the warehouse's answer.
 - When an answer has a bad entry, each well-formed shipment whose id no other entry has is used, and every other entry is set aside under its own place. Cutting the answer into entries, and reading each one and its id, is only tested.
 - In recall.json, no lot and no shipped unit gets the same news twice running, and none is dropped. A new message is made only when the news has changed, and is saved before it's sent.
-- Different messages of a recall, and messages of recalls with different ids, get different ids, unless SHA-256 has a collision.
+- Different messages of a recall get different ids, and so do those of recalls that differ in their id or their nonce, unless SHA-256 has a collision. The nonce is 16 random bytes that each `open` draws, and no update changes it. A recall that an older version opened has none, and is never given one.
 - `update` and `report` exit with 0 only if each affected lot's hold is confirmed, the answer about its stock shows that hold and has no entry set aside, each shipped unit in that answer has a confirmed recall notice, and no other lot has a hold or a recall notice that's in force or unconfirmed. An update has saved all of that by then. "Confirmed" means marked so in recall.json. Matching each server's answer to the message or the lot that it's about is only tested.
 - The reconciliation counts each affected lot once. Its held, shipped and scrapped units are the warehouse's figures, and with those unaccounted for, they add up to its affected units. None of the four is negative, and every unit on hand is counted, held or not.
 - `report`'s survey of the stock sends no order or notice, and saves nothing.
@@ -89,6 +93,7 @@ Only tested:
 - Forming the HTTP calls, reading their answers, printing, and that recall.json reads back as it was saved.
 - That valid records are accepted, that records with a circle, a repeated lot or a line break in a cell are refused, and that an update does reach exit code 0 when the servers are well.
 - That no customer hears the same news twice and the next run finishes the work, through kills, power cuts, lost or late calls and runs at the same time. This relies on the servers' promises above.
+- That the servers act on all that a recall confirms, whatever lost recalls did under its id, and that a recall from an older version keeps its message ids.
 - That an entry that's set aside keeps back no other notice, hold or release, and that an answer that's wrong elsewhere is refused.
 - That a lot or a customer whose calls always fail keeps back no other's work, and that a server that's out is given up on.
 - That the servers end up agreeing with a plain model, in drawn investigations of two recalls and up to 20 lots. Between updates, units ship or come back, shipments are corrected, holds are lifted, rows are added or lost, and the servers fail.

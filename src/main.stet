@@ -1,6 +1,7 @@
 // The command line. README.md describes each command.
 import cli
 import client
+import codec
 import error
 import io
 import system
@@ -23,7 +24,7 @@ type Command =
 type Lots = List<Name> where it.size > 0
 
 data Opening {
-  id: Name,        // what the servers know this recall by, which no other recall may have
+  id: Name,        // what the servers know this recall by, which no other live recall may have
   reason: Reason,  // what customers are told is wrong
 } where system.raw_name_bytes(reason).utf8() is not none, "--reason isn't UTF-8"
 
@@ -62,6 +63,21 @@ claim before folder.save_recall(_, saved) {
     and saved.ledger.counts_units_once()
 }
 
+// Each recall is opened with a new nonce, and keeps it in all that's saved, sent or canceled.
+claim before folder.create_recall(_, created) {
+  last Random.bytes(16) returned drawn
+    and created.nonce is some(nonce)
+    and nonce == codec.hex(drawn)
+}
+
+claim before folder.save_recall(_, saved) { is_the_loaded_recall(saved) }
+claim before servers.Servers.send(_, recall, _) { is_the_loaded_recall(recall) }
+claim before servers.Servers.cancel(_, recall, _) { is_the_loaded_recall(recall) }
+
+spec fn is_the_loaded_recall(recall: Recall) -> Bool {
+  last folder.load_recall(_) returned loaded and recall.is_same_recall(loaded)
+}
+
 claim never uses files except [files.read, folder.create_recall, folder.save_recall, folder.lock]
 
 claim never uses network except [
@@ -95,7 +111,8 @@ fn print_trace(path: Path, lots: [Name]) -> u8 {
 
 fn open_recall(path: Path, opening: Opening) -> u8 {
   _ = folder.read_records(path)  // This catches a wrong folder before anything is written there.
-  folder.create_recall(path, Recall(opening.id, opening.reason))
+  nonce = codec.hex(Random.bytes(16))
+  folder.create_recall(path, Recall(opening.id, nonce, opening.reason))
   io.write_stdout("Opened recall {opening.id}. No lot is suspect yet.\n")
   0
 }

@@ -14,8 +14,12 @@ fn Link.is_in(self, records: Records) -> Bool {
 
 // `ever_suspected` tells a command that's run again from one with a mistyped lot. `known_links`
 // has each step that an update has read in the records, unless its loss has been accepted.
+//
+// `nonce` is random, and sets this recall's message ids apart from those of any earlier one with
+// the same `id`. A recall that an older version opened has none, and must never be given one.
 pub data Recall {
   id: Name,
+  nonce: Name? = none,
   reason: Reason,
   suspects: Set<Name>,
   ever_suspected: Set<Name>,
@@ -28,8 +32,20 @@ pub Recall is Json {
   known_links as "traced_links"
 }
 
-pub fn Recall.new(id: Name, reason: Reason) -> Recall {
-  Recall { id, reason, suspects: Set(), ever_suspected: Set(), known_links: [], ledger: Ledger() }
+pub fn Recall.new(id: Name, nonce: Name, reason: Reason) -> Recall {
+  Recall {
+    id,
+    nonce,
+    reason,
+    suspects: Set(),
+    ever_suspected: Set(),
+    known_links: [],
+    ledger: Ledger(),
+  }
+}
+
+pub spec fn Recall.is_same_recall(self, other: Recall) -> Bool {
+  @id == other.id and @nonce == other.nonce
 }
 
 pub type Refusal = suspected_and_cleared(Name) | never_suspected(Name) | links_lost(List<Link>)

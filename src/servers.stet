@@ -39,17 +39,17 @@ fn answer_of<T: Owned>(sent: web.SendResult, parse: fn([u8]) -> T fails json.Err
   }
 }
 
-// A message has the same id in every run, so that its server can recognize a repeat.
-fn id_of(recall_id: Name, message: Message) -> Text {
-  claim result == codec.hex(sha256.sha256(id_text(recall_id, message)))
+// A message has the same id in every run of its recall, so that its server can recognize a repeat.
+fn id_of(recall: Recall, message: Message) -> Text {
+  claim result == codec.hex(sha256.sha256(id_text(recall, message)))
 
-  codec.hex(sha256.sha256(id_text(recall_id, message)))
+  codec.hex(sha256.sha256(id_text(recall, message)))
 }
 
-fn id_text(recall_id: Name, message: Message) -> Text {
-  claim result.parts('\n') == id_lines(recall_id, message)
+fn id_text(recall: Recall, message: Message) -> Text {
+  claim result.parts('\n') == id_lines(recall, message)
 
-  proof records.name_is_one_line(recall_id)
+  proof records.name_is_one_line(recall.id)
   proof records.name_is_one_line(message.subject.lot())
   about = match message.subject {
     :stock(lot) => "{lot}"
@@ -60,12 +60,15 @@ fn id_text(recall_id: Name, message: Message) -> Text {
     }
   }
 
-  "{recall_id}\n{message.number}\n{message.news.name}\n{about}"
+  text = "{recall.id}\n{message.number}\n{message.news.name}\n{about}"
+  nonce = recall.nonce else return text
+  proof records.name_is_one_line(nonce)
+  "{text}\n{nonce}"
 }
 
-spec fn id_lines(recall_id: Name, message: Message) -> [[u8]] {
-  start = [recall_id.bytes, signed_decimal(message.number), message.news.name.bytes]
-  match message.subject {
+spec fn id_lines(recall: Recall, message: Message) -> [[u8]] {
+  start = [recall.id.bytes, signed_decimal(message.number), message.news.name.bytes]
+  lines = match message.subject {
     :stock(lot) => start + [lot.bytes]
     :delivery(units) => start + [
       units.lot.bytes,
@@ -74,13 +77,21 @@ spec fn id_lines(recall_id: Name, message: Message) -> [[u8]] {
       signed_decimal(units.units_before),
     ]
   }
+
+  if recall.nonce is some(nonce) { lines + [nonce.bytes] } else { lines }
 }
 
 // Different messages hash different texts, so only a collision of SHA-256 could give them one id.
 // The text leaves out a delivery's product and quantity, which is safe because no two deliveries in
 // a ledger start at the same unit.
-pub proof fn ids_differ(ledger: Ledger, recall_a: Name, a: Message, recall_b: Name, b: Message) {
-  claim if recall_a != recall_b { id_text(recall_a, a) != id_text(recall_b, b) }
+pub proof fn ids_differ(
+  ledger: Ledger,
+  recall_a: Recall,
+  a: Message,
+  recall_b: Recall,
+  b: Message,
+) {
+  claim if not recall_a.is_same_recall(recall_b) { id_text(recall_a, a) != id_text(recall_b, b) }
   claim if a != b
       and ledger.counts_units_once()
       and ledger.watches(a.subject)
@@ -131,16 +142,16 @@ fn body_of(recall: Recall, message: Message) -> Text {
 // Returns `:canceled` if an earlier run had already canceled the message.
 pub fn Servers.send(self, recall: Recall, message: Message) -> Outcome {
   body = body_of(recall, message)
-  @call_about(recall.id, message, web.Request { method: "PUT", body: :json(body) })
+  @call_about(recall, message, web.Request { method: "PUT", body: :json(body) })
 }
 
 // Returns `:delivered` if it's too late to cancel the message.
-pub fn Servers.cancel(self, recall_id: Name, message: Message) -> Outcome {
-  @call_about(recall_id, message, web.Request { method: "DELETE" })
+pub fn Servers.cancel(self, recall: Recall, message: Message) -> Outcome {
+  @call_about(recall, message, web.Request { method: "DELETE" })
 }
 
-fn Servers.call_about(self, recall_id: Name, message: Message, call: web.Request) -> Outcome {
-  @call_with_id(message.subject.audience(), id_of(recall_id, message), call)
+fn Servers.call_about(self, recall: Recall, message: Message, call: web.Request) -> Outcome {
+  @call_with_id(message.subject.audience(), id_of(recall, message), call)
 }
 
 fn Servers.call_with_id(self, audience: Audience, id: Str, call: web.Request) -> Outcome {

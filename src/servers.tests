@@ -36,15 +36,29 @@ fn notice(
   })
 }
 
+fn recall_of(id: Name, nonce: Name?) -> Recall {
+  Recall { ..Recall(id, "unused", "Cracks"), nonce }
+}
+
 // A recall that's under way may have open messages, which new ids would send a second time.
 test "ids never change" {
-  expect id_of("R-1", Message { subject: :stock("PACK-1"), number: 0, news: :recalled })
-    == "97b096fe852231a3d0785fc63c034c75988829534182e353b84fa067a86101c6"
-  expect id_of("R-1", Message {
+  expect id_of(recall_of("R-1", none), Message {
+    subject: :stock("PACK-1"),
+    number: 0,
+    news: :recalled,
+  }) == "97b096fe852231a3d0785fc63c034c75988829534182e353b84fa067a86101c6"
+
+  expect id_of(recall_of("R-1", none), Message {
     subject: notice("CATH-3", "S1", "Acme", 80),
     number: 1,
     news: :released,
   }) == "b57a4e935643edd70f9b51133473e593bdff1047a5090e4475f503d649c8ef0c"
+
+  expect id_of(recall_of("R-1", "0f1e"), Message {
+    subject: :stock("PACK-1"),
+    number: 0,
+    news: :recalled,
+  }) == "98188e0d16661b1dc9ab47ddf1617af7b28b7d5298ebfc3f9ea6ca837f615f23"
 }
 
 test "different messages have different ids, even if their names and numbers run together" {
@@ -59,14 +73,15 @@ test "different messages have different ids, even if their names and numbers run
     }
   }
 
+  recalls = names.flat_map(id => names.map(nonce => recall_of(id, nonce)) + [recall_of(id, none)])
   var ids = Set<Text>()
   for subject in subjects {
-    for recall_id in names {
+    for recall in recalls {
       for number in [1, 11] {
-        for news in ledger.News.all { ids.add(id_of(recall_id, Message { subject, number, news })) }
+        for news in ledger.News.all { ids.add(id_of(recall, Message { subject, number, news })) }
       }
     }
   }
 
-  expect ids.size == subjects.size * names.size * 2 * 2
+  expect ids.size == subjects.size * recalls.size * 2 * 2
 }

@@ -249,7 +249,7 @@ fn send_or_cancel(
   if message.news == message.subject.true_news(affected) {
     servers.send(recall, message)
   } else {
-    servers.cancel(recall.id, message)
+    servers.cancel(recall, message)
   }
 }
 
