@@ -1,18 +1,12 @@
 # Notes
 
 ## Open questions
-1. **Is a customer told when the recall narrows?** SPEC.md has customers notified "as the recall widens or narrows", and also never "twice about the same units". We read the second as "never the same news twice running". So a customer whose units are cleared gets one release notice. If those units become suspect again, the customer gets a new recall notice, since otherwise their last word would be that faulty devices are safe.
-2. **What do the two servers look like?** SPEC.md gives no API, so README.md sets one. Rules 3 and 4 depend on its promises: a server acts once on each message id, and can cancel an id that it hasn't acted on.
-3. **Is all of a mixed lot affected?** We say yes. The records have no serial numbers, so a lot that took in any affected unit is recalled whole.
-4. **Do two recalls know of each other?** We say no. Each has its own holds and its own reason, so a customer hears once from each recall that covers their units.
-5. **Should one hold that fails keep back every release?** We say no, and the same for notices. Otherwise one message that its server always refuses would keep cleared stock frozen for good. So a release can land before a hold that the update reported as unconfirmed.
-6. **What makes two shipments the same?** We say the same lot, shipment id and customer name. If the warehouse renames a customer or renumbers a shipment, the buyer gets a second notice about the same units. Ignoring the name would miss a buyer who really was recorded wrongly. A lasting customer id from the warehouse would tell the two apart.
-7. **Should unaccounted units stop a release?** We say no. But they're the only sign of a row that no update ever saw, as when it was never exported. A lot that only that row leads to is never held, or is released.
+None.
 
 ## Rules that must always hold
 1. Every lot that a suspect lot went into, by however many steps, is put on hold, and no other lot is.
 2. Every affected unit is counted exactly once as held, shipped, scrapped or unaccounted for.
-3. Within one recall, no customer is notified twice about the same units, unless the news has changed (question 1).
+3. Within one recall, no customer is notified twice about the same units, unless the news has changed.
 4. Stock is released only when no remaining suspect lot leads to it. The same goes for telling a customer that their units are released.
 5. Anything that shipped before its hold landed becomes a notice to its buyer.
 6. When the suspect lots change, only the additions and releases are sent.
@@ -22,6 +16,10 @@
 10. A message is called confirmed only if its server acted on it for this recall.
 
 ## Other rules
+- A customer whose units are cleared gets one release notice. If those units become suspect again, the customer gets a new recall notice.
+- A lot that took in any affected unit is recalled whole.
+- Recalls don't know of each other. Each has its own holds and its own reason, so a customer hears once from each recall that covers their units.
+- Unaccounted units don't stop a release. They're the only sign of a row that was never exported, and a lot that only that row leads to is never held, or is released.
 - Names are compared exactly. One that's blank, has a space at either end or has a control character is refused.
 - A recall's reason has to be UTF-8, and not blank. It can't be changed once the recall is open.
 - A quantity in the records is a whole number, at least 1. Several rows for the same two lots add up.
@@ -36,7 +34,7 @@
 - An entry is set aside even if it isn't valid JSON or UTF-8. If its id can be read, any other entry with that id is set aside too. But if the list's quotes or brackets don't pair up, or a comma is doubled, left over or missing between shipments, the entries can't be told apart, and the answer is refused whole.
 - Returned units aren't counted as shipped, but a notice gives the whole quantity that was shipped.
 - There's one notice for each lot in each shipment. If the warehouse raises a shipment's quantity, only the extra units get another. If it lowers it or withdraws the shipment, the first notice stands, and is released and recalled again along with its lot.
-- Holds are sent before releases, and recall notices before release notices. No release is sent until each of those has been answered or has used up its tries (question 5).
+- Holds are sent before releases, and recall notices before release notices. No release is sent until each of those has been answered or has used up its tries. One that fails keeps back no release, so a release can land before a hold that the update reported as unconfirmed.
 - Calls go 16 at a time, and each is tried up to four times. If a whole batch gets no answer, or a 401, 429, 502, 503 or 504, one more call is made, about no real lot or message. Only if that fails in such a way too is the server out, and then the rest of that step waits for the next run. If they were holds or recall notices, so do that server's releases.
 - recall.json is refused as damaged if its notices for a shipment overlap or leave a gap, or if it has a count that couldn't have been reached.
 - A recall.json that has a nonce is refused by older versions of the program, which would send its messages under other ids.

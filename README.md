@@ -71,6 +71,8 @@ A hold is in force by the time that it's confirmed, and a lot doesn't ship while
     {"on_hand": 165, "scrapped": 5, "held_by": ["R-1"],
      "shipments": [{"id": "S1", "customer": "Acme", "quantity": 120, "returned": 0}]}
 
+A shipment is known by its lot, its id and its customer's name. So if the warehouse renames a customer or renumbers a shipment, the buyer gets a second notice about the same units. A release notice speaks only for its own recall, and another recall may still cover those units.
+
 An entry in `shipments` is *set aside* if anything is wrong with it, or if another entry has its id. The rest of the answer is used as usual. Such an entry gets no new notice, and its units show as unaccounted for. `update` and `report` name its lot, its place in the list and its fault, and exit with 3 for as long as an affected lot has one. Once the warehouse corrects it, the next update notifies its buyer of the units that no notice covers yet. An answer that's wrong outside its entries, or over 64 MiB, is refused whole.
 
 ## What's proved, and what isn't
@@ -92,7 +94,7 @@ Proved:
 Only tested:
 - Forming the HTTP calls, reading their answers, printing, and that recall.json reads back as it was saved.
 - That valid records are accepted, that records with a circle, a repeated lot or a line break in a cell are refused, and that an update does reach exit code 0 when the servers are well.
-- That no customer hears the same news twice and the next run finishes the work, through kills, power cuts, lost or late calls and runs at the same time. This relies on the servers' promises above.
+- That no customer hears the same news twice from one recall, and the next run finishes the work, through kills, power cuts, lost or late calls and runs at the same time. This relies on the servers' promises above.
 - That the servers act on all that a recall confirms, whatever lost recalls did under its id, and that a recall from an older version keeps its message ids.
 - That an entry that's set aside keeps back no other notice, hold or release, and that an answer that's wrong elsewhere is refused.
 - That a lot or a customer whose calls always fail keeps back no other's work, and that a server that's out is given up on.
