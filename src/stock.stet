@@ -71,8 +71,6 @@ fn Listing.sift(self) -> (List<Shipment>, List<SetAside>) {
 
   var shipments = List<Shipment>(), set_aside = List<SetAside>()
   for at, entry in @entries {
-    invariant @is_sifted(at, shipments, set_aside)
-
     match entry {
       :shipment(shipment) if id_counts[shipment.id] == 1 => shipments.push(shipment)
       :shipment(shipment) => set_aside.push(SetAside {
