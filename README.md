@@ -83,12 +83,12 @@ Proved:
 - An update remembers every step in the records, affected or not, and forgets one only when its loss is accepted. Without `--accept-corrections`, it sends and saves nothing if the records have lost a remembered step from a lot that's now affected. It can't notice the loss of a row that no update has saved.
 - A release is sent, to the warehouse or to a customer, only for a lot that the trace of the remaining suspect lots didn't find. A hold or a recall notice is sent only for one that it did.
 - An update never sends a hold after a release, or a recall notice after a release notice. The order in which they land is only tested.
-- The notices that are drawn up for a shipment cover each of its units exactly once, however its quantity is corrected, and each comes from a shipment in the warehouse's answer.
-- When an answer has a bad entry, each well-formed shipment whose id no other entry has is used, and every other entry is set aside under its own place. Cutting the answer into entries, and reading each one and its id, is only tested.
+- The notices that are drawn up for a shipment cover each of its units exactly once, however its quantity is corrected, and each comes from a shipment in the warehouse's answer that wasn't set aside.
+- When an answer has a bad entry, each well-formed shipment whose id no other entry has is used, and every other entry is set aside under its own place. Noticing a bad entry, cutting the answer into entries, and reading each one and its id are only tested.
 - In recall.json, no lot and no shipped unit gets the same news twice running, and none is dropped. A new message is made only when the news has changed, and is saved before it's sent.
 - Different messages of a recall get different ids, and so do those of recalls that differ in their id or their nonce, unless SHA-256 has a collision. The nonce is 16 random bytes that each `open` draws, and no update changes it. A recall that an older version opened has none, and is never given one.
 - `update` and `report` exit with 0 only if each affected lot's hold is confirmed, the answer about its stock shows that hold and has no entry set aside, each shipped unit in that answer has a confirmed recall notice, and no other lot has a hold or a recall notice that's in force or unconfirmed. An update has saved all of that by then. "Confirmed" means marked so in recall.json. Matching each server's answer to the message or the lot that it's about is only tested.
-- The reconciliation counts each affected lot once. Its held, shipped and scrapped units are the warehouse's figures, and with those unaccounted for, they add up to its affected units. None of the four is negative, and every unit on hand is counted, held or not.
+- The reconciliation counts each affected lot once. Its held, shipped and scrapped units are the warehouse's figures, less any entries that were set aside, and with those unaccounted for, they add up to its affected units. None of the four is negative, and every unit on hand is counted, held or not.
 - `report`'s survey of the stock sends no order or notice, and saves nothing.
 
 Only tested:

@@ -29,6 +29,12 @@ fn has_distinct_ids(shipments: [Shipment]) -> Bool {
 // A bad entry is set aside, so that it can't keep back the other buyers' notices. This only fails
 // if the answer is wrong outside its entries.
 pub fn parse(answer: [u8]) -> Stock {
+  claim if succeeds {
+    every Listing.sift returned sifted {
+      result.shipments == sifted.0 and result.set_aside == sifted.1
+    }
+  }
+
   json.decode<Stock>(answer) catch e {
     (rest, items) = json_parts.lift_list(answer, "shipments") else fail e
     stock = json.decode<Stock>(rest)
