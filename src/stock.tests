@@ -60,3 +60,9 @@ test "so is one that's cut short at any byte" {
   whole = answer_with("[{sound},null]")
   for size in 0..whole.size { expect parse(whole[..size]) fails json.Error { .. } }
 }
+
+test "an answer's own field called set_aside is ignored like any other" {
+  others = `"on_hand":1,"scrapped":2,"held_by":["R-1"],"set_aside":7`
+  list = each("[{sound}]", "[{sound},null]")
+  expect parse(answer_with(list, others)) == parse(answer_with(list))
+}
