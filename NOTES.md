@@ -14,6 +14,9 @@ None.
 8. No row of the records is passed over in silence.
 9. Every sound shipment of an affected lot gets its notice, once, and a malformed one there never passes for finished work.
 10. A message is called confirmed only if its server acted on it for this recall.
+11. Every unit sent is counted exactly once as returned, destroyed, used, due or unanswered. For each lot, the last four add up to the reconciliation's Shipped.
+12. `customers` exits with 0 only if every shipped unit of every affected lot is told, and is returned, destroyed or used.
+13. A recorded reply survives crashes and other runs, and changes no hold, release or notice. Only a confirmed release notice alters it, by making that customer's returning count for that lot 0.
 
 ## Other rules
 - A customer whose units are cleared gets one release notice. If those units become suspect again, the customer gets a new recall notice.
@@ -25,7 +28,7 @@ None.
 - A quantity in the records is a whole number, at least 1. Several rows for the same two lots add up.
 - A line break in a cell is an LF or a CR. A blank line, or one whose cells are all empty, isn't a row.
 - Any mistake in the records refuses them all, even in a lot that isn't affected: a lot that's listed twice or not at all, more units passed on than were made, or lots that go into each other in a circle.
-- The records are read afresh on each run, so a new row can widen the recall. If they lose a step that any earlier update saved, they're refused whenever the lot that it started from is affected, until such an update has `--accept-corrections`. The refusal lists every loss that the option would accept.
+- The records are read afresh by each command but `reply`, so a new row can widen the recall. If they lose a step that any earlier update saved, they're refused whenever the lot that it started from is affected, until such an update has `--accept-corrections`. The refusal lists every loss that the option would accept.
 - `--clear` is refused for a lot that was never suspect, and does nothing for one that's already cleared.
 - A release that was sent while it was true may still land after its lot is suspect again. The update cancels it, or else follows it with a new hold or recall notice.
 - If somebody lifts a hold at the warehouse, the next update places it again and notifies the buyers of what shipped meanwhile.
@@ -37,5 +40,9 @@ None.
 - Holds are sent before releases, and recall notices before release notices. No release is sent until each of those has been answered or has used up its tries. One that fails keeps back no release, so a release can land before a hold that the update reported as unconfirmed.
 - Calls go 16 at a time, and each is tried up to four times. If a whole batch gets no answer, or a 401, 429, 502, 503 or 504, one more call is made, about no real lot or message. Only if that fails in such a way too is the server out, and then the rest of that step waits for the next run. If they were holds or recall notices, so do that server's releases.
 - recall.json is refused as damaged if its notices for a shipment overlap or leave a gap, or if it has a count that couldn't have been reached.
-- A recall.json that has a nonce is refused by older versions of the program, which would send its messages under other ids.
+- A recall.json that this version has saved is refused by older versions of the program, which would lose its replies or send its messages under other ids.
+- `reply` goes by recall.json alone. So a cleared lot's units are still told until an update draws up their release notice, which an outage or a crash can put off.
+- Each release notice that's confirmed makes the returning count 0, even if it's for just one of the customer's shipments of the lot, or if it's only confirmed because it was too late to cancel.
+- A customer whose shipment is withdrawn, renamed or set aside keeps their row in `customers`, with those units in Told but not in Sent. A reply that counts them is a conflict until the reply or the warehouse is corrected.
+- `customers` sorts names by their bytes, so capitals come first.
 - Runs in the same folder wait for each other.
