@@ -30,6 +30,13 @@ pub spec fn Delivery.covers(self, consignment: Consignment, unit: Int) -> Bool {
   @consignment() == consignment and @units_before <= unit < @units_before + @quantity
 }
 
+// The units of one lot that went to one customer, over all their shipments.
+pub data Purchase { customer: Name, lot: Name }
+
+pub Purchase is Json
+
+pub fn Delivery.purchase(self) -> Purchase { Purchase { customer: @customer, lot: @lot } }
+
 pub type Subject = stock(Name) | delivery(Delivery)
 pub type Audience = warehouse | customers
 
@@ -91,6 +98,8 @@ spec fn Thread.follows(self, earlier: Thread) -> Bool {
 }
 
 fn Thread.last_heard(self) -> News { @heard.last() else :released }
+
+fn Thread.is_told(self) -> Bool { @last_heard() == :recalled and @open != :released }
 
 fn Thread.open_message(self, subject: Subject) -> Message? {
   Message { subject, number: @settled_count, news: try @open }
@@ -427,4 +436,17 @@ pub fn Ledger.unconfirmed(self, affected: Affected) -> List<Subject> {
     is_confirmed = thread.open is none and thread.last_heard() == subject.true_news(affected)
     if is_confirmed { none } else { subject }
   })
+}
+
+// How many units are told, for each purchase that has a notice, confirmed or not.
+pub fn Ledger.told_counts(self) -> Map<Purchase, i128> {
+  var counts = Map<Purchase, i128>()
+  for subject, thread in @threads {
+    if subject is :delivery(delivery) {
+      edit told = counts.get_or_insert(delivery.purchase(), 0)
+      if thread.is_told() { told += delivery.quantity }
+    }
+  }
+
+  counts
 }

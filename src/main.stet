@@ -6,9 +6,11 @@ import error
 import io
 import system
 import ./folder
+import ./ledger { Purchase }
 import ./recall { Reason, Recall, Refusal }
 import ./reconciliation
-import ./records { Name, Records }
+import ./records { Name, Quantity, Records }
+import ./replies { Amendment }
 import ./report
 import ./servers
 import ./tracing { Affected }
@@ -20,6 +22,7 @@ type Command =
   | open(folder: cli.File, Opening)      // start a recall in the folder that has the records
   | update(folder: cli.File, Change)     // change the suspect lots, and send whatever is due
   | report(folder: cli.File)             // print the reconciliation, and change nothing
+  | reply(folder: cli.File, Answer)      // record a customer's answer, and call no server
 
 type Lots = List<Name> where it.size > 0
 
@@ -34,9 +37,18 @@ data Change {
   accept_corrections: Bool,  // go on even if the records have lost a step that they had before
 }
 
+data Answer {
+  customer: Name,        // who has answered
+  lot: Name,             // the lot that it's about, over all their shipments
+  returning: Quantity?,  // all that they have ever sent back or will send
+  destroyed: Quantity?,  // how many they have destroyed so far
+  used: Quantity?,       // how many they have used so far
+} where (returning else destroyed else used) is not none, "give --returning, --destroyed or --used"
+
 Command is cli.Cli
 Opening is cli.Cli
 Change is cli.Cli { suspect as "--suspect LOT", clear as "--clear LOT" }
+Answer is cli.Cli { customer as "--customer NAME", lot as "--lot LOT" }
 
 const exit_failed: u8 = 1
 const exit_unfinished: u8 = 3
@@ -198,12 +210,26 @@ fn print_result(recall: Recall, records: Records, affected: Affected, progress: 
   io.report(exit_unfinished, "recall: there is work left, so run `recall update` to finish it")
 }
 
+fn record_reply(path: Path, answer: Answer) -> u8 {
+  Answer { customer, lot, returning, destroyed, used } = answer
+  purchase = Purchase { customer, lot }
+
+  _lock = folder.lock(path)
+  var recall = folder.load_recall(path)
+  told = recall.record_reply(purchase, Amendment { returning, destroyed, used })
+  folder.save_recall(path, recall)
+  counts = recall.reply_about(purchase).describe()
+  io.write_stdout("{customer}, lot {lot}: {counts}, of {told} told\n")
+  0
+}
+
 fn run(command: Command) -> u8 {
   match command {
     :trace(named, lots) => print_trace(named.path(), lots)
     :open(named, opening) => open_recall(named.path(), opening)
     :update(named, change) => update_recall(named.path(), change)
     :report(named) => report_recall(named.path())
+    :reply(named, answer) => record_reply(named.path(), answer)
   }
 }
 

@@ -1,7 +1,9 @@
 // A recall: all that's saved from one run to the next.
 import json { Json }
-import ./ledger { Ledger }
+import system
+import ./ledger { Ledger, Purchase }
 import ./records { Name, Records }
+import ./replies { Amendment, Reply }
 import ./tracing { Affected }
 
 pub type Reason = Text where not it.is_blank(), "can't be blank"
@@ -25,10 +27,12 @@ pub data Recall {
   ever_suspected: Set<Name>,
   known_links: List<Link>,
   ledger: Ledger,
+  replies: Map<Purchase, Reply> = Map(),
 }
 
 pub Recall is Json {
   is_saved = true
+  omits_defaults = true  // So the version before this one can read it until it has a reply.
   known_links as "traced_links"
 }
 
@@ -48,7 +52,11 @@ pub spec fn Recall.is_same_recall(self, other: Recall) -> Bool {
   @id == other.id and @nonce == other.nonce
 }
 
-pub type Refusal = suspected_and_cleared(Name) | never_suspected(Name) | links_lost(List<Link>)
+pub type Refusal =
+  | suspected_and_cleared(Name)
+  | never_suspected(Name)
+  | links_lost(List<Link>)
+  | too_few_told(Purchase, Reply, told: i128)
 
 pub Refusal is Shown {
   fn text(self) -> LogLine {
@@ -57,6 +65,9 @@ pub Refusal is Shown {
       :never_suspected(lot) => "lot {lot} can't be cleared, since it was never a suspect lot"
       :links_lost(_) =>
         "restore the records, or add --accept-corrections to your update to accept every loss above"
+      :too_few_told(purchase, reply, told) => system.unquoted_line(
+        "{purchase.customer}, lot {purchase.lot}: can't record {reply.describe()}, of {told} told"
+      )
     }
   }
 }
@@ -78,6 +89,19 @@ pub fn Recall.change_suspects(edit self, suspected: [Name], cleared: [Name]) {
 
   @suspects = @suspects.difference(Set.of(cleared)).union(Set.of(suspected))
   @ever_suspected.extend(suspected)
+}
+
+// Returns how many of the purchase's units are told.
+pub fn Recall.record_reply(edit self, purchase: Purchase, given: Amendment) -> i128 {
+  told = @ledger.told_counts().get(purchase) else 0
+  reply = @reply_about(purchase).amended(given)
+  if not reply.fits(told) { fail Refusal.too_few_told(purchase, reply, told) }
+  @replies[purchase] = reply
+  told
+}
+
+pub fn Recall.reply_about(self, purchase: Purchase) -> Reply {
+  @replies.get(purchase) else Reply {}
 }
 
 pub spec fn Recall.has_lost_no_link(self, records: Records, affected: Affected) -> Bool {
