@@ -1333,3 +1333,55 @@ test "replies and an update can run at once, and none loses another's work" {
     expect since.outgoing_calls("PUT").is_empty()
   })
 }
+
+// Reads a saved reply back, by one that changes nothing if its destroyed count is 0.
+fn saved_counts(customer: Str = "Acme", lot: Str = "CATH-3") -> Text {
+  ran = run_reply("--destroyed 0", customer, lot)
+  expect ran.exit_code == 0
+  ran.stdout.trim_prefix("{customer}, lot {lot}: ").cut_text(", of ").0
+}
+
+test "a confirmed release notice ends the returning count of just its customer and lot" {
+  with_recall(() => {
+    Peers.ship("CATH-3", Sale { id: "S9", customer: "Cedar", quantity: 9 })
+    finish("--suspect CATH-3 --suspect TUBE-1", from_tube_1 + ["CATH-3"])
+    for (customer, lot) in [("Acme", "CATH-3"), ("Cedar", "CATH-3"), ("Acme", "CATH-1")] {
+      expect run_reply("--returning 5 --used 3", customer, lot).exit_code == 0
+    }
+
+    // Cedar's release notice is never confirmed, and is then canceled.
+    Peers.stuck["notice Cedar"] = FakeResponse { status: 422 }
+    expect run_update("--clear CATH-3", from_tube_1).exit_code == 3
+    finish("--suspect CATH-3", from_tube_1 + ["CATH-3"])
+
+    expect saved_counts("Acme", "CATH-3") == "0 returning, 0 destroyed, 3 used"
+    expect saved_counts("Cedar", "CATH-3") == "5 returning, 0 destroyed, 3 used"
+    expect saved_counts("Acme", "CATH-1") == "5 returning, 0 destroyed, 3 used"
+  })
+}
+
+test "a release notice that it's too late to cancel ends the returning count" {
+  with_recall(() => {
+    finish("--suspect CATH-3", ["CATH-3"])
+    expect run_reply("--returning 50 --used 30").exit_code == 0
+    set_peer("notices", :late(5s))
+    expect run_update("--clear CATH-3", []).exit_code == 3
+    wait(1m)
+
+    set_peer("notices", :ok)
+    finish("--suspect CATH-3", ["CATH-3"])
+    expect saved_counts() == "0 returning, 0 destroyed, 30 used"
+  })
+}
+
+test "whatever fails, the returning count ends just if the release notice landed" {
+  with_recall(() => {
+    finish("--suspect CATH-3", ["CATH-3"])
+    expect run_reply("--returning 50 --used 30").exit_code == 0
+    _ = simulate(() => run_update("--clear CATH-3", []))
+    finish("--suspect CATH-3", ["CATH-3"])
+
+    returning = if Peers.take_log().has("release Acme S1 CATH-3 80") { 0 } else { 50 }
+    expect saved_counts() == "{returning} returning, 0 destroyed, 30 used"
+  })
+}

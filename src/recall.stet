@@ -1,7 +1,7 @@
 // A recall: all that's saved from one run to the next.
 import json { Json }
 import system
-import ./ledger { Ledger, Purchase }
+import ./ledger { Ledger, Message, Outcome, Purchase }
 import ./records { Name, Records }
 import ./replies { Amendment, Reply }
 import ./tracing { Affected }
@@ -102,6 +102,14 @@ pub fn Recall.record_reply(edit self, purchase: Purchase, given: Amendment) -> i
 
 pub fn Recall.reply_about(self, purchase: Purchase) -> Reply {
   @replies.get(purchase) else Reply {}
+}
+
+// A customer who is told of a release may sell the units that they meant to send back.
+pub fn Recall.settle(edit self, message: Message, outcome: Outcome) {
+  @ledger.settle(message, outcome)
+  if outcome == :delivered and message.news == :released and message.subject is :delivery(units) {
+    if edit @replies.get(units.purchase()) is some(reply) { reply.returning = 0 }
+  }
 }
 
 pub spec fn Recall.has_lost_no_link(self, records: Records, affected: Affected) -> Bool {

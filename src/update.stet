@@ -39,12 +39,12 @@ pub fn update(
 
   claim never uses Servers.send except [Progress.exchange]
 
-  // Only the ledger changes, so whatever is saved has the suspect lots and the traced steps.
+  // Only the ledger and the replies change, so each save has the suspect lots and the traced steps.
   claim before folder.save_recall(_, saved) {
-    identical(saved, Recall { ..old recall, ledger: saved.ledger })
+    identical(saved, Recall { ..old recall, ledger: saved.ledger, replies: saved.replies })
   }
 
-  claim identical(recall, Recall { ..old recall, ledger: recall.ledger })
+  claim identical(recall, Recall { ..old recall, ledger: recall.ledger, replies: recall.replies })
 
   claim before folder.save_recall(_, saved) { saved.ledger.continues(old recall.ledger) }
   claim if succeeds {
@@ -231,7 +231,7 @@ fn Progress.exchange(
     message = messages[at]
     match reply {
       :answered(outcome) => {
-        recall.ledger.settle(message, outcome)
+        recall.settle(message, outcome)
         if outcome == :delivered { @delivered.push(message) }
       }
       :failed(trouble) => @problems.push("{message.describe()} isn't confirmed: {trouble.reason}")
