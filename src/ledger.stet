@@ -34,6 +34,7 @@ pub spec fn Delivery.covers(self, consignment: Consignment, unit: Int) -> Bool {
 pub data Purchase { customer: Name, lot: Name }
 
 pub Purchase is Json
+pub Purchase is Ordered
 
 pub fn Delivery.purchase(self) -> Purchase { Purchase { customer: @customer, lot: @lot } }
 
@@ -449,4 +450,17 @@ pub fn Ledger.told_counts(self) -> Map<Purchase, i128> {
   }
 
   counts
+}
+
+// The number of each consignment's first unit that isn't told. It's 0 for any that's left out.
+pub fn Ledger.first_untold_units(self) -> Map<Consignment, Quantity> {
+  var firsts = @covered_units()
+  for subject, thread in @threads {
+    if subject is :delivery(delivery) and not thread.is_told() {
+      edit first = firsts[delivery.consignment()]
+      first = min(first, delivery.units_before)
+    }
+  }
+
+  firsts
 }

@@ -6,6 +6,7 @@ import error
 import io
 import system
 import ./folder
+import ./follow_up
 import ./ledger { Purchase }
 import ./recall { Reason, Recall, Refusal }
 import ./reconciliation
@@ -23,6 +24,7 @@ type Command =
   | update(folder: cli.File, Change)     // change the suspect lots, and send whatever is due
   | report(folder: cli.File)             // print the reconciliation, and change nothing
   | reply(folder: cli.File, Answer)      // record a customer's answer, and call no server
+  | customers(folder: cli.File)          // print whom to chase, and change nothing
 
 type Lots = List<Name> where it.size > 0
 
@@ -52,6 +54,7 @@ Answer is cli.Cli { customer as "--customer NAME", lot as "--lot LOT" }
 
 const exit_failed: u8 = 1
 const exit_unfinished: u8 = 3
+const exit_customers_left: u8 = 4
 
 // A release is only sent for a lot that the remaining suspect lots don't lead to, and a hold or a
 // recall notice only for one that they do.
@@ -171,7 +174,10 @@ fn update_recall(path: Path, change: Change) -> u8 {
   print_result(recall, records, affected, progress)
 }
 
-fn report_recall(path: Path) -> u8 {
+// What `report` and `customers` print. They're alike in all else.
+type View = reconciliation | customers
+
+fn report_recall(path: Path, view: View) -> u8 {
   claim before update.survey(_, surveyed, _, _) {
     last folder.load_recall(_) returned loaded and identical(surveyed, loaded)
   }
@@ -192,7 +198,10 @@ fn report_recall(path: Path) -> u8 {
   recall.check_no_link_lost(records, affected)
 
   progress = update.survey(apis, edit recall, records, affected)
-  print_result(recall, records, affected, progress)
+  match view {
+    :reconciliation => print_result(recall, records, affected, progress)
+    :customers => print_customers(recall, affected, progress)
+  }
 }
 
 fn print_result(recall: Recall, records: Records, affected: Affected, progress: Progress) -> u8 {
@@ -202,6 +211,17 @@ fn print_result(recall: Recall, records: Records, affected: Affected, progress: 
 
   tallies = reconciliation.reconcile(recall.id, records, affected, progress.stocks)
   io.write_stdout(report.deliveries(progress.delivered) + report.summary(recall, records, tallies))
+  report_work_left(recall, affected, progress)
+}
+
+fn print_customers(recall: Recall, affected: Affected, progress: Progress) -> u8 {
+  rows = follow_up.rows_of(recall, affected, progress.stocks)
+  io.write_stdout(report.customers(recall, rows))
+  code = report_work_left(recall, affected, progress)
+  if code == 0 and rows.any((_, row) => row.status != :done) { exit_customers_left } else { code }
+}
+
+fn report_work_left(recall: Recall, affected: Affected, progress: Progress) -> u8 {
   for problem in progress.problems + report.set_aside_entries(progress.stocks) {
     Log.line("recall: {system.unquoted_line(problem)}")
   }
@@ -228,8 +248,9 @@ fn run(command: Command) -> u8 {
     :trace(named, lots) => print_trace(named.path(), lots)
     :open(named, opening) => open_recall(named.path(), opening)
     :update(named, change) => update_recall(named.path(), change)
-    :report(named) => report_recall(named.path())
+    :report(named) => report_recall(named.path(), :reconciliation)
     :reply(named, answer) => record_reply(named.path(), answer)
+    :customers(named) => report_recall(named.path(), :customers)
   }
 }
 

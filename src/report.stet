@@ -1,5 +1,6 @@
 // The text that the commands print.
 import unicode
+import ./follow_up { Figures, Rows }
 import ./ledger { Message }
 import ./recall { Recall }
 import ./reconciliation { Tally }
@@ -34,8 +35,19 @@ pub fn set_aside_entries(stocks: Map<Name, Stock>) -> List<Text> {
   lines
 }
 
-pub fn summary(recall: Recall, records: Records, tallies: Map<Name, Tally>) -> Text {
+fn heading(recall: Recall) -> Text {
   if recall.suspects.is_empty() { return "Recall {recall.id} has no suspect lots.\n" }
+  "Recall {recall.id}. Suspect lots: {recall.suspects.keys().sorted().join(", ")}\n"
+}
+
+// Lays out rows that have two names, then `count_columns` numbers, and then any words.
+fn table_of_counts(rows: [List<Text>], count_columns: Int) -> Text {
+  names: List<unicode.Align> = [:left, :left]
+  unicode.format_table(rows, names + List.filled(count_columns, unicode.Align.right))
+}
+
+pub fn summary(recall: Recall, records: Records, tallies: Map<Name, Tally>) -> Text {
+  if recall.suspects.is_empty() { return heading(recall) }
 
   var rows: List<List<Text>> = [
     [
@@ -55,13 +67,7 @@ pub fn summary(recall: Recall, records: Records, tallies: Map<Name, Tally>) -> T
   total = reconciliation.total(tallies.values())
   rows.push(tally_row("Total", "", total))
 
-  var text = "Recall {recall.id}. Suspect lots: {recall.suspects.keys().sorted().join(", ")}\n"
-  text += unicode.format_table(rows, List.filled_by(rows[0].size, at => if at < 2 {
-    unicode.Align.left
-  } else {
-    :right
-  }))
-
+  var text = heading(recall) + table_of_counts(rows, count_columns: 8)
   if total.surplus > 0 {
     text += "The warehouse has seen more units than the records allow. Check each lot with a surplus.\n"
   }
@@ -81,5 +87,41 @@ fn tally_row(product: Str, lot: Str, tally: Tally) -> List<Text> {
     tally.unaccounted,
   ]
   names: List<Text> = [product, lot]
+  names + counts.map(count => "{count}")
+}
+
+pub fn customers(recall: Recall, rows: Rows) -> Text {
+  if recall.suspects.is_empty() { return heading(recall) }
+
+  var lines: List<List<Text>> = [
+    [
+      "Customer", "Lot", "Told", "Sent", "Returned", "Destroyed", "Used", "Due", "Unanswered",
+      "Status",
+    ],
+  ]
+  var is_done = Map<Name, Bool>()
+  for purchase in rows.keys().sorted() {
+    row = rows[purchase]
+    lines.push(figures_row(purchase.customer, purchase.lot, row.figures) + [row.status.name])
+    is_done[purchase.customer] = row.status == :done and is_done.get(purchase.customer) != false
+  }
+
+  lines.push(figures_row("Total", "", follow_up.total(rows)))
+  heading(recall)
+    + table_of_counts(lines, count_columns: 7)
+    + "Customers done: {is_done.count((_, done) => done)} of {is_done.size}\n"
+}
+
+fn figures_row(customer: Str, lot: Str, figures: Figures) -> List<Text> {
+  counts = [
+    figures.told,
+    figures.sent,
+    figures.returned,
+    figures.destroyed,
+    figures.used,
+    figures.due,
+    figures.unanswered,
+  ]
+  names: List<Text> = [customer, lot]
   names + counts.map(count => "{count}")
 }
