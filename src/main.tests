@@ -4,6 +4,7 @@ import server/scenarios {
   CommandResult, Behavior, FakeResponse, Peers, checkpoint, peer_address, read_file, remove_file,
   run_command, set_peer, set_peer_behavior, wait, write_file,
 }
+import ./buyers { Buyers }
 import ./factory { Factory, Inquiry, Row, name_of }
 import ./fakes { Sale, World }
 
@@ -1561,5 +1562,109 @@ test "a recall that an earlier version opened is followed up, with its unconfirm
     expect_only_row("0 80 0 0 0 0 80 untold", 3)
     set_peer("warehouse", :down)
     expect_only_row("0 0 0 0 0 0 0 unread", 3)
+  })
+}
+
+// ## Drawn follow-ups
+
+// Each of these lots starts with a shipment to each buyer, and neither went into another lot.
+const followed_lots: List<Text> = ["CATH-3", "PACK-1"]
+const followed_buyers: List<Text> = ["Acme", "Acme East"]
+
+type Either = Int where 0 <= it <= 1
+type Few = Int where 0 <= it <= 3
+
+type Happening =
+  | answer(buyer: Either, returning: Few?, destroyed: Few?, used: Few?)
+  | promise(buyer: Either, returning: Few)
+  | relist(place: Few, buyer: Either, kept: Few, returned: Few)
+  | toggle_garbled(place: Either)
+  | toggle_stock
+  | toggle_buyer(Either)
+  | update(toggles_lot: Bool)
+
+type Happenings = List<(Either, Happening)> where it.size <= 24
+
+fn toggle_stuck(topic: Str) {
+  if Peers.stuck.swap_remove(topic) is none { Peers.stuck[topic] = FakeResponse { status: 422 } }
+}
+
+fn readable_shelves(affected: [Text]) -> Map<Text, fakes.Shelf> {
+  readable = affected.filter(lot => not Peers.stuck.has("stock {lot}"))
+  Map.of(readable, lot => (lot, copy Peers.shelves[lot]))
+}
+
+fn check_reply(edit model: Buyers, customer: Text, lot: Text, given: [Int?]) {
+  var options = ""
+  for at, name in ["returning", "destroyed", "used"] {
+    if given[at] is some(count) { options += " --{name} {count}" }
+  }
+
+  ran = run_reply(options, customer, lot)
+  told = "of {model.told(customer, lot)} told\n"
+  if options.is_empty() {
+    expect ran.exit_code == 2
+  } else if model.reply(customer, lot, given) is some(counts) {
+    saved = "{counts[0]} returning, {counts[1]} destroyed, {counts[2]} used"
+    expect ran == CommandResult { stdout: "{customer}, lot {lot}: {saved}, {told}" }
+  } else {
+    expect ran.exit_code == 1 and ran.stdout == "" and ran.stderr.ends_with(told)
+  }
+}
+
+fn let_happen(happening: Happening, lot: Text, edit affected: List<Text>, edit model: Buyers) {
+  match happening {
+    :answer(buyer, returning, destroyed, used) =>
+      check_reply(edit model, followed_buyers[buyer], lot, [returning, destroyed, used])
+    :promise(buyer, returning) =>
+      check_reply(edit model, followed_buyers[buyer], lot, [returning, none, none])
+    :relist(place, buyer, kept, returned) => {
+      id = "S{place}"
+      Peers.shelves[lot].shipments.retain(sale => sale.id != id)
+      sale = Sale { id, customer: followed_buyers[buyer], quantity: kept + returned, returned }
+      if sale.quantity > 0 { Peers.shelves[lot].shipments.push(sale) }
+    }
+    :toggle_garbled(place) => if place < Peers.shelves[lot].shipments.size {
+      is_sound = Peers.shelves[lot].shipments[place].garbled is none
+      Peers.shelves[lot].shipments[place].garbled = if is_sound { copy "null".bytes } else { none }
+    }
+    :toggle_stock => toggle_stuck("stock {lot}")
+    :toggle_buyer(buyer) => toggle_stuck("notice {followed_buyers[buyer]}")
+    :update(toggles_lot) => {
+      if toggles_lot {
+        affected = followed_lots.filter(other => affected.has(other) != (other == lot))
+      }
+
+      _ = run_update("{if affected.has(lot) { "--suspect" } else { "--clear" }} {lot}", affected)
+      unreachable = followed_buyers.filter(buyer => Peers.stuck.has("notice {buyer}"))
+      model.update(affected, readable_shelves(affected), unreachable)
+    }
+  }
+}
+
+test "any follow-up agrees with a plain model" (happenings: Happenings) {
+  set_time_limit(120s)
+  with_recall(() => {
+    for lot in followed_lots {
+      Peers.shelves[lot].shipments =
+        [1, 0].map(at => Sale { id: "S{at}", customer: followed_buyers[at], quantity: 3 })
+    }
+
+    var affected = copy followed_lots, model = Buyers()
+    finish("--suspect PACK-1 --suspect CATH-3", affected)
+    model.update(affected, readable_shelves(affected), [])
+    for (at, happening) in happenings {
+      let_happen(happening, followed_lots[at], edit affected, edit model)
+      ran = run_customers()
+      if affected.is_empty() {
+        expect ran.stdout.lines().size == 1 and ran.exit_code != 4
+        continue
+      }
+
+      lines = model.table(followed_buyers, affected, readable_shelves(affected))
+      expect table_of(ran) == lines
+      is_done = lines[..lines.size - 2].all(line => line.ends_with(" done"))
+      expect ran.exit_code != if is_done { 4 } else { 0 }
+    }
   })
 }

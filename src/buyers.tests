@@ -1,0 +1,109 @@
+// A slow model of replies and the follow-up, which keeps track of each unit by itself.
+import ./fakes { Sale, Shelf }
+
+data Unit { customer: Text, lot: Text, shipment: Text, number: Int }
+
+// `is_recalled` goes by the unit's last confirmed notice.
+data Word { is_recalled: Bool = false, is_unconfirmed: Bool = false }
+
+pub type Buyers {
+  words: Map<Unit, Word> = Map(),
+  replies: Map<(Text, Text), [Int; 3]> = Map(),  // Returning, destroyed and used.
+}
+
+pub fn Buyers.new() -> Buyers { Buyers {} }
+
+fn units_of(sale: Sale, lot: Str) -> List<Unit> {
+  List.filled_by(sale.quantity, number => Unit {
+    customer: sale.customer,
+    lot,
+    shipment: sale.id,
+    number,
+  })
+}
+
+fn Buyers.is_told(self, unit: Unit) -> Bool { @words.get(unit) == Word { is_recalled: true } }
+
+pub fn Buyers.told(self, customer: Str, lot: Str) -> Int {
+  @words.count((unit, _) => unit.customer == customer and unit.lot == lot and @is_told(unit))
+}
+
+// `shelves` has the affected lots whose stock can be read. No notice gets to the `unreachable`.
+pub fn Buyers.update(edit self, affected: [Text], shelves: Map<Text, Shelf>, unreachable: [Text]) {
+  for lot, shelf in shelves {
+    for sale in shelf.shipments.filter(sale => sale.garbled is none) {
+      for unit in units_of(sale, lot) { _ = @words.get_or_insert(unit, Word {}) }
+    }
+  }
+
+  for unit, edit word in @words {
+    word.is_unconfirmed = word.is_recalled != affected.has(unit.lot)
+    if word.is_unconfirmed and not unreachable.has(unit.customer) {
+      word = Word { is_recalled: affected.has(unit.lot) }
+      if not word.is_recalled {
+        @replies.get_or_insert((unit.customer, unit.lot), [0; 3])[0] = 0
+      }
+    }
+  }
+}
+
+// Returns the counts that are now saved, or none if the reply is refused.
+pub fn Buyers.reply(edit self, customer: Text, lot: Text, given: [Int?]) -> [Int; 3]? {
+  var counts = @replies.get((customer, lot)) else [0; 3]
+  for at in 0..3 { counts[at] = given[at] else counts[at] }
+  if @told(customer, lot) == 0 or counts.sum() > @told(customer, lot) { return none }
+  @replies[(customer, lot)] = counts
+  counts
+}
+
+// The lines that `customers` prints below its header. `customers` and `affected` are sorted.
+pub fn Buyers.table(
+  self,
+  customers: [Text],
+  affected: [Text],
+  shelves: Map<Text, Shelf>,
+) -> List<Text> {
+  var lines = List<Text>(), totals = [0; 7], listed = Set<Text>(), not_done = Set<Text>()
+  for customer in customers {
+    for lot in affected {
+      (figures, status) = @row(customer, lot, shelves) else continue
+      lines.push("{customer} {lot} {figures.map(figure => "{figure}").join(" ")} {status}")
+      for at in 0..7 { totals[at] += figures[at] }
+      listed.add(customer)
+      if status != "done" { not_done.add(customer) }
+    }
+  }
+
+  lines.push("Total {totals.map(total => "{total}").join(" ")}")
+  lines.push("Customers done: {listed.size - not_done.size} of {listed.size}")
+  lines
+}
+
+fn Buyers.row(self, customer: Text, lot: Text, shelves: Map<Text, Shelf>) -> ([Int; 7], Text)? {
+  entries = (shelves.get(lot) else Shelf {}).shipments
+  sales = entries.filter(sale => sale.garbled is none and sale.customer == customer)
+  has_notice = @words.any((unit, _) => unit.customer == customer and unit.lot == lot)
+  if sales.is_empty() and not has_notice { return none }
+
+  told = @told(customer, lot)
+  if not shelves.has(lot) { return ([told, 0, 0, 0, 0, 0, 0], "unread") }
+
+  sent = sales.sum(sale => sale.quantity)
+  returned = sales.sum(sale => sale.returned)
+  reply = @replies.get((customer, lot)) else [0; 3]
+  due = max(reply[0] - returned, 0)
+  unanswered = sent - returned - reply[1] - reply[2] - due
+  statuses: List<(Text, Bool)> = [
+    ("untold", sales.any(sale => units_of(sale, lot).any(unit => not @is_told(unit)))),
+    ("conflict", unanswered < 0),
+    ("chase", unanswered > 0),
+    ("waiting", due > 0),
+    ("unsure", entries.any(sale => sale.garbled is not none)),
+  ]
+  status: Text = statuses.first_where(status => status.1)?.0 else "done"
+  if unanswered < 0 {
+    return ([told, sent, returned, 0, 0, 0, sent - returned], status)
+  }
+
+  ([told, sent, returned, reply[1], reply[2], due, unanswered], status)
+}
