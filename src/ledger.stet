@@ -38,6 +38,10 @@ pub Purchase is Ordered
 
 pub fn Delivery.purchase(self) -> Purchase { Purchase { customer: @customer, lot: @lot } }
 
+pub spec fn Delivery.is_of(self, purchase: Purchase) -> Bool {
+  @customer == purchase.customer and @lot == purchase.lot
+}
+
 pub type Subject = stock(Name) | delivery(Delivery)
 pub type Audience = warehouse | customers
 
@@ -222,6 +226,8 @@ pub fn Ledger.watch_lots(edit self, affected: Affected) {
       == ((old self).watches(subject) or (subject is :stock(lot) and affected.has(lot)))
   }
 
+  claim @has_same_releases(old self)
+
   for lot, _ in affected { _ = @threads.get_or_insert(:stock(lot), Thread {}) }
 }
 
@@ -236,6 +242,8 @@ pub fn Ledger.watch_shipments(edit self, records: Records, stocks: Map<Name, Sto
       subject is :delivery(delivery) and was_shipped(delivery, records, stocks)
     }
   }
+
+  claim @has_same_releases(old self)
 
   var covered = @covered_units()
   for lot, stock in stocks {
@@ -333,7 +341,9 @@ spec fn Ledger.has_added_shipments(
   every subject, thread in earlier.threads { @threads.get(subject) == thread }
     and every subject: Subject {
       if @watches(subject) and not earlier.watches(subject) {
-        subject is :delivery(delivery) and was_shipped(delivery, records, stocks)
+        subject is :delivery(delivery)
+          and was_shipped(delivery, records, stocks)
+          and @threads[subject].heard.is_empty()
       }
     }
 }
@@ -382,6 +392,8 @@ pub fn Ledger.open_changes(edit self, stage: Stage, affected: Affected) -> List<
     if subject.stage(affected) == stage { not @is_due(subject, affected) }
   }
 
+  claim @has_same_releases(old self)
+
   var changes = List<Message>()
   for subject, edit thread in @threads {
     if thread.open is none
@@ -405,6 +417,11 @@ spec fn Ledger.differs_only_in(self, changed: Subject, earlier: Ledger) -> Bool 
 pub fn Ledger.settle(edit self, message: Message, outcome: Outcome) {
   require @is_open(message)
   claim @differs_only_in(message.subject, old self)
+  claim every delivery: Delivery {
+    is_release = message.subject == :delivery(delivery) and message.news == :released
+    added = if is_release and outcome == :delivered { 1 } else { 0 }
+    @release_count(delivery) == (old self).release_count(delivery) + added
+  }
 
   @threads[message.subject].settle(message.news, outcome)
 }
@@ -413,6 +430,7 @@ pub fn Ledger.settle(edit self, message: Message, outcome: Outcome) {
 // released it, and another is now due.
 pub fn Ledger.note_no_hold(edit self, lot: Name) {
   claim @differs_only_in(:stock(lot), old self)
+  claim @has_same_releases(old self)
 
   edit thread = @threads[Subject.stock(lot)]
   if thread.open is none and thread.last_heard() == :recalled { thread.heard.push(:released) }
@@ -423,6 +441,17 @@ pub spec fn Ledger.is_settled(self, subject: Subject, news: News) -> Bool {
   @threads.get(subject) is some(thread)
     and thread.open is none
     and (thread.heard.last() == :recalled) == (news == :recalled)
+}
+
+// How many release notices have been confirmed for these units.
+pub spec fn Ledger.release_count(self, delivery: Delivery) -> Int {
+  opaque
+  thread = @threads.get(:delivery(delivery)) else return 0
+  thread.heard.count(news => news == :released)
+}
+
+spec fn Ledger.has_same_releases(self, earlier: Ledger) -> Bool {
+  every delivery: Delivery { @release_count(delivery) == earlier.release_count(delivery) }
 }
 
 pub spec fn Ledger.is_all_settled(self, affected: Affected) -> Bool {
@@ -439,10 +468,31 @@ pub fn Ledger.unconfirmed(self, affected: Affected) -> List<Subject> {
   })
 }
 
+pub spec fn Ledger.told_count(self, purchase: Purchase) -> Int {
+  @threads.keys().sum(subject => @told_in(subject, purchase))
+}
+
+spec fn Ledger.told_in(self, subject: Subject, purchase: Purchase) -> Int {
+  if subject is :delivery(delivery)
+      and delivery.is_of(purchase)
+      and @is_settled(subject, :recalled) {
+    delivery.quantity
+  } else {
+    0
+  }
+}
+
 // How many units are told, for each purchase that has a notice, confirmed or not.
 pub fn Ledger.told_counts(self) -> Map<Purchase, i128> {
+  claim every purchase: Purchase { (result.get(purchase) else 0) == @told_count(purchase) }
+
   var counts = Map<Purchase, i128>()
   for subject, thread in @threads {
+    invariant every purchase: Purchase {
+      (counts.get(purchase) else 0) + _rest.keys().sum(other => @told_in(other, purchase))
+        == @told_count(purchase)
+    }
+
     if subject is :delivery(delivery) {
       edit told = counts.get_or_insert(delivery.purchase(), 0)
       if thread.is_told() { told += delivery.quantity }

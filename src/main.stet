@@ -152,6 +152,11 @@ fn update_recall(path: Path, change: Change) -> u8 {
     last folder.load_recall(_) returned loaded and to_save.knows_links(loaded, records, affected)
   }
 
+  // Only a confirmed release notice alters a reply, and the two are saved together.
+  claim before folder.save_recall(_, saved) {
+    last folder.load_recall(_) returned loaded and saved.keeps_replies(loaded)
+  }
+
   // Exit code 0 means that no work is left, and that this has been saved.
   claim if succeeds and result == 0 {
     last update.update returned progress
@@ -231,6 +236,24 @@ fn report_work_left(recall: Recall, affected: Affected, progress: Progress) -> u
 }
 
 fn record_reply(path: Path, answer: Answer) -> u8 {
+  claim never uses network
+
+  // It saves the command line's counts, if enough units are told, and changes nothing else.
+  claim before folder.save_recall(_, saved) {
+    named = Purchase { customer: answer.customer, lot: answer.lot }
+    given = Amendment {
+      returning: answer.returning,
+      destroyed: answer.destroyed,
+      used: answer.used,
+    }
+
+    last folder.load_recall(_) returned loaded
+      and loaded.has_room_for(named, given)
+      and saved.has_amended(loaded, named, given)
+  }
+
+  claim before io.write_stdout(_) { folder.save_recall returned _ }
+
   Answer { customer, lot, returning, destroyed, used } = answer
   purchase = Purchase { customer, lot }
 

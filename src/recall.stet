@@ -1,7 +1,7 @@
 // A recall: all that's saved from one run to the next.
 import json { Json }
 import system
-import ./ledger { Ledger, Message, Outcome, Purchase }
+import ./ledger { Delivery, Ledger, Message, Outcome, Purchase }
 import ./records { Name, Records }
 import ./replies { Amendment, Reply }
 import ./tracing { Affected }
@@ -52,6 +52,11 @@ pub spec fn Recall.is_same_recall(self, other: Recall) -> Bool {
   @id == other.id and @nonce == other.nonce
 }
 
+// They differ in their ledgers and their replies at most.
+pub spec fn Recall.has_same_scope(self, other: Recall) -> Bool {
+  identical(self, Recall { ..other, ledger: @ledger, replies: @replies })
+}
+
 pub type Refusal =
   | suspected_and_cleared(Name)
   | never_suspected(Name)
@@ -91,8 +96,38 @@ pub fn Recall.change_suspects(edit self, suspected: [Name], cleared: [Name]) {
   @ever_suspected.extend(suspected)
 }
 
+pub spec fn Recall.has_room_for(self, purchase: Purchase, given: Amendment) -> Bool {
+  saved = @reply_about(purchase)
+  counted = (given.returning else saved.returning)
+    + (given.destroyed else saved.destroyed)
+    + (given.used else saved.used)
+  @ledger.told_count(purchase) >= max(counted, 1)
+}
+
+// The given counts have replaced those that `earlier` had, and nothing else has changed.
+pub spec fn Recall.has_amended(
+  self,
+  earlier: Recall,
+  purchase: Purchase,
+  given: Amendment,
+) -> Bool {
+  (reply, saved) = (@reply_about(purchase), earlier.reply_about(purchase))
+  reply.returning == (given.returning else saved.returning)
+    and reply.destroyed == (given.destroyed else saved.destroyed)
+    and reply.used == (given.used else saved.used)
+    and identical(self, Recall { ..earlier, replies: @replies })
+    and every other: Purchase {
+      other == purchase or @reply_about(other) == earlier.reply_about(other)
+    }
+}
+
 // Returns how many of the purchase's units are told.
 pub fn Recall.record_reply(edit self, purchase: Purchase, given: Amendment) -> i128 {
+  claim succeeds == (old self).has_room_for(purchase, given)
+  claim if succeeds {
+    result == @ledger.told_count(purchase) and @has_amended(old self, purchase, given)
+  }
+
   told = @ledger.told_counts().get(purchase) else 0
   reply = @reply_about(purchase).amended(given)
   if not reply.fits(told) { fail Refusal.too_few_told(purchase, reply, told) }
@@ -104,8 +139,28 @@ pub fn Recall.reply_about(self, purchase: Purchase) -> Reply {
   @replies.get(purchase) else Reply {}
 }
 
+// Each reply is as it was, except that its returning count is 0 if a release notice has been
+// confirmed since for that customer and lot.
+pub spec fn Recall.keeps_replies(self, earlier: Recall) -> Bool {
+  opaque
+  every delivery: Delivery {
+    @ledger.release_count(delivery) >= earlier.ledger.release_count(delivery)
+  }
+    and every purchase: Purchase {
+      saved = earlier.reply_about(purchase)
+      is_released = any delivery: Delivery {
+        delivery.is_of(purchase)
+          and @ledger.release_count(delivery) > earlier.ledger.release_count(delivery)
+      }
+
+      @reply_about(purchase) == if is_released { Reply { ..saved, returning: 0 } } else { saved }
+    }
+}
+
 // A customer who is told of a release may sell the units that they meant to send back.
 pub fn Recall.settle(edit self, message: Message, outcome: Outcome) {
+  claim @has_same_scope(old self) and @keeps_replies(old self)
+
   @ledger.settle(message, outcome)
   if outcome == :delivered and message.news == :released and message.subject is :delivery(units) {
     if edit @replies.get(units.purchase()) is some(reply) { reply.returning = 0 }

@@ -40,13 +40,11 @@ pub fn update(
   claim never uses Servers.send except [Progress.exchange]
 
   // Only the ledger and the replies change, so each save has the suspect lots and the traced steps.
-  claim before folder.save_recall(_, saved) {
-    identical(saved, Recall { ..old recall, ledger: saved.ledger, replies: saved.replies })
-  }
-
-  claim identical(recall, Recall { ..old recall, ledger: recall.ledger, replies: recall.replies })
+  claim before folder.save_recall(_, saved) { saved.has_same_scope(old recall) }
+  claim recall.has_same_scope(old recall)
 
   claim before folder.save_recall(_, saved) { saved.ledger.continues(old recall.ledger) }
+  claim before folder.save_recall(_, saved) { saved.keeps_replies(old recall) }
   claim if succeeds {
     last folder.save_recall(_, saved) returned _ and identical(saved, recall)
   }
@@ -57,6 +55,7 @@ pub fn update(
 
   var progress = Progress {}
   recall.ledger.watch_lots(affected)
+  prove recall.ledger.continues(old recall.ledger) and recall.keeps_replies(old recall)
   progress.tell(holds, path, servers, edit recall, affected)
 
   // This has to come after the holds, or it could miss a shipment that left just before one.
@@ -66,23 +65,30 @@ pub fn update(
   spec before_lifts = recall.ledger
   for lot, stock in progress.stocks {
     invariant recall.ledger.continues(before_lifts)
+    invariant recall.keeps_replies(old recall)
 
     if not stock.held_by.has(recall.id) { recall.ledger.note_no_hold(lot) }
   }
 
   renewals = recall.ledger.open_changes(holds, affected)
+  prove recall.ledger.continues(old recall.ledger) and recall.keeps_replies(old recall)
   progress.exchange(holds, renewals, path, servers, edit recall, affected)
   progress.read_stocks(servers, renewals.map(message => message.subject.lot()))
+  prove recall.ledger.continues(old recall.ledger) and recall.keeps_replies(old recall)
   if not progress.outages.has(:warehouse) {
     progress.tell(releases, path, servers, edit recall, affected)
   }
 
+  prove recall.ledger.continues(old recall.ledger) and recall.keeps_replies(old recall)
   recall.ledger.watch_shipments(records, progress.stocks)
+  prove recall.ledger.continues(old recall.ledger) and recall.keeps_replies(old recall)
   progress.tell(recall_notices, path, servers, edit recall, affected)
+  prove recall.ledger.continues(old recall.ledger) and recall.keeps_replies(old recall)
   if not progress.outages.has(:customers) {
     progress.tell(release_notices, path, servers, edit recall, affected)
   }
 
+  prove recall.ledger.continues(old recall.ledger) and recall.keeps_replies(old recall)
   folder.save_recall(path, recall)
   progress
 }
@@ -183,6 +189,9 @@ fn Progress.tell(
 ) {
   claim identical(@stocks, old @stocks) and recall.ledger.continues(old recall.ledger)
   claim before folder.save_recall(_, saved) { saved.ledger.continues(old recall.ledger) }
+  claim recall.has_same_scope(old recall) and recall.keeps_replies(old recall)
+  claim before folder.save_recall(_, saved) { saved.has_same_scope(old recall) }
+  claim before folder.save_recall(_, saved) { saved.keeps_replies(old recall) }
 
   _ = recall.ledger.open_changes(stage, affected)
   @exchange(
@@ -212,8 +221,18 @@ fn Progress.exchange(
   proved require every message in messages { message.subject.stage(affected) == stage }
   claim identical(@stocks, old @stocks) and recall.ledger.continues(old recall.ledger)
   claim before folder.save_recall(_, saved) { saved.ledger.continues(old recall.ledger) }
+  claim recall.has_same_scope(old recall) and recall.keeps_replies(old recall)
+  claim before folder.save_recall(_, saved) { saved.has_same_scope(old recall) }
+  claim before folder.save_recall(_, saved) { saved.keeps_replies(old recall) }
   claim before Servers.send(_, _, message) {
     message.subject.audience() == stage.audience and message.news == stage.news
+  }
+
+  claim before Servers.send(_, sender, message) {
+    identical(sender, old recall)
+      and message.news == message.subject.true_news(affected)
+      and last folder.save_recall(_, saved) returned _
+      and saved.ledger.is_open(message)
   }
 
   if messages.is_empty() { return }
@@ -228,6 +247,8 @@ fn Progress.exchange(
   )
   if calls.met_outage { @outages.add(stage.audience) }
   for at, reply in calls.replies {
+    invariant recall.keeps_replies(old recall)
+
     message = messages[at]
     match reply {
       :answered(outcome) => {
