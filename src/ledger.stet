@@ -468,6 +468,16 @@ pub fn Ledger.unconfirmed(self, affected: Affected) -> List<Subject> {
   })
 }
 
+pub spec fn Ledger.is_told(self, consignment: Consignment, unit: Int) -> Bool {
+  any delivery: Delivery {
+    delivery.covers(consignment, unit) and @is_settled(:delivery(delivery), :recalled)
+  }
+}
+
+pub spec fn Ledger.has_notice_for(self, purchase: Purchase) -> Bool {
+  any delivery: Delivery { @watches(:delivery(delivery)) and delivery.is_of(purchase) }
+}
+
 pub spec fn Ledger.told_count(self, purchase: Purchase) -> Int {
   @threads.keys().sum(subject => @told_in(subject, purchase))
 }
@@ -485,12 +495,20 @@ spec fn Ledger.told_in(self, subject: Subject, purchase: Purchase) -> Int {
 // How many units are told, for each purchase that has a notice, confirmed or not.
 pub fn Ledger.told_counts(self) -> Map<Purchase, i128> {
   claim every purchase: Purchase { (result.get(purchase) else 0) == @told_count(purchase) }
+  claim every purchase: Purchase { result.has(purchase) == @has_notice_for(purchase) }
 
   var counts = Map<Purchase, i128>()
   for subject, thread in @threads {
     invariant every purchase: Purchase {
       (counts.get(purchase) else 0) + _rest.keys().sum(other => @told_in(other, purchase))
         == @told_count(purchase)
+    }
+
+    invariant every purchase, _ in counts { @has_notice_for(purchase) }
+    invariant every delivery: Delivery {
+      if @watches(:delivery(delivery)) and not _rest.has(:delivery(delivery)) {
+        counts.has(delivery.purchase())
+      }
     }
 
     if subject is :delivery(delivery) {

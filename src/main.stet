@@ -187,11 +187,17 @@ fn report_recall(path: Path, view: View) -> u8 {
     last folder.load_recall(_) returned loaded and identical(surveyed, loaded)
   }
 
-  // Exit code 0 means the same here.
+  claim never uses files except [files.read, folder.lock]
+  claim never uses network except [servers.Servers.stock_of]
+
+  // Exit code 0 means the same here. From `customers`, it also means that no unit is still out.
   claim if succeeds and result == 0 {
     last tracing.affected_lots returned affected
       and any update.survey(_, surveyed, _, _) returned progress {
-        was_traced_from(surveyed.suspects) and progress.leaves_no_work(surveyed, affected)
+        was_traced_from(surveyed.suspects)
+          and progress.leaves_no_work(surveyed, affected)
+          and (view != :customers
+            or follow_up.is_all_accounted_for(surveyed, affected, progress.stocks))
       }
   }
 
@@ -220,6 +226,11 @@ fn print_result(recall: Recall, records: Records, affected: Affected, progress: 
 }
 
 fn print_customers(recall: Recall, affected: Affected, progress: Progress) -> u8 {
+  claim if succeeds and result == 0 {
+    progress.is_finished(recall, affected)
+      and follow_up.is_all_accounted_for(recall, affected, progress.stocks)
+  }
+
   rows = follow_up.rows_of(recall, affected, progress.stocks)
   io.write_stdout(report.customers(recall, rows))
   code = report_work_left(recall, affected, progress)
@@ -227,6 +238,8 @@ fn print_customers(recall: Recall, affected: Affected, progress: Progress) -> u8
 }
 
 fn report_work_left(recall: Recall, affected: Affected, progress: Progress) -> u8 {
+  claim result == if progress.is_finished(recall, affected) { 0 } else { 3 }
+
   for problem in progress.problems + report.set_aside_entries(progress.stocks) {
     Log.line("recall: {system.unquoted_line(problem)}")
   }

@@ -2,7 +2,7 @@
 // and its message stays open for the next run.
 import tasks
 import ./folder
-import ./ledger { Audience, Consignment, Delivery, Ledger, Message, Outcome, Stage, Subject }
+import ./ledger { Audience, Consignment, Ledger, Message, Outcome, Stage, Subject }
 import ./recall { Recall }
 import ./records { Name, Records }
 import ./servers { Servers, Trouble }
@@ -139,8 +139,7 @@ pub spec fn Progress.leaves_no_work(self, recall: Recall, affected: Affected) ->
       and stock.set_aside.is_empty()
       and every shipment in stock.shipments {
         every unit in 0..shipment.quantity {
-          is_recalled(
-            recall.ledger,
+          recall.ledger.is_told(
             Consignment { lot, shipment: shipment.id, customer: shipment.customer },
             unit,
           )
@@ -154,12 +153,6 @@ pub spec fn Progress.leaves_no_work(self, recall: Recall, affected: Affected) ->
     }
 }
 
-spec fn is_recalled(ledger: Ledger, consignment: Consignment, unit: Int) -> Bool {
-  any delivery: Delivery {
-    delivery.covers(consignment, unit) and ledger.is_settled(:delivery(delivery), :recalled)
-  }
-}
-
 // A lot whose stock wasn't read in full under its hold may have shipments that nobody knows of.
 pub fn Progress.is_finished(self, recall: Recall, affected: Affected) -> Bool {
   claim if result and @is_watched_by(recall.ledger, affected) { @leaves_no_work(recall, affected) }
@@ -169,7 +162,7 @@ pub fn Progress.is_finished(self, recall: Recall, affected: Affected) -> Bool {
       if recall.ledger.is_all_settled(affected)
           and affected.has(consignment.lot)
           and recall.ledger.covers(consignment, unit) {
-        is_recalled(recall.ledger, consignment, unit)
+        recall.ledger.is_told(consignment, unit)
       }
     }
   }
