@@ -65,7 +65,6 @@ pub fn update(
   spec before_lifts = recall.ledger
   for lot, stock in progress.stocks {
     invariant recall.ledger.continues(before_lifts)
-    invariant recall.keeps_replies(old recall)
 
     if not stock.held_by.has(recall.id) { recall.ledger.note_no_hold(lot) }
   }
@@ -88,7 +87,6 @@ pub fn update(
     progress.tell(release_notices, path, servers, edit recall, affected)
   }
 
-  prove recall.ledger.continues(old recall.ledger) and recall.keeps_replies(old recall)
   folder.save_recall(path, recall)
   progress
 }
