@@ -52,9 +52,20 @@ pub spec fn Recall.is_same_recall(self, other: Recall) -> Bool {
   @id == other.id and @nonce == other.nonce
 }
 
-// They differ in their ledgers and their replies at most.
-pub spec fn Recall.has_same_scope(self, other: Recall) -> Bool {
-  identical(self, Recall { ..other, ledger: @ledger, replies: @replies })
+// It differs from `earlier` only in what sending messages may change.
+pub spec fn Recall.continues(self, earlier: Recall) -> Bool {
+  opaque
+  identical(self, Recall { ..earlier, ledger: @ledger, replies: @replies })
+    and @ledger.continues(earlier.ledger)
+    and @keeps_replies(earlier)
+}
+
+pub proof fn continuing_is_transitive(first: Recall) {
+  claim every second: Recall {
+    every third: Recall {
+      if second.continues(first) and third.continues(second) { third.continues(first) }
+    }
+  }
 }
 
 pub type Refusal =
@@ -159,7 +170,7 @@ pub spec fn Recall.keeps_replies(self, earlier: Recall) -> Bool {
 
 // A customer who is told of a release may sell the units that they meant to send back.
 pub fn Recall.settle(edit self, message: Message, outcome: Outcome) {
-  claim @has_same_scope(old self) and @keeps_replies(old self)
+  claim @continues(old self)
 
   @ledger.settle(message, outcome)
   if outcome == :delivered and message.news == :released and message.subject is :delivery(units) {

@@ -3,7 +3,7 @@
 import tasks
 import ./folder
 import ./ledger { Audience, Consignment, Ledger, Message, Outcome, Stage, Subject }
-import ./recall { Recall }
+import ./recall { Recall, continuing_is_transitive }
 import ./records { Name, Records }
 import ./servers { Servers, Trouble }
 import ./stock { Stock }
@@ -40,11 +40,9 @@ pub fn update(
   claim never uses Servers.send except [Progress.exchange]
 
   // Only the ledger and the replies change, so each save has the suspect lots and the traced steps.
-  claim before folder.save_recall(_, saved) { saved.has_same_scope(old recall) }
-  claim recall.has_same_scope(old recall)
+  claim before folder.save_recall(_, saved) { saved.continues(old recall) }
+  claim recall.continues(old recall)
 
-  claim before folder.save_recall(_, saved) { saved.ledger.continues(old recall.ledger) }
-  claim before folder.save_recall(_, saved) { saved.keeps_replies(old recall) }
   claim if succeeds {
     last folder.save_recall(_, saved) returned _ and identical(saved, recall)
   }
@@ -53,9 +51,10 @@ pub fn update(
     result.is_watched_by(recall.ledger, affected)
   }
 
+  proof continuing_is_transitive(recall)
   var progress = Progress {}
   recall.ledger.watch_lots(affected)
-  prove recall.ledger.continues(old recall.ledger) and recall.keeps_replies(old recall)
+  prove recall.continues(old recall)
   progress.tell(holds, path, servers, edit recall, affected)
 
   // This has to come after the holds, or it could miss a shipment that left just before one.
@@ -70,19 +69,19 @@ pub fn update(
   }
 
   renewals = recall.ledger.open_changes(holds, affected)
-  prove recall.ledger.continues(old recall.ledger) and recall.keeps_replies(old recall)
+  prove recall.continues(old recall)
   progress.exchange(holds, renewals, path, servers, edit recall, affected)
   progress.read_stocks(servers, renewals.map(message => message.subject.lot()))
-  prove recall.ledger.continues(old recall.ledger) and recall.keeps_replies(old recall)
+  prove recall.continues(old recall)
   if not progress.outages.has(:warehouse) {
     progress.tell(releases, path, servers, edit recall, affected)
   }
 
-  prove recall.ledger.continues(old recall.ledger) and recall.keeps_replies(old recall)
+  prove recall.continues(old recall)
   recall.ledger.watch_shipments(records, progress.stocks)
-  prove recall.ledger.continues(old recall.ledger) and recall.keeps_replies(old recall)
+  prove recall.continues(old recall)
   progress.tell(recall_notices, path, servers, edit recall, affected)
-  prove recall.ledger.continues(old recall.ledger) and recall.keeps_replies(old recall)
+  prove recall.continues(old recall)
   if not progress.outages.has(:customers) {
     progress.tell(release_notices, path, servers, edit recall, affected)
   }
@@ -178,12 +177,10 @@ fn Progress.tell(
   edit recall: Recall,
   affected: Affected,
 ) {
-  claim identical(@stocks, old @stocks) and recall.ledger.continues(old recall.ledger)
-  claim before folder.save_recall(_, saved) { saved.ledger.continues(old recall.ledger) }
-  claim recall.has_same_scope(old recall) and recall.keeps_replies(old recall)
-  claim before folder.save_recall(_, saved) { saved.has_same_scope(old recall) }
-  claim before folder.save_recall(_, saved) { saved.keeps_replies(old recall) }
+  claim identical(@stocks, old @stocks) and recall.continues(old recall)
+  claim before folder.save_recall(_, saved) { saved.continues(old recall) }
 
+  proof continuing_is_transitive(recall)
   _ = recall.ledger.open_changes(stage, affected)
   @exchange(
     stage,
@@ -210,11 +207,8 @@ fn Progress.exchange(
 ) {
   proved require every message in messages { recall.ledger.is_open(message) }
   proved require every message in messages { message.subject.stage(affected) == stage }
-  claim identical(@stocks, old @stocks) and recall.ledger.continues(old recall.ledger)
-  claim before folder.save_recall(_, saved) { saved.ledger.continues(old recall.ledger) }
-  claim recall.has_same_scope(old recall) and recall.keeps_replies(old recall)
-  claim before folder.save_recall(_, saved) { saved.has_same_scope(old recall) }
-  claim before folder.save_recall(_, saved) { saved.keeps_replies(old recall) }
+  claim identical(@stocks, old @stocks) and recall.continues(old recall)
+  claim before folder.save_recall(_, saved) { saved.continues(old recall) }
   claim before Servers.send(_, _, message) {
     message.subject.audience() == stage.audience and message.news == stage.news
   }
