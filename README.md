@@ -1,11 +1,12 @@
 # Device Lot Recall
 
-`recall` traces suspect lots through a device maker's assembly and repacking records. It puts every affected lot on hold at the warehouse, notifies the buyers of whatever had already shipped, and prints a reconciliation of the quantities. When the suspect lots change, it sends only the additions and releases.
+`recall` traces suspect lots through a device maker's assembly and repacking records. It puts every affected lot on hold at the warehouse, notifies the buyers of whatever had already shipped, and prints a reconciliation of the quantities. When the suspect lots change, it sends only the additions and releases. It then follows up each customer until their units are accounted for.
 
 ## Try it
 
     stet build                                         # writes the program to tmp/main
-    python3 demo/with_servers.py demo/stock.json sh    # a shell with toy servers running
+    cp demo/stock.json tmp/
+    python3 demo/with_servers.py tmp/stock.json sh     # a shell with toy servers running
 
 In that shell:
 
@@ -31,7 +32,49 @@ Units that were *passed on* are counted in the lots that they went into. A *surp
 
 For real servers, set `WAREHOUSE_URL`, `WAREHOUSE_TOKEN`, `NOTICES_URL` and `NOTICES_TOKEN`. A URL has to be https unless it's on the same machine.
 
-The exit code is 0 if nothing is left to send, 1 for an error, 2 for a wrong command line, and 3 if work is left. After a 3, deal with what it names and run `update`, which needs no options. After an error or a crash, run the same command again.
+The exit code is 0 if nothing is left to send, 1 for an error, 2 for a wrong command line, and 3 if work is left. `customers` may also exit with 4, as below. After a 3, deal with what it names and run `update`, which needs no options. After an error or a crash, run the same command again.
+
+## Following up
+
+To go on in the same shell:
+
+    tmp/main customers tmp/tubing                      # both customers have to be chased
+    tmp/main reply tmp/tubing --customer Acme --lot CATH-3 --returning 50 --used 30
+    tmp/main reply tmp/tubing --customer Borealis --lot PACK-1 --destroyed 60
+    tmp/main customers tmp/tubing
+
+The last command exits with 4, and prints:
+
+    Recall R-1. Suspect lots: TUBE-2
+    Customer  Lot     Told  Sent  Returned  Destroyed  Used  Due  Unanswered  Status
+    Acme      CATH-3    80    80         0          0    30   50           0  waiting
+    Borealis  PACK-1    60    60         0         60     0    0           0  done
+    Total              140   140         0         60    30   50           0
+    Customers done: 1 of 2
+
+Then Acme's 50 units reach the toy warehouse, which ends the follow-up:
+
+    sed '/CATH-3/{s/120/170/;s/80/80, "returned": 50/;}' demo/stock.json > tmp/stock.json
+    tmp/main customers tmp/tubing                      # Customers done: 2 of 2, and exit code 0
+
+`reply` records a customer's answer about one lot, over all their shipments. It needs only recall.json, and no server or settings.
+- Each count is a total so far, and `--returning` is all that they have ever sent back or will send. Give at least one. A count that's left out stays as it was, and starts at 0.
+- A unit is *told* if its last confirmed notice is a recall notice, and it has no unconfirmed release notice. A reply is refused if the customer has no told units of that lot, or if the three counts would add up to more than those.
+- When a release notice is confirmed, that customer's returning count for that lot becomes 0. Destroyed and used stand, and count again if the lot is recalled again.
+
+`customers` reads what `report` reads, and changes nothing. It has a row for each customer and affected lot that have a sound shipment or a notice. Sent and Returned are the warehouse's figures, less any entries that are set aside. Due is returning less Returned, and at least 0. Unanswered is the rest of Sent. The status is the first of these that applies:
+
+| Status | Meaning |
+|-|-|
+| `unread` | The lot's stock couldn't be read, so every figure but Told is 0 |
+| `untold` | Some unit that they were sent isn't told |
+| `conflict` | The reply would make Unanswered negative. It stays saved, but isn't counted |
+| `chase` | Some units are unanswered |
+| `waiting` | Some units are due |
+| `unsure` | The lot has an entry set aside, which may be theirs |
+| `done` | All their units are returned, destroyed or used |
+
+Its standard error and exit code are `report`'s, except that 0 becomes 4 if any row isn't done.
 
 ## The folder
 
@@ -43,12 +86,12 @@ Each recall has a folder, in which you supply three CSV files, each with a heade
 | assembly.csv | `from_lot,to_lot,quantity` | that this many units of one lot were built into another |
 | repacking.csv | `from_lot,to_lot,quantity` | that this many units moved to another lot. They have to add up to that lot's quantity |
 
-Other columns are ignored, and cells may be quoted. But no cell may have a line break, in any column or in the header, since a note of two lines looks just like a row that two stray quotes have swallowed. Every command refuses such records, and names the file and the line on which the cell starts.
+Other columns are ignored, and cells may be quoted. But no cell may have a line break, in any column or in the header, since a note of two lines looks just like a row that two stray quotes have swallowed. Every command that reads the records refuses them, and names the file and the line on which the cell starts.
 
-The program keeps recall.json there, with what everyone has been told and the steps that the records have had. Don't delete it, edit it or put back an older copy. The program can't notice an older copy, and the servers may then drop new messages as repeats.
+The program keeps recall.json there, with what everyone has been told, the customers' replies and the steps that the records have had. Don't delete it, edit it or put back an older copy. The program can't notice an older copy, and the servers may then drop new messages as repeats.
 
 Every `open` begins a new recall, whose messages the servers never take for an earlier one's, even if it has the same id. So if recall.json is lost, open the recall again and name its suspect lots. There are limits:
-- The new recall knows nothing of the lost one's holds and notices. Customers may hear again what it told them, and a lot that only the lost recall affected stays held, with no release notice.
+- The new recall knows nothing of the lost one's holds, notices and replies. Customers may hear again what it told them, and a lot that only the lost recall affected stays held, with no release notice.
 - Two live recalls mustn't share an id, since the warehouse would take either one's release for the other's.
 
 ## The servers
@@ -87,9 +130,13 @@ Proved:
 - When an answer has a bad entry, each well-formed shipment whose id no other entry has is used, and every other entry is set aside under its own place. Noticing a bad entry, cutting the answer into entries, and reading each one and its id are only tested.
 - In recall.json, no lot and no shipped unit gets the same news twice running, and none is dropped. A new message is made only when the news has changed, and is saved before it's sent.
 - Different messages of a recall get different ids, and so do those of recalls that differ in their id or their nonce, unless SHA-256 has a collision. The nonce is 16 random bytes that each `open` draws, and no update changes it. A recall that an older version opened has none, and is never given one.
-- `update` and `report` exit with 0 only if each affected lot's hold is confirmed, the answer about its stock shows that hold and has no entry set aside, each shipped unit in that answer has a confirmed recall notice, and no other lot has a hold or a recall notice that's in force or unconfirmed. An update has saved all of that by then. "Confirmed" means marked so in recall.json. Matching each server's answer to the message or the lot that it's about is only tested.
+- `update`, `report` and `customers` exit with 0 only if each affected lot's hold is confirmed, the answer about its stock shows that hold and has no entry set aside, each shipped unit in that answer has a confirmed recall notice, and no other lot has a hold or a recall notice that's in force or unconfirmed. An update has saved all of that by then. "Confirmed" means marked so in recall.json. Matching each server's answer to the message or the lot that it's about is only tested.
 - The reconciliation counts each affected lot once. Its held, shipped and scrapped units are the warehouse's figures, less any entries that were set aside, and with those unaccounted for, they add up to its affected units. None of the four is negative, and every unit on hand is counted, held or not.
-- `report`'s survey of the stock sends no order or notice, and saves nothing.
+- `report` and `customers` send no order or notice, and save nothing.
+- A reply is accepted just if the customer has told units of that lot and the counts fit them. `reply` saves the given counts before it prints them, changes nothing else in recall.json, and calls no server.
+- In all that an update saves, each reply is as it was, except that its returning count is 0 if that update has confirmed a release notice for its customer and lot.
+- `customers` has just the rows described above, with the figures described there. Every unit sent is counted exactly once as returned, destroyed, used, due or unanswered, and none of the five is negative. For each lot, the last four add up to the reconciliation's Shipped.
+- `customers` exits with 0 only if, for each affected lot, each buyer's reply gives as destroyed or used just as many units as the warehouse hasn't had back from them.
 
 Only tested:
 - Forming the HTTP calls, reading their answers, printing, and that recall.json reads back as it was saved.
@@ -99,5 +146,7 @@ Only tested:
 - That an entry that's set aside keeps back no other notice, hold or release, and that an answer that's wrong elsewhere is refused.
 - That a lot or a customer whose calls always fail keeps back no other's work, and that a server that's out is given up on.
 - That the servers end up agreeing with a plain model, in drawn investigations of two recalls and up to 20 lots. Between updates, units ship or come back, shipments are corrected, holds are lifted, rows are added or lost, and the servers fail.
+- Each row's status, the order of the rows, the Total row, the count of customers who are done, and when `customers` exits with 4. Both `reply` and `customers` are compared with a plain model in drawn follow-ups.
+- That a reply lasts through kills, power cuts and runs at the same time, and that both commands work on a recall from an older version.
 
 Checked on every run: the records agree with each other, recall.json covers no shipped unit twice, and the warehouse shows a hold on each affected lot.

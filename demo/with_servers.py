@@ -1,8 +1,10 @@
 """Usage: python3 with_servers.py STOCK.json COMMAND...
 
 Runs COMMAND beside a toy warehouse and notice server, with their settings in its environment.
-The servers keep everything in memory, and stop when the command ends.
+The servers keep everything in memory, and stop when the command ends. To have units come back,
+edit STOCK.json while they run.
 """
+import functools
 import json
 import os
 import subprocess
@@ -13,11 +15,20 @@ from urllib.parse import parse_qs, urlsplit
 
 NO_STOCK = {"on_hand": 0, "scrapped": 0, "shipments": []}
 
-with open(sys.argv[1]) as file:
-    stock = json.load(file)
 holds = {}  # For each lot, the recalls that hold it.
 states = {}  # For each message's path, "delivered" or "canceled".
 lock = threading.Lock()
+
+
+@functools.lru_cache(maxsize=1)
+def load_stock(_version):
+    with open(sys.argv[1]) as file:
+        return json.load(file)
+
+
+def current_stock():
+    details = os.stat(sys.argv[1])
+    return load_stock((details.st_mtime_ns, details.st_size))
 
 
 def carry_out(order):
@@ -36,7 +47,7 @@ class Handler(BaseHTTPRequestHandler):
         lot = parse_qs(urlsplit(self.path).query)["lot"][0]
         with lock:
             held_by = sorted(holds.get(lot, []))
-        self.reply({**NO_STOCK, **stock.get(lot, {}), "held_by": held_by})
+        self.reply({**NO_STOCK, **current_stock().get(lot, {}), "held_by": held_by})
 
     def do_PUT(self):
         message = json.loads(self.rfile.read(int(self.headers["content-length"])))
@@ -67,6 +78,7 @@ class Server(ThreadingHTTPServer):
     request_queue_size = 64
 
 
+current_stock()  # A wrong file should fail before the command runs.
 for name in ["WAREHOUSE", "NOTICES"]:
     server = Server(("127.0.0.1", 0), Handler)
     threading.Thread(target=server.serve_forever, daemon=True).start()

@@ -24,6 +24,8 @@ commands = """
 "$PROGRAM" open . --id R-1 --reason Cracks
 "$PROGRAM" update . --suspect L0 > widened
 "$PROGRAM" update . > repeated
+"$PROGRAM" reply . --customer Acme --lot L0 --used 1
+"$PROGRAM" customers . > followed || test $? = 4
 "$PROGRAM" update . --clear L0 > narrowed
 """
 with_servers = Path(__file__).parent / "../demo/with_servers.py"
@@ -35,3 +37,7 @@ assert sent == [3 * lot_count, 0, 3 * lot_count], sent
 held = sum(shelf["on_hand"] for shelf in stock.values())
 totals = Path("widened").read_text().split()[-4:]
 assert totals == [str(held), str(2 * lot_count), "0", "0"], totals
+
+units = 2 * lot_count
+*_, total, _ = Path("followed").read_text().splitlines()
+assert total.split() == f"Total {units} {units} 0 0 1 0 {units - 1}".split(), total
