@@ -1316,6 +1316,13 @@ test "a reply is saved whole or not at all, and lasts once it's acknowledged" {
   })
 }
 
+test "two replies at once can't both take the last told units" {
+  with_only(recall_partly_told, () => {
+    reply = "reply r --customer Acme --lot CATH-3"
+    scenarios.check_concurrent("{reply} --returning 50", "{reply} --used 50")
+  })
+}
+
 test "replies and an update can run at once, and none loses another's work" {
   with_recall(() => {
     finish("--suspect CATH-3", ["CATH-3"])
