@@ -1,7 +1,7 @@
 # Notes
 
 ## Open questions
-None.
+- After a rename, whose is a shipment that the warehouse lists under the old name, and that had no notice in any lot? The warehouse may be behind, or another customer may have that name now. The program takes it for another customer's, since sending its notice to the new name could leave its buyer untold (rule 5). If the warehouse was only behind, that costs a second row in `customers`, and a second notice once it catches up.
 
 ## Rules that must always hold
 1. Every lot that a suspect lot went into, by however many steps, is put on hold, and no other lot is.
@@ -17,6 +17,8 @@ None.
 11. Every unit sent is counted exactly once as returned, destroyed, used, due or unanswered. For each lot, the last four add up to the reconciliation's Shipped.
 12. `customers` exits with 0 only if every shipped unit of every affected lot is told, and is returned, destroyed or used.
 13. A recorded reply survives crashes and other runs, and changes no hold, release or notice. Only a confirmed release notice alters it, by making that customer's returning count for that lot 0.
+14. A rename changes no count: every told unit and every reply is kept, under the new name.
+15. A rename changes no hold, and nothing of any other customer's.
 
 ## Other rules
 - A customer whose units are cleared gets one release notice. If those units become suspect again, the customer gets a new recall notice.
@@ -28,7 +30,7 @@ None.
 - A quantity in the records is a whole number, at least 1. Several rows for the same two lots add up.
 - A line break in a cell is an LF or a CR. A blank line, or one whose cells are all empty, isn't a row.
 - Any mistake in the records refuses them all, even in a lot that isn't affected: a lot that's listed twice or not at all, more units passed on than were made, or lots that go into each other in a circle.
-- The records are read afresh by each command but `reply`, so a new row can widen the recall. If they lose a step that any earlier update saved, they're refused whenever the lot that it started from is affected, until such an update has `--accept-corrections`. The refusal lists every loss that the option would accept.
+- The records are read afresh by each command but `reply` and `rename`, so a new row can widen the recall. If they lose a step that any earlier update saved, they're refused whenever the lot that it started from is affected, until such an update has `--accept-corrections`. The refusal lists every loss that the option would accept.
 - `--clear` is refused for a lot that was never suspect, and does nothing for one that's already cleared.
 - A release that was sent while it was true may still land after its lot is suspect again. The update cancels it, or else follows it with a new hold or recall notice.
 - If somebody lifts a hold at the warehouse, the next update places it again and notifies the buyers of what shipped meanwhile.
@@ -40,9 +42,13 @@ None.
 - Holds are sent before releases, and recall notices before release notices. No release is sent until each of those has been answered or has used up its tries. One that fails keeps back no release, so a release can land before a hold that the update reported as unconfirmed.
 - Calls go 16 at a time, and each is tried up to four times. If a whole batch gets no answer, or a 401, 429, 502, 503 or 504, one more call is made, about no real lot or message. Only if that fails in such a way too is the server out, and then the rest of that step waits for the next run. If they were holds or recall notices, so do that server's releases.
 - recall.json is refused as damaged if its notices for a shipment overlap or leave a gap, or if it has a count that couldn't have been reached.
-- A recall.json that has a nonce or a reply is refused by the versions of the program from before those, which would send its messages under other ids or lose the reply.
+- A recall.json that has a nonce, a reply or a rename is refused by the versions of the program from before those, which would send its messages under other ids or lose the reply.
 - `reply` goes by recall.json alone. So a cleared lot's units are still told until an update draws up their release notice, which an outage or a crash can put off.
 - Each release notice that's confirmed makes the returning count 0, even if it's for just one of the customer's shipments of the lot, or if it's only confirmed because it was too late to cancel.
-- A customer whose shipment is withdrawn, renamed or set aside keeps their row in `customers`, with those units in Told but not in Sent. A reply that counts them is a conflict until the reply or the warehouse is corrected.
-- `customers` sorts names by their bytes, so capitals come first.
+- A customer whose shipment is withdrawn, set aside or listed under a name that they never had keeps their row in `customers`, with those units in Told but not in Sent. A reply that counts them is a conflict until the reply or the warehouse is corrected.
+- For `rename`, any notice that was drawn up counts, even an unconfirmed, canceled or released one. So a customer can't be renamed to the name that they have. If both names are at fault, it names the old one.
+- A name that a rename has freed can be given back, or to another customer.
+- A notice that's unconfirmed at a rename keeps its id, so it lands once, under whichever name reaches the server first.
+- If a customer had a notice for a shipment when they were renamed, that shipment stays theirs, in each of its lots, while the warehouse lists it under the old name. If two renamed customers have had both that name and that shipment id, it's the later one's.
+ names by their bytes, so capitals come first.
 - Runs in the same folder wait for each other.
