@@ -82,6 +82,18 @@ pub fn World.lose_recall(edit self, recall_id: Str) {
   lost = Standing { reason: copy lost.reason, inherited: lost.inherited.union(lost.held) }
 }
 
+// From now on the rules are checked as if all that R-1 told `from` had been told to `to`.
+pub fn World.move_notices(edit self, from: Str, to: Str) {
+  for label in @most_reported.keys() {
+    (customer_and_id, _) = label.cut_last(' ')
+    if customer_and_id.cut_last(' ').0 != from { continue }
+    moved = "{to}{label.trim_prefix(from)}"
+    if @most_reported.swap_remove(label) is some(most) { @most_reported[moved] = most }
+    edit notices = @recalls["R-1"].notices
+    if notices.swap_remove(label) is some(in_force) { notices[moved] = in_force }
+  }
+}
+
 pub fn World.lift_hold(edit self, recall_id: Str, lot: Str) {
   expect @recalls[recall_id].held.swap_remove(lot)
   @recalls[recall_id].lifted.add(lot)

@@ -5,6 +5,7 @@
 // reply can't lead to a second notice, and a late release can't overtake a newer hold.
 import json { Json }
 import ./records { Name, PositiveQuantity, Quantity, Records }
+import ./renames { Rename }
 import ./stock { Shipment, Stock }
 import ./tracing { Affected }
 
@@ -36,6 +37,10 @@ pub data Purchase { customer: Name, lot: Name }
 pub Purchase is Json
 pub Purchase is Ordered
 
+pub fn Purchase.renamed(self, rename: Rename) -> Purchase {
+  Purchase { customer: rename.swap(@customer), lot: @lot }
+}
+
 pub fn Delivery.purchase(self) -> Purchase { Purchase { customer: @customer, lot: @lot } }
 
 pub spec fn Delivery.is_of(self, purchase: Purchase) -> Bool {
@@ -56,6 +61,13 @@ pub fn Subject.audience(self) -> Audience {
   match self {
     :stock(_) => :warehouse
     :delivery(_) => :customers
+  }
+}
+
+fn Subject.renamed(self, rename: Rename) -> Subject {
+  match self {
+    :stock(lot) => :stock(lot)
+    :delivery(units) => :delivery(Delivery { ..units, customer: rename.swap(units.customer) })
   }
 }
 
@@ -124,10 +136,10 @@ fn Thread.settle(edit self, news: News, outcome: Outcome) {
 
 pub type Ledger { threads: Map<Subject, Thread> = Map() }
   // No thread is lost, and no unit gets a second one.
-  claim every method { @continues(old self) }
+  claim every method except [rename] { @continues(old self) }
 
   // Nothing that was heard is forgotten, and an open message stays as it is until it's settled.
-  claim every method {
+  claim every method except [rename] {
     every subject, earlier in old @threads {
       @threads.get(subject) is some(thread) and thread.follows(earlier)
     }
@@ -436,6 +448,13 @@ pub fn Ledger.note_no_hold(edit self, lot: Name) {
   if thread.open is none and thread.last_heard() == :recalled { thread.heard.push(:released) }
 }
 
+// The threads keep their order, which `is_intact` relies on.
+pub fn Ledger.rename(edit self, rename: Rename) {
+  var threads = Map<Subject, Thread>()
+  for subject, thread in @threads { threads[subject.renamed(rename)] = thread }
+  @threads = threads
+}
+
 // The subject's last word is this news, and no other message may still reach it.
 pub spec fn Ledger.is_settled(self, subject: Subject, news: News) -> Bool {
   @threads.get(subject) is some(thread)
@@ -518,6 +537,18 @@ pub fn Ledger.told_counts(self) -> Map<Purchase, i128> {
   }
 
   counts
+}
+
+// How many of a customer's units are told, over all lots. It's none if they have no notice.
+pub fn Ledger.told_total(self, customer: Name) -> i128? {
+  var total: i128? = none
+  for subject, thread in @threads {
+    if subject is :delivery(delivery) and delivery.customer == customer {
+      total = (total else 0) + if thread.is_told() { delivery.quantity } else { 0 }
+    }
+  }
+
+  total
 }
 
 // The number of each consignment's first unit that isn't told. It's 0 for any that's left out.

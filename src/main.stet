@@ -11,6 +11,7 @@ import ./ledger { Purchase }
 import ./recall { Reason, Recall, Refusal }
 import ./reconciliation
 import ./records { Name, Quantity, Records }
+import ./renames { Rename }
 import ./replies { Amendment }
 import ./report
 import ./servers
@@ -25,6 +26,7 @@ type Command =
   | report(folder: cli.File)             // print the reconciliation, and change nothing
   | reply(folder: cli.File, Answer)      // record a customer's answer, and call no server
   | customers(folder: cli.File)          // print whom to chase, and change nothing
+  | rename(folder: cli.File, NewName)    // change a customer's name, and call no server
 
 type Lots = List<Name> where it.size > 0
 
@@ -47,10 +49,16 @@ data Answer {
   used: Quantity?,       // how many they have used so far
 } where (returning else destroyed else used) is not none, "give --returning, --destroyed or --used"
 
+data NewName {
+  customer: Name,  // the name that the recall has for them now
+  to: Name,        // their new name, as the warehouse spells it
+}
+
 Command is cli.Cli
 Opening is cli.Cli
 Change is cli.Cli { suspect as "--suspect LOT", clear as "--clear LOT" }
 Answer is cli.Cli { customer as "--customer NAME", lot as "--lot LOT" }
+NewName is cli.Cli { customer as "--customer OLD", to as "--to NEW" }
 
 const exit_failed: u8 = 1
 const exit_unfinished: u8 = 3
@@ -279,6 +287,15 @@ fn record_reply(path: Path, answer: Answer) -> u8 {
   0
 }
 
+fn rename_customer(path: Path, given: NewName) -> u8 {
+  _lock = folder.lock(path)
+  var recall = folder.load_recall(path)
+  told = recall.rename(Rename { from: given.customer, to: given.to })
+  folder.save_recall(path, recall)
+  io.write_stdout("{given.customer} is now {given.to}, with {told} told\n")
+  0
+}
+
 fn run(command: Command) -> u8 {
   match command {
     :trace(named, lots) => print_trace(named.path(), lots)
@@ -287,6 +304,7 @@ fn run(command: Command) -> u8 {
     :report(named) => report_recall(named.path(), :reconciliation)
     :reply(named, answer) => record_reply(named.path(), answer)
     :customers(named) => report_recall(named.path(), :customers)
+    :rename(named, given) => rename_customer(named.path(), given)
   }
 }
 

@@ -1572,6 +1572,137 @@ test "a recall that an earlier version opened is followed up, with its unconfirm
   })
 }
 
+// ## Renames
+
+// An earlier version saved this. Acme is told of 120 of CATH-1 and 80 of CATH-3, and has replied
+// for CATH-1 with 70 returning and 30 used. Borealis is told of 60 of PACK-1.
+const recall_with_reply: [u8] = embed "../test/recall_with_reply.json"
+
+fn run_rename(from: Str, to: Str) -> CommandResult {
+  run_command("rename r --customer '{from}' --to '{to}'")
+}
+
+fn expect_renamed(from: Str, to: Str, told: i128) {
+  expect run_rename(from, to) == CommandResult { stdout: "{from} is now {to}, with {told} told\n" }
+}
+
+fn unknown_refusal(name: Str) -> CommandResult { refusal("this recall has no notice for {name}") }
+
+fn taken_refusal(name: Str) -> CommandResult {
+  refusal("this recall already has a notice for {name}, and two customers can't be merged")
+}
+
+test "a customer's notices and replies go by their new name, and they can be renamed again" {
+  with_only(recall_with_reply, () => {
+    expect_renamed("Acme", "Acme Medical", 200)
+    expect run_reply("--destroyed 10", "Acme Medical", "CATH-1") == CommandResult {
+      stdout: "Acme Medical, lot CATH-1: 70 returning, 10 destroyed, 30 used, of 120 told\n",
+    }
+
+    expect run_reply("--used 1", "Acme", "CATH-3")
+      == refusal("Acme, lot CATH-3: can't record 0 returning, 0 destroyed, 1 used, of 0 told")
+    expect run_rename("Borealis", "Acme Medical") == taken_refusal("Acme Medical")
+    expect run_rename("Cedar", "Dunmore") == unknown_refusal("Cedar")
+    expect_renamed("Acme Medical", "Acme", 200)
+  })
+}
+
+test "a rename that's refused, or has a missing or wrong name, saves nothing" {
+  with_only(recall_with_reply, () => {
+    expect run_rename("Acme", "Borealis") == taken_refusal("Borealis")
+    expect run_rename("Acme", "Acme") == taken_refusal("Acme")
+    expect run_rename("acme", "Borealis") == unknown_refusal("acme")
+    expect run_rename("CATH-1", "Zenith") == unknown_refusal("CATH-1")
+
+    for options in ["", "--customer Acme", "--to Zenith", "--customer Acme --to"] {
+      expect run_command("rename r {options}").exit_code == 2
+    }
+
+    wrong_names: List<Text> = ["", "Zenith ", "Zen\nith", system.decode_file_name(['Z', 0xe9])]
+    for name in wrong_names {
+      expect run_rename("Acme", name).exit_code == 2 and run_rename(name, "Zenith").exit_code == 2
+    }
+
+    expect read_file("r/recall.json") == recall_with_reply.utf8_lossy()
+  })
+}
+
+fn rename_at_warehouse(from: Str, to: Str) {
+  for lot in Peers.shelves.keys() {
+    for at in 0..Peers.shelves[lot].shipments.size {
+      if Peers.shelves[lot].shipments[at].customer == from {
+        Peers.shelves[lot].shipments[at].customer = to
+      }
+    }
+  }
+}
+
+// Also tells the fakes that the two names are one customer's.
+fn rename_in_recall(from: Str, to: Str, told: i128) {
+  since = checkpoint()
+  expect_renamed(from, to, told)
+  expect since.outgoing_calls("").is_empty()
+  Peers.move_notices(from, to)
+}
+
+test "a renamed customer has one row with their reply, and gets their later notices" {
+  with_recall(() => {
+    finish("--suspect TUBE-2", from_tube_2)
+    expect run_reply("--returning 50 --used 30").exit_code == 0
+    rename_at_warehouse("Acme", "Zenith")
+    rename_in_recall("Acme", "Zenith", 80)
+    stdout = """
+      Recall R-1. Suspect lots: TUBE-2
+      Customer  Lot     Told  Sent  Returned  Destroyed  Used  Due  Unanswered  Status
+      Borealis  PACK-1    60    60         0          0     0    0          60  chase
+      Zenith    CATH-3    80    80         0          0    30   50           0  waiting
+      Total              140   140         0          0    30   50          60
+      Customers done: 0 of 2
+
+      """
+    expect run_customers() == CommandResult { exit_code: 4, stdout }
+
+    _ = Peers.take_log()
+    finish(to_tube_1, from_tube_1)
+    expect Peers.take_log() == [
+      "hold CATH-1",
+      "hold TUBE-1",
+      "release CATH-3",
+      "release TUBE-2",
+      "recall Zenith S1 CATH-1 120",
+      "release Zenith S1 CATH-3 80",
+    ]
+  })
+}
+
+test "a customer whose lots are all cleared is renamed with 0 told, and keeps their reply" {
+  with_recall(() => {
+    finish("--suspect CATH-3", ["CATH-3"])
+    expect run_reply("--returning 50 --used 30").exit_code == 0
+    finish("--clear CATH-3", [])
+    rename_at_warehouse("Acme", "Zenith")
+    rename_in_recall("Acme", "Zenith", 0)
+    finish("--suspect CATH-3", ["CATH-3"])
+    expect saved_counts("Zenith") == "0 returning, 0 destroyed, 30 used"
+  })
+}
+
+test "a rename is saved whole or not at all, and lasts once it's acknowledged" {
+  with_only(recall_with_reply, () => {
+    scenarios.check_all_or_nothing("rename r --customer Acme --to Zenith")
+  })
+}
+
+test "a rename takes turns with a reply, and with another rename to the same name" {
+  other = each(
+    "reply r --customer Acme --lot CATH-3 --used 5",
+    "rename r --customer Borealis --to Zenith",
+  )
+  with_only(recall_with_reply, () => {
+    scenarios.check_concurrent("rename r --customer Acme --to Zenith", other)
+  })
+}
+
 // ## Drawn follow-ups
 
 // Each of these lots starts with a shipment to each buyer, and neither went into another lot.

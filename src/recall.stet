@@ -3,6 +3,7 @@ import json { Json }
 import system
 import ./ledger { Delivery, Ledger, Message, Outcome, Purchase }
 import ./records { Name, Records }
+import ./renames { Rename }
 import ./replies { Amendment, Reply }
 import ./tracing { Affected }
 
@@ -73,6 +74,8 @@ pub type Refusal =
   | never_suspected(Name)
   | links_lost(List<Link>)
   | too_few_told(Purchase, Reply, told: i128)
+  | unknown_customer(Name)
+  | name_taken(Name)
 
 pub Refusal is Shown {
   fn text(self) -> LogLine {
@@ -83,6 +86,10 @@ pub Refusal is Shown {
         "restore the records, or add --accept-corrections to your update to accept every loss above"
       :too_few_told(purchase, reply, told) => system.unquoted_line(
         "{purchase.customer}, lot {purchase.lot}: can't record {reply.describe()}, of {told} told"
+      )
+      :unknown_customer(name) => system.unquoted_line("this recall has no notice for {name}")
+      :name_taken(name) => system.unquoted_line(
+        "this recall already has a notice for {name}, and two customers can't be merged"
       )
     }
   }
@@ -148,6 +155,18 @@ pub fn Recall.record_reply(edit self, purchase: Purchase, given: Amendment) -> i
 
 pub fn Recall.reply_about(self, purchase: Purchase) -> Reply {
   @replies.get(purchase) else Reply {}
+}
+
+// Returns how many of the customer's units are told, over all lots.
+pub fn Recall.rename(edit self, rename: Rename) -> i128 {
+  told = @ledger.told_total(rename.from) else fail Refusal.unknown_customer(rename.from)
+  if @ledger.told_total(rename.to) is not none { fail Refusal.name_taken(rename.to) }
+
+  @ledger.rename(rename)
+  var moved = Map<Purchase, Reply>()
+  for purchase, reply in @replies { moved[purchase.renamed(rename)] = reply }
+  @replies = moved
+  told
 }
 
 // Each reply is as it was, except that its returning count is 0 if a release notice has been
