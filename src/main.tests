@@ -1687,6 +1687,46 @@ test "a customer whose lots are all cleared is renamed with 0 told, and keeps th
   })
 }
 
+test "a notice that's unconfirmed at a rename lands just once, or is canceled" {
+  with_recall(() => {
+    (has_landed, is_cleared) = (each(true, false), each(true, false))
+    set_peer("notices", if has_landed { :late(5s) } else { :down })
+    expect run_update("--suspect CATH-3", ["CATH-3"]).exit_code == 3
+    wait(1m)
+    expect Peers.take_log().has("recall Acme S1 CATH-3 80") == has_landed
+
+    rename_at_warehouse("Acme", "Zenith")
+    rename_in_recall("Acme", "Zenit", 0)
+    rename_in_recall("Zenit", "Zenith", 0)
+    set_peer("notices", :ok)
+    if is_cleared { finish("--clear CATH-3", []) } else { finish("", ["CATH-3"]) }
+
+    expected: List<Text> = match (has_landed, is_cleared) {
+      (true, true) => ["release CATH-3", "release Zenith S1 CATH-3 80"]
+      (true, false) => []
+      (false, true) => ["release CATH-3"]
+      (false, false) => ["recall Zenith S1 CATH-3 80"]
+    }
+
+    expect Peers.take_log() == expected
+  })
+}
+
+test "whatever failed before a rename, the customer hears of each change once" {
+  with_recall(() => {
+    finish("--suspect TUBE-2", from_tube_2)
+    _ = Peers.take_log()
+    _ = simulate(() => run_update(to_tube_1, from_tube_1))
+    wait(1m)
+
+    rename_at_warehouse("Acme", "Zenith")
+    expect run_rename("Acme", "Zenith").exit_code == 0
+    Peers.move_notices("Acme", "Zenith")
+    finish(to_tube_1, from_tube_1)
+    expect Peers.take_log().size == 6  // Two holds, two releases and two notices.
+  })
+}
+
 test "a rename is saved whole or not at all, and lasts once it's acknowledged" {
   with_only(recall_with_reply, () => {
     scenarios.check_all_or_nothing("rename r --customer Acme --to Zenith")

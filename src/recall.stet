@@ -29,11 +29,12 @@ pub data Recall {
   known_links: List<Link>,
   ledger: Ledger,
   replies: Map<Purchase, Reply> = Map(),
+  renames: List<Rename> = [],  // The oldest is first.
 }
 
 pub Recall is Json {
   is_saved = true
-  omits_defaults = true  // So the version before this one can read it until it has a reply.
+  omits_defaults = true  // So older versions can read it until it has a reply or a rename.
   known_links as "traced_links"
 }
 
@@ -166,6 +167,7 @@ pub fn Recall.rename(edit self, rename: Rename) -> i128 {
   var moved = Map<Purchase, Reply>()
   for purchase, reply in @replies { moved[purchase.renamed(rename)] = reply }
   @replies = moved
+  @renames.push(rename)
   told
 }
 

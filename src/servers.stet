@@ -6,6 +6,7 @@ import web
 import ./ledger { Audience, Ledger, Message, Outcome }
 import ./recall { Recall }
 import ./records { Name }
+import ./renames
 import ./stock { Stock }
 
 pub type Servers { warehouse: web.Client, notices: web.Client }
@@ -54,9 +55,10 @@ fn id_text(recall: Recall, message: Message) -> Text {
   about = match message.subject {
     :stock(lot) => "{lot}"
     :delivery(units) => {
+      customer = renames.name_in_ids(recall.renames, units.customer)
       proof records.name_is_one_line(units.shipment)
-      proof records.name_is_one_line(units.customer)
-      "{units.lot}\n{units.shipment}\n{units.customer}\n{units.units_before}"
+      proof records.name_is_one_line(customer)
+      "{units.lot}\n{units.shipment}\n{customer}\n{units.units_before}"
     }
   }
 
@@ -73,7 +75,7 @@ spec fn id_lines(recall: Recall, message: Message) -> [[u8]] {
     :delivery(units) => start + [
       units.lot.bytes,
       units.shipment.bytes,
-      units.customer.bytes,
+      renames.name_in_ids(recall.renames, units.customer).bytes,
       signed_decimal(units.units_before),
     ]
   }
