@@ -539,16 +539,28 @@ pub fn Ledger.told_counts(self) -> Map<Purchase, i128> {
   counts
 }
 
-// How many of a customer's units are told, over all lots. It's none if they have no notice.
-pub fn Ledger.told_total(self, customer: Name) -> i128? {
-  var total: i128? = none
+// How many of a customer's units are told, over all lots.
+pub fn Ledger.told_total(self, customer: Name) -> i128 {
+  var total: i128 = 0
   for subject, thread in @threads {
-    if subject is :delivery(delivery) and delivery.customer == customer {
-      total = (total else 0) + if thread.is_told() { delivery.quantity } else { 0 }
+    if subject is :delivery(delivery) and delivery.customer == customer and thread.is_told() {
+      total += delivery.quantity
     }
   }
 
   total
+}
+
+// The id of each shipment that the customer has a notice for, confirmed or not.
+pub fn Ledger.shipments_to(self, customer: Name) -> Set<Name> {
+  var ids = Set<Name>()
+  for subject, _ in @threads {
+    if subject is :delivery(delivery) and delivery.customer == customer {
+      ids.add(delivery.shipment)
+    }
+  }
+
+  ids
 }
 
 // The number of each consignment's first unit that isn't told. It's 0 for any that's left out.

@@ -11,7 +11,6 @@ import ./ledger { Purchase }
 import ./recall { Reason, Recall, Refusal }
 import ./reconciliation
 import ./records { Name, Quantity, Records }
-import ./renames { Rename }
 import ./replies { Amendment }
 import ./report
 import ./servers
@@ -290,7 +289,7 @@ fn record_reply(path: Path, answer: Answer) -> u8 {
 fn rename_customer(path: Path, given: NewName) -> u8 {
   _lock = folder.lock(path)
   var recall = folder.load_recall(path)
-  told = recall.rename(Rename { from: given.customer, to: given.to })
+  told = recall.rename(given.customer, given.to)
   folder.save_recall(path, recall)
   io.write_stdout("{given.customer} is now {given.to}, with {told} told\n")
   0

@@ -1727,6 +1727,77 @@ test "whatever failed before a rename, the customer hears of each change once" {
   })
 }
 
+test "a shipment that's still listed under the old name gets no second notice" {
+  with_recall(() => {
+    finish("--suspect CATH-3", ["CATH-3"])
+    expect run_reply("--returning 50 --used 30").exit_code == 0
+    _ = Peers.take_log()
+    rename_in_recall("Acme", "Apex", 80)
+    rename_in_recall("Apex", "Zenith", 80)
+
+    for listed in ["Acme", "Apex", "Zenith", "Acme"] {
+      Peers.shelves["CATH-3"].shipments[0].customer = listed
+      expect run_update("", ["CATH-3"]).exit_code == 0 and Peers.take_log().is_empty()
+      expect table_of(run_customers()) == [
+        "Zenith CATH-3 80 80 0 0 30 50 0 waiting",
+        "Total 80 80 0 0 30 50 0",
+        "Customers done: 0 of 1",
+      ]
+    }
+
+    // The same shipment has units of another lot, which are listed as Acme's too.
+    Peers.most_reported["Zenith S1 CATH-1"] = 120
+    expect run_update("--suspect CATH-1 --clear CATH-3", ["CATH-1", "PACK-1"]).exit_code == 0
+    expect Peers.recalls["R-1"].recalled_units()
+      == Map.of_pairs([("Zenith S1 CATH-1", 120), ("Borealis S2 PACK-1", 60)])
+  })
+}
+
+test "another customer with the old name, or with a mistyped one, gets their own notice" {
+  with_recall(() => {
+    finish("--suspect CATH-3", ["CATH-3"])
+    rename_at_warehouse("Acme", "Zenith")
+    rename_in_recall("Acme", "Cedar", 80)
+    rename_in_recall("Cedar", "Zenith", 80)
+    Peers.ship("PACK-1", Sale { id: "S9", customer: each("Acme", "Cedar"), quantity: 5 })
+    finish("--suspect PACK-1", ["CATH-3", "PACK-1"])
+  })
+}
+
+test "two customers who have notices for the same shipment can trade names" {
+  with_recall(() => {
+    finish("--suspect CATH-3", ["CATH-3"])
+    Peers.shelves["CATH-3"].shipments[0] = Sale { id: "S1", customer: "Cedar", quantity: 70 }
+    expect run_update("", ["CATH-3"]).exit_code == 0
+    _ = Peers.take_log()
+
+    rename_in_recall("Acme", "Zenith", 80)
+    rename_in_recall("Cedar", "Acme", 70)
+    rename_in_recall("Zenith", "Cedar", 80)
+    rename_at_warehouse("Cedar", "Acme")
+    expect table_of(run_customers())[..2]
+      == ["Acme CATH-3 70 70 0 0 0 0 70 chase", "Cedar CATH-3 80 0 0 0 0 0 0 done"]
+
+    finish("--clear CATH-3", [])
+    expect Peers.take_log()
+      == ["release CATH-3", "release Acme S1 CATH-3 70", "release Cedar S1 CATH-3 80"]
+  })
+}
+
+test "a rename and an update can run at once, and neither loses the other's work" {
+  with_recall(() => {
+    finish("--suspect CATH-3", ["CATH-3"])
+    _ = Peers.take_log()
+    Peers.recalls["R-1"].affected.add("PACK-1")
+    commands = ["update r --suspect PACK-1", "rename r --customer Acme --to Zenith"]
+    runs = simulate(only: [], () => tasks.map(commands, command => run_command(command)))
+    expect runs.all(ran => ran.exit_code == 0)
+    expect Peers.take_log() == ["hold PACK-1", "recall Borealis S2 PACK-1 60"]
+    expect table_of(run_customers())[..2]
+      == ["Borealis PACK-1 60 60 0 0 0 0 60 chase", "Zenith CATH-3 80 80 0 0 0 0 80 chase"]
+  })
+}
+
 test "a rename is saved whole or not at all, and lasts once it's acknowledged" {
   with_only(recall_with_reply, () => {
     scenarios.check_all_or_nothing("rename r --customer Acme --to Zenith")

@@ -159,16 +159,17 @@ pub fn Recall.reply_about(self, purchase: Purchase) -> Reply {
 }
 
 // Returns how many of the customer's units are told, over all lots.
-pub fn Recall.rename(edit self, rename: Rename) -> i128 {
-  told = @ledger.told_total(rename.from) else fail Refusal.unknown_customer(rename.from)
-  if @ledger.told_total(rename.to) is not none { fail Refusal.name_taken(rename.to) }
+pub fn Recall.rename(edit self, from: Name, to: Name) -> i128 {
+  rename = Rename { from, to, shipments: @ledger.shipments_to(from) }
+  if rename.shipments.is_empty() { fail Refusal.unknown_customer(from) }
+  if not @ledger.shipments_to(to).is_empty() { fail Refusal.name_taken(to) }
 
   @ledger.rename(rename)
   var moved = Map<Purchase, Reply>()
   for purchase, reply in @replies { moved[purchase.renamed(rename)] = reply }
   @replies = moved
   @renames.push(rename)
-  told
+  @ledger.told_total(to)
 }
 
 // Each reply is as it was, except that its returning count is 0 if a release notice has been

@@ -5,6 +5,7 @@ import ./folder
 import ./ledger { Audience, Consignment, Ledger, Message, Outcome, Stage, Subject }
 import ./recall { Recall, continuing_is_transitive }
 import ./records { Name, Records }
+import ./renames { Rename }
 import ./servers { Servers, Trouble }
 import ./stock { Stock }
 import ./tracing { Affected }
@@ -58,7 +59,7 @@ pub fn update(
   progress.tell(holds, path, servers, edit recall, affected)
 
   // This has to come after the holds, or it could miss a shipment that left just before one.
-  progress.read_stocks(servers, affected.keys())
+  progress.read_stocks(servers, recall.renames, affected.keys())
 
   // A hold that somebody lifted is placed again, and its lot may have shipped meanwhile.
   spec before_lifts = recall.ledger
@@ -71,7 +72,7 @@ pub fn update(
   renewals = recall.ledger.open_changes(holds, affected)
   prove recall.continues(old recall)
   progress.exchange(holds, renewals, path, servers, edit recall, affected)
-  progress.read_stocks(servers, renewals.map(message => message.subject.lot()))
+  progress.read_stocks(servers, recall.renames, renewals.map(message => message.subject.lot()))
   prove recall.continues(old recall)
   if not progress.outages.has(:warehouse) {
     progress.tell(releases, path, servers, edit recall, affected)
@@ -105,16 +106,16 @@ pub fn survey(
 
   var progress = Progress {}
   recall.ledger.watch_lots(affected)
-  progress.read_stocks(servers, affected.keys())
+  progress.read_stocks(servers, recall.renames, affected.keys())
   recall.ledger.watch_shipments(records, progress.stocks)
   progress
 }
 
-fn Progress.read_stocks(edit self, servers: Servers, lots: [Name]) {
+fn Progress.read_stocks(edit self, servers: Servers, history: [Rename], lots: [Name]) {
   calls = call_each(lots, lot => servers.stock_of(lot), () => servers.is_out_for_stock())
   for at, reply in calls.replies {
     match reply {
-      :answered(stock) => @stocks[lots[at]] = stock
+      :answered(stock) => @stocks[lots[at]] = renames.with_current_names(history, stock)
       :failed(trouble) => @problems.push("can't read the stock of lot {lots[at]}: {trouble.reason}")
     }
   }
