@@ -1,4 +1,4 @@
-// A slow model of replies and the follow-up, which keeps track of each unit by itself.
+// A slow model of replies, renames and the follow-up, which keeps track of each unit by itself.
 import ./fakes { Sale, Shelf }
 
 data Unit { customer: Text, lot: Text, shipment: Text, number: Int }
@@ -9,13 +9,18 @@ data Word { is_recalled: Bool = false, is_unconfirmed: Bool = false }
 pub type Buyers {
   words: Map<Unit, Word> = Map(),
   replies: Map<(Text, Text), [Int; 3]> = Map(),  // Returning, destroyed and used.
+  new_names: Map<(Text, Text), Text> = Map(),    // By a shipment's id and a former name.
 }
 
 pub fn Buyers.new() -> Buyers { Buyers {} }
 
-fn units_of(sale: Sale, lot: Str) -> List<Unit> {
+pub fn Buyers.buyer_of(self, sale: Sale) -> Text {
+  @new_names.get((sale.id, sale.customer)) else sale.customer
+}
+
+fn Buyers.units_of(self, sale: Sale, lot: Str) -> List<Unit> {
   List.filled_by(sale.quantity, number => Unit {
-    customer: sale.customer,
+    customer: @buyer_of(sale),
     lot,
     shipment: sale.id,
     number,
@@ -28,11 +33,23 @@ pub fn Buyers.told(self, customer: Str, lot: Str) -> Int {
   @words.count((unit, _) => unit.customer == customer and unit.lot == lot and @is_told(unit))
 }
 
+// What the notice server should have in force, under each sale's label.
+pub fn Buyers.recalled_units(self) -> Map<Text, Int> {
+  var counts = Map<Text, Int>()
+  for unit, word in @words {
+    if word.is_recalled {
+      counts.increment("{unit.customer} {unit.shipment} {unit.lot}")
+    }
+  }
+
+  counts
+}
+
 // `shelves` has the affected lots whose stock can be read. No notice gets to the `unreachable`.
 pub fn Buyers.update(edit self, affected: [Text], shelves: Map<Text, Shelf>, unreachable: [Text]) {
   for lot, shelf in shelves {
     for sale in shelf.shipments.filter(sale => sale.garbled is none) {
-      for unit in units_of(sale, lot) { _ = @words.get_or_insert(unit, Word {}) }
+      for unit in @units_of(sale, lot) { _ = @words.get_or_insert(unit, Word {}) }
     }
   }
 
@@ -54,6 +71,28 @@ pub fn Buyers.reply(edit self, customer: Text, lot: Text, given: [Int?]) -> [Int
   if @told(customer, lot) == 0 or counts.sum() > @told(customer, lot) { return none }
   @replies[(customer, lot)] = counts
   counts
+}
+
+pub fn Buyers.knows(self, customer: Str) -> Bool {
+  @words.any((unit, _) => unit.customer == customer)
+}
+
+// Returns how many of their units were told beforehand.
+pub fn Buyers.rename(edit self, from: Text, to: Text) -> Int {
+  for _, edit name in @new_names {
+    if name == from { name = to }
+  }
+
+  var told = 0
+  for unit in @words.keys().filter(unit => unit.customer == from) {
+    if @is_told(unit) { told += 1 }
+    if @words.swap_remove(unit) is some(word) { @words[Unit { ..unit, customer: to }] = word }
+    if @replies.swap_remove((from, unit.lot)) is some(reply) { @replies[(to, unit.lot)] = reply }
+    @new_names[(unit.shipment, from)] = to
+    _ = @new_names.swap_remove((unit.shipment, to))
+  }
+
+  told
 }
 
 // The lines that `customers` prints below its header. `customers` and `affected` are sorted.
@@ -81,7 +120,7 @@ pub fn Buyers.table(
 
 fn Buyers.row(self, customer: Text, lot: Text, shelves: Map<Text, Shelf>) -> ([Int; 7], Text)? {
   entries = (shelves.get(lot) else Shelf {}).shipments
-  sales = entries.filter(sale => sale.garbled is none and sale.customer == customer)
+  sales = entries.filter(sale => sale.garbled is none and @buyer_of(sale) == customer)
   has_notice = @words.any((unit, _) => unit.customer == customer and unit.lot == lot)
   if sales.is_empty() and not has_notice { return none }
 
@@ -94,7 +133,7 @@ fn Buyers.row(self, customer: Text, lot: Text, shelves: Map<Text, Shelf>) -> ([I
   due = max(reply[0] - returned, 0)
   unanswered = sent - returned - reply[1] - reply[2] - due
   statuses: List<(Text, Bool)> = [
-    ("untold", sales.any(sale => units_of(sale, lot).any(unit => not @is_told(unit)))),
+    ("untold", sales.any(sale => @units_of(sale, lot).any(unit => not @is_told(unit)))),
     ("conflict", unanswered < 0),
     ("chase", unanswered > 0),
     ("waiting", due > 0),

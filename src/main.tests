@@ -1818,9 +1818,12 @@ test "a rename takes turns with a reply, and with another rename to the same nam
 
 // Each of these lots starts with a shipment to each buyer, and neither went into another lot.
 const followed_lots: List<Text> = ["CATH-3", "PACK-1"]
-const followed_buyers: List<Text> = ["Acme", "Acme East"]
+
+// The two buyers start with the first two of these.
+const followed_names: List<Text> = ["Acme", "Acme East", "Zenith"]
 
 type Either = Int where 0 <= it <= 1
+type NamePick = Int where 0 <= it <= 2
 type Few = Int where 0 <= it <= 3
 
 type Happening =
@@ -1831,6 +1834,7 @@ type Happening =
   | toggle_stock
   | toggle_buyer(Either)
   | update(toggles_lot: Bool)
+  | rename(from: NamePick, to: NamePick, is_relisted: Bool)
 
 type Happenings = List<(Either, Happening)> where it.size <= 24
 
@@ -1861,7 +1865,39 @@ fn check_reply(edit model: Buyers, customer: Text, lot: Text, given: [Int?]) {
   }
 }
 
-fn let_happen(happening: Happening, lot: Text, edit affected: List<Text>, edit model: Buyers) {
+// Returns whether it's accepted.
+fn check_rename(edit model: Buyers, from: Text, to: Text) -> Bool {
+  if not model.knows(from) {
+    expect run_rename(from, to) == unknown_refusal(from)
+  } else if model.knows(to) {
+    expect run_rename(from, to) == taken_refusal(to)
+  } else {
+    rename_in_recall(from, to, model.rename(from, to))
+    return true
+  }
+
+  false
+}
+
+// Tells the fakes whose the sales are that are listed under a former name.
+fn allow_new_names(model: Buyers, shelves: Map<Text, fakes.Shelf>) {
+  for lot, shelf in shelves {
+    for sale in shelf.shipments {
+      if sale.garbled is none and model.buyer_of(sale) != sale.customer {
+        label = Sale { ..sale, customer: model.buyer_of(sale) }.label(lot)
+        Peers.most_reported[label] = max(Peers.most_reported.get(label) else 0, sale.quantity)
+      }
+    }
+  }
+}
+
+fn let_happen(
+  happening: Happening,
+  lot: Text,
+  edit followed_buyers: List<Text>,
+  edit affected: List<Text>,
+  edit model: Buyers,
+) {
   match happening {
     :answer(buyer, returning, destroyed, used) =>
       check_reply(edit model, followed_buyers[buyer], lot, [returning, destroyed, used])
@@ -1884,9 +1920,16 @@ fn let_happen(happening: Happening, lot: Text, edit affected: List<Text>, edit m
         affected = followed_lots.filter(other => affected.has(other) != (other == lot))
       }
 
+      allow_new_names(model, readable_shelves(affected))
       _ = run_update("{if affected.has(lot) { "--suspect" } else { "--clear" }} {lot}", affected)
-      unreachable = followed_buyers.filter(buyer => Peers.stuck.has("notice {buyer}"))
+      unreachable = followed_names.filter(buyer => Peers.stuck.has("notice {buyer}"))
       model.update(affected, readable_shelves(affected), unreachable)
+    }
+    :rename(from_at, to_at, is_relisted) => {
+      (from, to) = (followed_names[from_at], followed_names[to_at])
+      if not check_rename(edit model, from, to) { return }
+      if followed_buyers.find(from) is some(buyer) { followed_buyers[buyer] = to }
+      if is_relisted { rename_at_warehouse(from, to) }
     }
   }
 }
@@ -1894,6 +1937,7 @@ fn let_happen(happening: Happening, lot: Text, edit affected: List<Text>, edit m
 test "any follow-up agrees with a plain model" (happenings: Happenings) {
   set_time_limit(120s)
   with_recall(() => {
+    var followed_buyers = copy followed_names[..2]
     for lot in followed_lots {
       Peers.shelves[lot].shipments =
         [1, 0].map(at => Sale { id: "S{at}", customer: followed_buyers[at], quantity: 3 })
@@ -1903,14 +1947,15 @@ test "any follow-up agrees with a plain model" (happenings: Happenings) {
     finish("--suspect PACK-1 --suspect CATH-3", affected)
     model.update(affected, readable_shelves(affected), [])
     for (at, happening) in happenings {
-      let_happen(happening, followed_lots[at], edit affected, edit model)
+      let_happen(happening, followed_lots[at], edit followed_buyers, edit affected, edit model)
+      expect Peers.recalls["R-1"].recalled_units() == model.recalled_units()
       ran = run_customers()
       if affected.is_empty() {
         expect ran.stdout.lines().size == 1 and ran.exit_code != 4
         continue
       }
 
-      lines = model.table(followed_buyers, affected, readable_shelves(affected))
+      lines = model.table(followed_names, affected, readable_shelves(affected))
       expect table_of(ran) == lines
       is_done = lines[..lines.size - 2].all(line => line.ends_with(" done"))
       expect ran.exit_code != if is_done { 4 } else { 0 }
