@@ -81,7 +81,8 @@ claim before folder.create_recall(_, created) { created.ledger.counts_units_once
 
 claim before folder.save_recall(_, saved) {
   last folder.load_recall(_) returned loaded
-    and saved.ledger.continues(loaded.ledger)
+    and (saved.ledger.continues(loaded.ledger)
+      or (last Recall.rename(_, from, to) returned _ and saved.has_renamed(loaded, from, to)))
     and saved.ledger.counts_units_once()
 }
 
@@ -287,6 +288,18 @@ fn record_reply(path: Path, answer: Answer) -> u8 {
 }
 
 fn rename_customer(path: Path, given: NewName) -> u8 {
+  claim never uses network
+
+  // It saves just the command line's rename, and never merges two customers.
+  claim before folder.save_recall(_, saved) {
+    last folder.load_recall(_) returned loaded
+      and loaded.ledger.knows(given.customer)
+      and not loaded.ledger.knows(given.to)
+      and saved.has_renamed(loaded, given.customer, given.to)
+  }
+
+  claim before io.write_stdout(_) { folder.save_recall returned _ }
+
   _lock = folder.lock(path)
   var recall = folder.load_recall(path)
   told = recall.rename(given.customer, given.to)

@@ -158,18 +158,55 @@ pub fn Recall.reply_about(self, purchase: Purchase) -> Reply {
   @replies.get(purchase) else Reply {}
 }
 
+// All that was `from`'s in `earlier` is now `to`'s, and nothing else has changed.
+pub spec fn Recall.has_renamed(self, earlier: Recall, from: Name, to: Name) -> Bool {
+  @ledger.has_moved(earlier.ledger, from, to)
+    and identical(self, Recall { ..earlier, ledger: @ledger, replies: @replies, renames: @renames })
+    and @renames.last() is some(latest)
+    and (latest.from, latest.to) == (from, to)
+    and identical(@renames[..@renames.size - 1], earlier.renames[..])
+    and every purchase: Purchase {
+      now = if purchase.customer == from { Purchase { ..purchase, customer: to } } else { purchase }
+      if purchase.customer != to {
+        @ledger.told_count(now) == earlier.ledger.told_count(purchase)
+          and @reply_about(now) == earlier.reply_about(purchase)
+      }
+    }
+}
+
 // Returns how many of the customer's units are told, over all lots.
 pub fn Recall.rename(edit self, from: Name, to: Name) -> i128 {
+  claim succeeds == ((old @ledger).knows(from) and not (old @ledger).knows(to))
+  claim if succeeds {
+    @has_renamed(old self, from, to) and result == @ledger.told_to(to)
+  }
+
+  claim if (old @ledger).counts_units_once() { @ledger.counts_units_once() }
+
   rename = Rename { from, to, shipments: @ledger.shipments_to(from) }
   if rename.shipments.is_empty() { fail Refusal.unknown_customer(from) }
   if not @ledger.shipments_to(to).is_empty() { fail Refusal.name_taken(to) }
 
   @ledger.rename(rename)
-  var moved = Map<Purchase, Reply>()
-  for purchase, reply in @replies { moved[purchase.renamed(rename)] = reply }
-  @replies = moved
+  @replies = renamed_replies(@replies, rename)
   @renames.push(rename)
   @ledger.told_total(to)
+}
+
+fn renamed_replies(saved: Map<Purchase, Reply>, rename: Rename) -> Map<Purchase, Reply> {
+  claim every purchase: Purchase { result.get(purchase) == saved.get(purchase.renamed(rename)) }
+
+  var moved = Map<Purchase, Reply>()
+  for purchase, reply in saved {
+    invariant every other: Purchase {
+      former = other.renamed(rename)
+      moved.get(other) == if _rest.has(former) { none } else { saved.get(former) }
+    }
+
+    moved[purchase.renamed(rename)] = reply
+  }
+
+  moved
 }
 
 // Each reply is as it was, except that its returning count is 0 if a release notice has been

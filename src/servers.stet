@@ -3,7 +3,7 @@ import codec
 import json { Json }
 import sha256
 import web
-import ./ledger { Audience, Ledger, Message, Outcome }
+import ./ledger { Audience, Delivery, Ledger, Message, Outcome }
 import ./recall { Recall }
 import ./records { Name }
 import ./renames
@@ -75,7 +75,7 @@ spec fn id_lines(recall: Recall, message: Message) -> [[u8]] {
     :delivery(units) => start + [
       units.lot.bytes,
       units.shipment.bytes,
-      renames.name_in_ids(recall.renames, units.customer).bytes,
+      renames.undone(recall.renames, units.customer).bytes,
       signed_decimal(units.units_before),
     ]
   }
@@ -99,6 +99,27 @@ pub proof fn ids_differ(
       and ledger.watches(a.subject)
       and ledger.watches(b.subject) {
     id_text(recall_a, a) != id_text(recall_a, b)
+  }
+
+  if a.subject is :delivery(units_a) and b.subject is :delivery(units_b) {
+    renames.names_stay_apart(recall_a.renames, units_a.customer, units_b.customer)
+  }
+}
+
+// So a notice that landed unconfirmed before a rename is known for a repeat after it.
+pub proof fn renaming_keeps_ids(
+  earlier: Recall,
+  later: Recall,
+  from: Name,
+  to: Name,
+  message: Message,
+) {
+  require later.has_renamed(earlier, from, to) and earlier.ledger.watches(message.subject)
+  claim if message.subject is :delivery(units) and units.customer == from {
+    moved = Message { ..message, subject: :delivery(Delivery { ..units, customer: to }) }
+    id_text(later, moved) == id_text(earlier, message)
+  } else {
+    id_text(later, message) == id_text(earlier, message)
   }
 }
 
