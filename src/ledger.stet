@@ -651,7 +651,6 @@ pub fn Ledger.shipments_to(self, customer: Name) -> Set<Name> {
 
   var ids = Set<Name>()
   for subject, _ in @threads {
-    invariant ids.is_empty() or @knows(customer)
     invariant every delivery: Delivery {
       if @watches(:delivery(delivery)) and not _rest.has(:delivery(delivery)) {
         delivery.customer != customer or ids.has(delivery.shipment)
