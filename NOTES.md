@@ -2,6 +2,7 @@
 
 ## Open questions
 - After a rename, whose is a shipment that the warehouse lists under the old name, and that had no notice in any lot? The warehouse may be behind, or another customer may have that name now. The program takes it for another customer's, since sending its notice to the new name could leave its buyer untold (rule 5). If the warehouse was only behind, that costs a second row in `customers`, and a second notice once it catches up.
+- Does a shipment's id mean the same shipment in every lot, as it does in the demo? A rename assumes so. If each lot numbers its own, another customer who has both the old name and the same id would be taken for the renamed one.
 
 ## Rules that must always hold
 1. Every lot that a suspect lot went into, by however many steps, is put on hold, and no other lot is.
@@ -42,7 +43,7 @@
 - Holds are sent before releases, and recall notices before release notices. No release is sent until each of those has been answered or has used up its tries. One that fails keeps back no release, so a release can land before a hold that the update reported as unconfirmed.
 - Calls go 16 at a time, and each is tried up to four times. If a whole batch gets no answer, or a 401, 429, 502, 503 or 504, one more call is made, about no real lot or message. Only if that fails in such a way too is the server out, and then the rest of that step waits for the next run. If they were holds or recall notices, so do that server's releases.
 - recall.json is refused as damaged if its notices for a shipment overlap or leave a gap, or if it has a count that couldn't have been reached.
-- A recall.json that has a nonce, a reply or a rename is refused by the versions of the program from before those, which would send its messages under other ids or lose the reply.
+- A recall.json that has a nonce, a reply or a rename is refused by the versions of the program from before those, which would send its messages under other ids or lose the reply or the rename.
 - `reply` goes by recall.json alone. So a cleared lot's units are still told until an update draws up their release notice, which an outage or a crash can put off.
 - Each release notice that's confirmed makes the returning count 0, even if it's for just one of the customer's shipments of the lot, or if it's only confirmed because it was too late to cancel.
 - A customer whose shipment is withdrawn, set aside or listed under a name that they never had keeps their row in `customers`, with those units in Told but not in Sent. A reply that counts them is a conflict until the reply or the warehouse is corrected.

@@ -76,6 +76,20 @@ Then Acme's 50 units reach the toy warehouse, which ends the follow-up:
 
 Its standard error and exit code are `report`'s, except that 0 becomes 4 if any row isn't done.
 
+## When a customer changes its name
+
+As soon as the warehouse calls a customer by a new name, and **before the next `update`**, tell the recall that they're one customer:
+
+    sed -i.old s/Acme/Zenith/ tmp/stock.json           # the toy warehouse starts to say Zenith
+    tmp/main rename tmp/tubing --customer Acme --to Zenith
+
+That prints `Acme is now Zenith, with 80 told`, which counts their told units over all lots. Like `reply`, it needs only recall.json, and sends nothing.
+- Acme's notices and replies become Zenith's, in every lot, affected or cleared. `reply` and `customers` then go by Zenith, and later notices, releases included, are addressed to Zenith.
+- It's refused if the recall has no notice for the old name, or already has one for the new name, since it never merges two customers. An update that runs first takes Zenith for a new customer and draws up a second notice, and then it's too late to rename. `customers` shows the change beforehand, as an `untold` row under the new name.
+- Spell the new name as the warehouse does. If you mistype it, rename the customer again before the next update.
+- A shipment that already had a notice stays Zenith's even where the warehouse still lists it as Acme's. Any other shipment to Acme is taken for another customer's.
+- Each recall has to be told, in its own folder.
+
 ## The folder
 
 Each recall has a folder, in which you supply three CSV files, each with a header row.
@@ -88,10 +102,10 @@ Each recall has a folder, in which you supply three CSV files, each with a heade
 
 Other columns are ignored, and cells may be quoted. But no cell may have a line break, in any column or in the header, since a note of two lines looks just like a row that two stray quotes have swallowed. Every command that reads the records refuses them, and names the file and the line on which the cell starts.
 
-The program keeps recall.json there, with what everyone has been told, the customers' replies and the steps that the records have had. Don't delete it, edit it or put back an older copy. The program can't notice an older copy, and the servers may then drop new messages as repeats.
+The program keeps recall.json there, with what everyone has been told, the customers' replies and former names, and the steps that the records have had. Don't delete it, edit it or put back an older copy. The program can't notice an older copy, and the servers may then drop new messages as repeats.
 
 Every `open` begins a new recall, whose messages the servers never take for an earlier one's, even if it has the same id. So if recall.json is lost, open the recall again and name its suspect lots. There are limits:
-- The new recall knows nothing of the lost one's holds, notices and replies. Customers may hear again what it told them, and a lot that only the lost recall affected stays held, with no release notice.
+- The new recall knows nothing of the lost one's holds, notices, replies and renames. Customers may hear again what it told them, and a lot that only the lost recall affected stays held, with no release notice.
 - Two live recalls mustn't share an id, since the warehouse would take either one's release for the other's.
 
 ## The servers
@@ -114,7 +128,7 @@ A hold is in force by the time that it's confirmed, and a lot doesn't ship while
     {"on_hand": 165, "scrapped": 5, "held_by": ["R-1"],
      "shipments": [{"id": "S1", "customer": "Acme", "quantity": 120, "returned": 0}]}
 
-A shipment is known by its lot, its id and its customer's name. So if the warehouse renames a customer or renumbers a shipment, the buyer gets a second notice about the same units. A release notice speaks only for its own recall, and another recall may still cover those units.
+A shipment is known by its lot, its id and its customer's name. So if the warehouse renumbers a shipment, or renames a customer and you haven't run `rename`, the buyer gets a second notice about the same units. A release notice speaks only for its own recall, and another recall may still cover those units.
 
 An entry in `shipments` is *set aside* if anything is wrong with it, or if another entry has its id. The rest of the answer is used as usual. Such an entry gets no new notice, and its units show as unaccounted for. `update` and `report` name its lot, its place in the list and its fault, and exit with 3 for as long as an affected lot has one. Once the warehouse corrects it, the next update notifies its buyer of the units that no notice covers yet. An answer that's wrong outside its entries, or over 64 MiB, is refused whole.
 
@@ -137,6 +151,8 @@ Proved:
 - In all that an update saves, each reply is as it was, except that its returning count is 0 if that update has confirmed a release notice for its customer and lot.
 - `customers` has just the rows described above, with the figures described there. Every unit sent is counted exactly once as returned, destroyed, used, due or unanswered, and none of the five is negative. For each lot, the last four add up to the reconciliation's Shipped.
 - `customers` exits with 0 only if, for each affected lot, each buyer's reply gives as destroyed or used just as many units as the warehouse hasn't had back from them.
+- A rename is accepted just if the recall has a notice for the old name and none for the new one. It moves each of that customer's notices, told units and replies to the new name, and changes no hold, no message's id, and no other customer's notices or replies. `rename` saves before it prints, and calls no server.
+- Renames change nothing in the warehouse's answer but buyers' names, and only where the entry has a name and a shipment id that a rename recorded. Choosing those ids, and the name that such an entry gets, are only tested. The other lines here go by that name.
 
 Only tested:
 - Forming the HTTP calls, reading their answers, printing, and that recall.json reads back as it was saved.
@@ -146,7 +162,8 @@ Only tested:
 - That an entry that's set aside keeps back no other notice, hold or release, and that an answer that's wrong elsewhere is refused.
 - That a lot or a customer whose calls always fail keeps back no other's work, and that a server that's out is given up on.
 - That the servers end up agreeing with a plain model, in drawn investigations of two recalls and up to 20 lots. Between updates, units ship or come back, shipments are corrected, holds are lifted, rows are added or lost, and the servers fail.
-- Each row's status, the order of the rows, the Total row, the count of customers who are done, and when `customers` exits with 4. Both `reply` and `customers` are compared with a plain model in drawn follow-ups.
-- That a reply lasts through kills, power cuts and runs at the same time, and that both commands work on a recall from an older version.
+- Each row's status, the order of the rows, the Total row, the count of customers who are done, and when `customers` exits with 4. `reply`, `rename` and `customers` are compared with a plain model in drawn follow-ups.
+- That a reply or a rename lasts through kills, power cuts and runs at the same time, and that those three commands work on a recall from an older version.
+- That a renamed customer's later notices are addressed to the new name, and that a shipment which had a notice gets no second one, whichever of their names the warehouse lists.
 
 Checked on every run: the records agree with each other, recall.json covers no shipped unit twice, and the warehouse shows a hold on each affected lot.

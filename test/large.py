@@ -25,6 +25,7 @@ commands = """
 "$PROGRAM" update . --suspect L0 > widened
 "$PROGRAM" update . > repeated
 "$PROGRAM" reply . --customer Acme --lot L0 --used 1
+"$PROGRAM" rename . --customer Acme --to Zenith > renamed
 "$PROGRAM" customers . > followed || test $? = 4
 "$PROGRAM" update . --clear L0 > narrowed
 """
@@ -41,3 +42,6 @@ assert totals == [str(held), str(2 * lot_count), "0", "0"], totals
 units = 2 * lot_count
 *_, total, _ = Path("followed").read_text().splitlines()
 assert total.split() == f"Total {units} {units} 0 0 1 0 {units - 1}".split(), total
+
+assert Path("renamed").read_text() == f"Acme is now Zenith, with {lot_count} told\n"
+assert Path("narrowed").read_text().count("notice to Zenith") == lot_count

@@ -47,3 +47,14 @@ expect_customers 4 'Acme CATH-3 80 80 0 0 30 50 0 waiting'
 
 sed '/CATH-3/{s/120/170/;s/80/80, "returned": 50/;}' "$demo/stock.json" > stock.json
 expect_customers 0 'Customers done: 2 of 2'
+
+sed s/Acme/Zenith/ "$demo/stock.json" > stock.json
+env -u WAREHOUSE_URL -u WAREHOUSE_TOKEN -u NOTICES_URL -u NOTICES_TOKEN \
+  "$PROGRAM" rename tubing --customer Acme --to Zenith > out
+expect_line 'Acme is now Zenith, with 80 told'
+expect_customers 4 'Zenith CATH-3 80 80 0 0 30 50 0 waiting'
+
+"$PROGRAM" update tubing --suspect TUBE-1 --clear TUBE-2 > out
+expect_line 'Confirmed: recall notice to Zenith for 120 of lot CATH-1 in shipment S1'
+expect_line 'Confirmed: release notice to Zenith for 80 of lot CATH-3 in shipment S1'
+test "$(grep -c notice out)" = 2
