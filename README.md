@@ -134,25 +134,43 @@ An entry in `shipments` is *set aside* if anything is wrong with it, or if anoth
 
 ## What's proved, and what isn't
 
-Proved:
-- The records have just the lots, links and quantities that are in the CSV rows, and the units repacked into a lot add up to its quantity. Turning the files' text into rows is only tested.
-- The trace finds every lot that a suspect lot leads to, and no other. An update uses the saved suspect lots, changed only as its command line says, and `report` uses them as they are.
-- An update remembers every step in the records, affected or not, and forgets one only when its loss is accepted. Without `--accept-corrections`, it sends and saves nothing if the records have lost a remembered step from a lot that's now affected. It can't notice the loss of a row that no update has saved.
-- A release is sent, to the warehouse or to a customer, only for a lot that the trace of the remaining suspect lots didn't find. A hold or a recall notice is sent only for one that it did.
+These limits apply to all the rules below:
+- *Confirmed* means marked so in recall.json. Matching each server's answer to the message or the lot that it's about is only tested.
+- The rules go by a shipment's lot, id and buyer. If the warehouse changes one of those, the same units can count as a new shipment, and get a second notice.
+- After a rename, the program may credit a shipment to a buyer other than the one that the warehouse names. It isn't proved to choose the right one, and REVIEWS.md has cases where a buyer is never told, or is told twice.
+
+Proved about the records:
+- The program uses just the lots, steps and quantities that are in the CSV rows. A *step* is one lot going into another. The units repacked into a lot add up to its quantity. Turning the files' text into rows is only tested.
+- The trace finds every lot that the records lead to from a suspect lot, and no other. An update uses the saved suspect lots, changed only as its command line says, and `report` uses them as they are.
+- An update remembers every step in the records, and forgets one only when its loss is accepted. If the records lose a step from an affected lot, it sends and saves nothing without `--accept-corrections`. It can't notice the loss of a row that no update has saved.
+
+Proved about holds and notices:
+- A hold or a recall notice is sent only for an affected lot. A release is sent, to the warehouse or to a customer, only for a lot that none of this recall's suspect lots leads to.
 - An update never sends a hold after a release, or a recall notice after a release notice. The order in which they land is only tested.
-- The notices that are drawn up for a shipment cover each of its units exactly once, however its quantity is corrected, and each comes from a shipment in the warehouse's answer that wasn't set aside.
-- When an answer has a bad entry, each well-formed shipment whose id no other entry has is used, and every other entry is set aside under its own place. Noticing a bad entry, cutting the answer into entries, and reading each one and its id are only tested.
-- In recall.json, no lot and no shipped unit gets the same news twice running, and none is dropped. A new message is made only when the news has changed, and is saved before it's sent.
-- Different messages of a recall get different ids, and so do those of recalls that differ in their id or their nonce, unless SHA-256 has a collision. The nonce is 16 random bytes that each `open` draws, and no update changes it. A recall that an older version opened has none, and is never given one.
-- `update`, `report` and `customers` exit with 0 only if each affected lot's hold is confirmed, the answer about its stock shows that hold and has no entry set aside, each shipped unit in that answer has a confirmed recall notice, and no other lot has a hold or a recall notice that's in force or unconfirmed. An update has saved all of that by then. "Confirmed" means marked so in recall.json. Matching each server's answer to the message or the lot that it's about is only tested.
-- The reconciliation counts each affected lot once. Its held, shipped and scrapped units are the warehouse's figures, less any entries that were set aside, and with those unaccounted for, they add up to its affected units. None of the four is negative, and every unit on hand is counted, held or not.
+- The notices that are drawn up for a shipment cover each of its units exactly once, however its quantity is corrected. Each is for a shipment that the warehouse listed, and that wasn't set aside.
+- A bad entry in the warehouse's answer is set aside, along with any that share an id, and all the others are used. Cutting the answer into entries, reading them and their ids, and noticing a bad one are only tested.
+- By recall.json's history, no lot and no shipped unit gets the same news twice running, and none is forgotten. A new message is made only when the news has changed, and is saved before it's sent.
+- Different messages of a recall get different ids, unless SHA-256 has a collision. So do those of recalls that differ in their id or their *nonce*, which is 16 random bytes that each `open` draws. A recall's nonce never changes, and one that an older version opened has none.
+
+Proved about the reconciliation:
+- It counts each affected lot once. Held, Shipped, Scrapped and Unaccounted add up to Affected, and none of the four is negative.
+- Held, Shipped and Scrapped come from the warehouse's answer. Shipped leaves out returned units and entries that were set aside. Units on hand without this recall's hold are unaccounted for.
 - `report` and `customers` send no order or notice, and save nothing.
-- A reply is accepted just if the customer has told units of that lot and the counts fit them. `reply` saves the given counts before it prints them, changes nothing else in recall.json, and calls no server.
-- In all that an update saves, each reply is as it was, except that its returning count is 0 if that update has confirmed a release notice for its customer and lot.
-- `customers` has just the rows described above, with the figures described there. Every unit sent is counted exactly once as returned, destroyed, used, due or unanswered, and none of the five is negative. For each lot, the last four add up to the reconciliation's Shipped.
-- `customers` exits with 0 only if, for each affected lot, each buyer's reply gives as destroyed or used just as many units as the warehouse hasn't had back from them.
-- A rename is accepted just if the recall has a notice for the old name and none for the new one. It moves each of that customer's notices, told units and replies to the new name, and changes no hold, no message's id, and no other customer's notices or replies. `rename` saves before it prints, and calls no server.
-- Renames change nothing in the warehouse's answer but buyers' names, and only where the entry has a name and a shipment id that a rename recorded. Choosing those ids, and the name that such an entry gets, are only tested. The other lines here go by that name.
+
+Proved about replies and renames:
+- A reply is accepted if, and only if, the customer has told units of that lot and the counts fit them. It changes nothing in recall.json but the counts that it gives.
+- An update changes a reply in just one way: confirming a release notice for its customer and lot makes its returning count 0.
+- `customers` has just the rows and figures that "Following up" describes. Every unit sent is counted exactly once as returned, destroyed, used, due or unanswered, and none of the five is negative. For each lot, the last four add up to the reconciliation's Shipped.
+- A rename is accepted if, and only if, the recall has a notice for the old name and none for the new one. It moves that customer's saved notices, told units and replies to the new name. It changes no hold, no message's id, and no other customer's saved notices or replies.
+- After a rename, the warehouse's answers are used as they are, except for the buyer of a shipment that's listed under a former name.
+- `reply` and `rename` save before they print, and call no server.
+
+Proved about exit code 0. It doesn't rule out unaccounted units, but `update`, `report` and `customers` give it only if:
+- Each affected lot's hold is confirmed, and the warehouse's answer shows that hold and has no entry set aside.
+- Each shipped unit in those answers has a confirmed recall notice.
+- This recall has no hold or recall notice, in force or unconfirmed, for any other lot.
+- For `update`, all of that has been saved.
+- For `customers`, each buyer of an affected lot has reported as destroyed or used just as many units as the warehouse hasn't had back from them.
 
 Only tested:
 - Forming the HTTP calls, reading their answers, printing, and that recall.json reads back as it was saved.
@@ -160,10 +178,10 @@ Only tested:
 - That no customer hears the same news twice from one recall, and the next run finishes the work, through kills, power cuts, lost or late calls and runs at the same time. This relies on the servers' promises above.
 - That the servers act on all that a recall confirms, whatever lost recalls did under its id, and that a recall from an older version keeps its message ids.
 - That an entry that's set aside keeps back no other notice, hold or release, and that an answer that's wrong elsewhere is refused.
-- That a lot or a customer whose calls always fail keeps back no other's work, and that a server that's out is given up on.
+- That a lot or a customer whose calls always fail keeps back no other's work, and that a server that's out is given up on. The others' work can still be minutes late (see REVIEWS.md).
 - That the servers end up agreeing with a plain model, in drawn investigations of two recalls and up to 20 lots. Between updates, units ship or come back, shipments are corrected, holds are lifted, rows are added or lost, and the servers fail.
 - Each row's status, the order of the rows, the Total row, the count of customers who are done, and when `customers` exits with 4. `reply`, `rename` and `customers` are compared with a plain model in drawn follow-ups.
-- That a reply or a rename lasts through kills, power cuts and runs at the same time, and that those three commands work on a recall from an older version.
-- That a renamed customer's later notices are addressed to the new name, and that a shipment which had a notice gets no second one, whichever of their names the warehouse lists.
+- That a reply or a rename lasts through kills, power cuts and runs at the same time, and that `reply`, `rename` and `customers` work on a recall from an older version.
+- That a renamed customer's later notices are addressed to the new name, and that a shipment which had a notice gets no second one, whichever of their names the warehouse lists. Both can fail for a shipment that's listed under the old name and had no notice before the rename (see REVIEWS.md).
 
-Checked on every run: the records agree with each other, recall.json covers no shipped unit twice, and the warehouse shows a hold on each affected lot.
+Checked whenever they're read: the records agree with each other, recall.json covers no shipped unit twice, and the warehouse shows a hold on each affected lot.
