@@ -107,9 +107,10 @@ pub fn World.ship(edit self, lot: Str, sale: Sale) {
 
 pub World is Peers {
   fn respond(edit self, request: PeerRequest) -> FakeResponse {
-    expect request.header("authorization") == "Bearer {request.peer}-token"
+    server = request.peer.trim_prefix("new-")  // Each server has a second address.
+    expect request.header("authorization") == "Bearer {server}-token"
     if topic_of(request) is some(topic) and @stuck.get(topic) is some(response) { return response }
-    match (request.peer, request.route) {
+    match (server, request.route) {
       ("warehouse", ["PUT", "orders", id]) => {
         delay_ms = if request.text_at("action") == "hold" { slow_ms } else { 0 }
         if not @states.has(id) { @carry_out(request, request.at + Duration.from_ms(delay_ms)) }

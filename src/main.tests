@@ -1962,3 +1962,24 @@ test "any follow-up agrees with a plain model" (happenings: Happenings) {
     }
   })
 }
+
+// ## Other servers
+
+fn url_setting(name: Str, peer: Str) -> Text { "{name}_URL={peer_address(peer)}" }
+
+test "a recall that was rehearsed doesn't pass for finished at other servers" {
+  with_recall(() => {
+    finish("--suspect TUBE-1", from_tube_1)
+    saved = read_file("r/recall.json")
+    since = checkpoint()
+    urls = "{url_setting("WAREHOUSE", "new-warehouse")} {url_setting("NOTICES", "new-notices")}"
+    for command in ["update", "report", "customers"] {
+      expect run_command("{urls} {command} r") == refusal(
+        "this recall was updated with another WAREHOUSE_URL and NOTICES_URL. A rehearsal needs its "
+          + "own recall. If the servers have only moved, run `recall update` with --accept-servers"
+      )
+    }
+
+    expect since.outgoing_calls("").is_empty() and read_file("r/recall.json") == saved
+  })
+}
