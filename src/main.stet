@@ -38,6 +38,7 @@ data Change {
   suspect: List<Name>,       // a lot that is now suspect
   clear: List<Name>,         // a lot that is no longer suspect
   accept_corrections: Bool,  // go on even if the records have lost a step that they had before
+  accept_servers: Bool,      // adopt new URLs, for servers that have only moved
 }
 
 data Answer {
@@ -101,6 +102,18 @@ spec fn is_the_loaded_recall(recall: Recall) -> Bool {
   last folder.load_recall(_) returned loaded and recall.is_same_recall(loaded)
 }
 
+// No message goes to a server until the recall has saved that server as its own.
+claim before servers.Servers.send(apis, _, _) { are_saved(apis) }
+claim before servers.Servers.cancel(apis, _, _) { are_saved(apis) }
+
+spec fn are_saved(apis: servers.Servers) -> Bool {
+  last folder.save_recall(_, saved) returned _ and saved.urls == apis.urls
+}
+
+spec fn suit_the_loaded_recall(apis: servers.Servers) -> Bool {
+  last folder.load_recall(_) returned loaded and (loaded.urls is none or loaded.urls == apis.urls)
+}
+
 claim never uses files except [files.read, folder.create_recall, folder.save_recall, folder.lock]
 
 claim never uses network except [
@@ -155,6 +168,11 @@ fn update_recall(path: Path, change: Change) -> u8 {
       and (change.accept_corrections or loaded.has_lost_no_link(records, affected))
   }
 
+  // Unless other servers are accepted, none is called and nothing is saved.
+  claim before update.update(_, apis, to_save, _, _) {
+    (change.accept_servers or suit_the_loaded_recall(apis)) and to_save.urls == apis.urls
+  }
+
   // The update is given every known step to save, for later runs to check.
   claim before update.update(_, _, to_save, records, affected) {
     last folder.load_recall(_) returned loaded and to_save.knows_links(loaded, records, affected)
@@ -195,6 +213,7 @@ fn report_recall(path: Path, view: View) -> u8 {
     last folder.load_recall(_) returned loaded and identical(surveyed, loaded)
   }
 
+  claim before update.survey(apis, _, _, _) { suit_the_loaded_recall(apis) }
   claim never uses files except [files.read, folder.lock]
   claim never uses network except [servers.Servers.stock_of]
 

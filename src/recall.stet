@@ -15,11 +15,16 @@ fn Link.is_in(self, records: Records) -> Bool {
   records.lots.get(@source) is some(lot) and lot.went_into.has(@target)
 }
 
+// The settings WAREHOUSE_URL and NOTICES_URL.
+pub data Urls { warehouse: Text, notices: Text }
+
 // `ever_suspected` tells a command that's run again from one with a mistyped lot. `known_links`
 // has each step that an update has read in the records, unless its loss has been accepted.
 //
 // `nonce` is random, and sets this recall's message ids apart from those of any earlier one with
 // the same `id`. A recall that an older version opened has none, and must never be given one.
+//
+// `urls` has the servers that the ledger is about. It's none until an update has saved them.
 pub data Recall {
   id: Name,
   nonce: Name? = none,
@@ -30,11 +35,12 @@ pub data Recall {
   ledger: Ledger,
   replies: Map<Purchase, Reply> = Map(),
   renames: List<Rename> = [],  // The oldest is first.
+  urls: Urls? = none,
 }
 
 pub Recall is Json {
   is_saved = true
-  omits_defaults = true  // So older versions can read it until it has a reply or a rename.
+  omits_defaults = true  // So older versions can read it until it has one of those fields.
   known_links as "traced_links"
 }
 

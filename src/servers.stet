@@ -1,22 +1,29 @@
 // The calls to the warehouse and to the notice server. README.md has their API.
 import codec
 import json { Json }
+import settings
 import sha256
 import web
 import ./ledger { Audience, Delivery, Ledger, Message, Outcome }
-import ./recall { Recall }
+import ./recall { Recall, Urls }
 import ./records { Name }
 import ./renames
 import ./stock { Stock }
 
-pub type Servers { warehouse: web.Client, notices: web.Client }
+pub type Servers { warehouse: web.Client, notices: web.Client, pub readonly urls: Urls }
 
 pub fn from_settings() -> Servers {
   Servers {
     warehouse: with_retries(web.from_env(url: "WAREHOUSE_URL", bearer: "WAREHOUSE_TOKEN")),
     notices: with_retries(web.from_env(url: "NOTICES_URL", bearer: "NOTICES_TOKEN")),
+    urls: Urls {
+      warehouse: text_of(settings.url("WAREHOUSE_URL")),
+      notices: text_of(settings.url("NOTICES_URL")),
+    },
   }
 }
+
+fn text_of(url: Url?) -> Text { Str(url else panic("a client was made from this setting")) }
 
 // Every call here is safe to repeat.
 fn with_retries(api: web.Client) -> web.Client {

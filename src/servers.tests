@@ -6,7 +6,8 @@ with fake_net, Http = client.new_pool(quiet: true)
 
 test "an answer that claims to be gigabytes long is refused" {
   api = web.Client { site: web.site("http://warehouse:80") }
-  servers = Servers { warehouse: copy api, notices: api }
+  urls = Urls { warehouse: "http://warehouse:80", notices: "http://warehouse:80" }
+  servers = Servers { warehouse: copy api, notices: api, urls }
   outcome = with_peers(
     60s,
     [test_peers.Server { port: 80 }],
