@@ -20,6 +20,7 @@
 13. A recorded reply survives crashes and other runs, and changes no hold, release or notice. Only a confirmed release notice alters it, by making that customer's returning count for that lot 0.
 14. A rename changes no count: every told unit and every reply is kept, under the new name.
 15. A rename changes no hold, and nothing of any other customer's.
+16. Exit code 0 means that every buyer was told, through servers that the user chose for this recall.
 
 ## Other rules
 - A customer whose units are cleared gets one release notice. If those units become suspect again, the customer gets a new recall notice.
@@ -43,7 +44,8 @@
 - Holds are sent before releases, and recall notices before release notices. No release is sent until each of those has been answered or has used up its tries. One that fails keeps back no release, so a release can land before a hold that the update reported as unconfirmed.
 - Calls go 16 at a time, and each is tried up to four times. If a whole batch gets no answer, or a 401, 429, 502, 503 or 504, one more call is made, about no real lot or message. Only if that fails in such a way too is the server out, and then the rest of that step waits for the next run. If they were holds or recall notices, so do that server's releases.
 - recall.json is refused as damaged if its notices for a shipment overlap or leave a gap, or if it has a count that couldn't have been reached.
-- A recall.json that has a nonce, a reply or a rename is refused by the versions of the program from before those, which would send its messages under other ids or lose the reply or the rename.
+- A recall.json that has a nonce, a reply, a rename or its servers' URLs is refused by the versions of the program from before those, which would send its messages under other ids or lose what they don't know.
+- URLs are compared as they're spelled, path and query included. An update that's refused saves none, and one that exits with 3 saves both, even if neither server answered.
 - `reply` goes by recall.json alone. So a cleared lot's units are still told until an update draws up their release notice, which an outage or a crash can put off.
 - Each release notice that's confirmed makes the returning count 0, even if it's for just one of the customer's shipments of the lot, or if it's only confirmed because it was too late to cancel.
 - A customer whose shipment is withdrawn, set aside or listed under a name that they never had keeps their row in `customers`, with those units in Told but not in Sent. A reply that counts them is a conflict until the reply or the warehouse is corrected.

@@ -32,6 +32,8 @@ Units that were *passed on* are counted in the lots that they went into. A *surp
 
 For real servers, set `WAREHOUSE_URL`, `WAREHOUSE_TOKEN`, `NOTICES_URL` and `NOTICES_TOKEN`. A URL has to be https unless it's on the same machine.
 
+**A rehearsal needs its own recall,** opened in another folder, since a recall never repeats a notice that a test server has confirmed. So a recall remembers both URLs from its first update, or from its next if an older version began it. If either differs later, `update`, `report` and `customers` name the setting and exit with 1, and call and save nothing. If the servers have only moved, with all that they know, `update --accept-servers` adopts the new URLs. Tokens may change at any time. They aren't saved, but the URLs are, so keep secrets out of those.
+
 The exit code is 0 if nothing is left to send, 1 for an error, 2 for a wrong command line, and 3 if work is left. `customers` may also exit with 4, as below. After a 3, deal with what it names and run `update`, which needs no options. After an error or a crash, run the same command again.
 
 ## Following up
@@ -102,7 +104,7 @@ Each recall has a folder, in which you supply three CSV files, each with a heade
 
 Other columns are ignored, and cells may be quoted. But no cell may have a line break, in any column or in the header, since a note of two lines looks just like a row that two stray quotes have swallowed. Every command that reads the records refuses them, and names the file and the line on which the cell starts.
 
-The program keeps recall.json there, with what everyone has been told, the customers' replies and former names, and the steps that the records have had. Don't delete it, edit it or put back an older copy. The program can't notice an older copy, and the servers may then drop new messages as repeats.
+The program keeps recall.json there, with the servers' URLs, what everyone has been told, the customers' replies and former names, and the steps that the records have had. Don't delete it, edit it or put back an older copy. The program can't notice an older copy, and the servers may then drop new messages as repeats.
 
 Every `open` begins a new recall, whose messages the servers never take for an earlier one's, even if it has the same id. So if recall.json is lost, open the recall again and name its suspect lots. There are limits:
 - The new recall knows nothing of the lost one's holds, notices, replies and renames. Customers may hear again what it told them, and a lot that only the lost recall affected stays held, with no release notice.

@@ -49,6 +49,7 @@ pub shared type World {
   // Every call about one of these gets that response, and does nothing. A key is "order LOT",
   // "stock LOT" or "notice CUSTOMER".
   pub stuck: Map<Text, FakeResponse> = Map(),
+  pub token: Text = "token",
   log: List<Landing> = [],
   pub states: Map<Text, Text> = Map(),
 }
@@ -108,7 +109,7 @@ pub fn World.ship(edit self, lot: Str, sale: Sale) {
 pub World is Peers {
   fn respond(edit self, request: PeerRequest) -> FakeResponse {
     server = request.peer.trim_prefix("new-")  // Each server has a second address.
-    expect request.header("authorization") == "Bearer {server}-token"
+    expect request.header("authorization") == "Bearer {server}-{@token}"
     if topic_of(request) is some(topic) and @stuck.get(topic) is some(response) { return response }
     match (server, request.route) {
       ("warehouse", ["PUT", "orders", id]) => {

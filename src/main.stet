@@ -196,6 +196,8 @@ fn update_recall(path: Path, change: Change) -> u8 {
   _lock = folder.lock(path)
   records = folder.read_records(path)
   var recall = folder.load_recall(path)
+  if not change.accept_servers { recall.check_servers(apis.urls) }
+  recall.urls = apis.urls
   recall.change_suspects(change.suspect, change.clear)
   affected = find_affected(records, recall.suspects)
   if not change.accept_corrections { recall.check_no_link_lost(records, affected) }
@@ -232,6 +234,7 @@ fn report_recall(path: Path, view: View) -> u8 {
   _lock = folder.lock(path)
   records = folder.read_records(path)
   var recall = folder.load_recall(path)
+  recall.check_servers(apis.urls)
   affected = find_affected(records, recall.suspects)
   recall.check_no_link_lost(records, affected)
 

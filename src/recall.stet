@@ -83,6 +83,7 @@ pub type Refusal =
   | too_few_told(Purchase, Reply, told: i128)
   | unknown_customer(Name)
   | name_taken(Name)
+  | other_servers(settings: List<Text>)
 
 pub Refusal is Shown {
   fn text(self) -> LogLine {
@@ -98,8 +99,23 @@ pub Refusal is Shown {
       :name_taken(name) => system.unquoted_line(
         "this recall already has a notice for {name}, and two customers can't be merged"
       )
+      :other_servers(settings) => system.unquoted_line(
+        "this recall was updated with another {settings.join(" and ")}. A rehearsal needs its own "
+          + "recall. If the servers have only moved, run `recall update` with --accept-servers"
+      )
     }
   }
+}
+
+// Other servers haven't had the messages that the ledger calls confirmed.
+pub fn Recall.check_servers(self, given: Urls) {
+  claim succeeds == (@urls is none or @urls == given)
+
+  saved = @urls else return
+  var changed = List<Text>()
+  if given.warehouse != saved.warehouse { changed.push("WAREHOUSE_URL") }
+  if given.notices != saved.notices { changed.push("NOTICES_URL") }
+  if not changed.is_empty() { fail Refusal.other_servers(changed) }
 }
 
 // Making the same change twice is the same as making it once.
