@@ -1764,6 +1764,69 @@ test "another customer with the old name, or with a mistyped one, gets their own
   })
 }
 
+test "a rename that's undone doesn't keep the buyer of that name from being told" {
+  with_recall(() => {
+    finish("--suspect CATH-3", ["CATH-3"])
+    _ = Peers.take_log()
+    Peers.shelves["CATH-3"].shipments[0].customer = "Cedar"
+    expect_renamed("Acme", "Cedar", 80)
+    expect_renamed("Cedar", "Acme", 80)
+    ran = run_update("", ["CATH-3"])
+    expect Peers.take_log() == ["recall Cedar S1 CATH-3 80"]
+    expect ran.exit_code == 0 and ran.stderr == ""
+  })
+}
+
+test "a shipment's id means nothing outside its lot" {
+  with_recall(() => {
+    Peers.shelves["PACK-1"].shipments[0].id = "S1"
+    finish("--suspect CATH-3", ["CATH-3"])
+    _ = Peers.take_log()
+    expect_renamed("Acme", "Borealis", 80)
+    expect_renamed("Borealis", "Acme", 80)
+    finish("--suspect TUBE-2", from_tube_2)
+    expect Peers.take_log()
+      == ["hold CATH-2", "hold PACK-1", "hold TUBE-2", "recall Borealis S1 PACK-1 60"]
+  })
+}
+
+fn former_name_line(name: Str, customer: Str) -> Text {
+  "recall: the warehouse's {name} is taken for {customer}, who had that name"
+}
+
+test "a shipment that's first seen under a former name gets one notice, to the new name" {
+  with_recall(() => {
+    Peers.shelves["CATH-1"].shipments[0].id = "S3"
+    finish("--suspect CATH-3", ["CATH-3"])
+    _ = Peers.take_log()
+    rename_in_recall("Acme", "Zenith", 80)
+
+    lots: List<Text> = ["CATH-1", "CATH-3", "PACK-1"]
+    warning = "{former_name_line("Acme", "Zenith")}\n"
+    Peers.most_reported["Zenith S3 CATH-1"] = 120
+    widened = run_update("--suspect CATH-1", lots)
+    expect Peers.take_log()[2..] == ["recall Borealis S2 PACK-1 60", "recall Zenith S3 CATH-1 120"]
+    expect widened.exit_code == 0 and widened.stderr == warning
+
+    stdout = """
+      Recall R-1. Suspect lots: CATH-1, CATH-3
+      Customer  Lot     Told  Sent  Returned  Destroyed  Used  Due  Unanswered  Status
+      Borealis  PACK-1    60    60         0          0     0    0          60  chase
+      Zenith    CATH-1   120   120         0          0     0    0         120  chase
+      Zenith    CATH-3    80    80         0          0     0    0          80  chase
+      Total              260   260         0          0     0    0         260
+      Customers done: 0 of 2
+
+      """
+    for stderr in [warning, ""] {
+      ran = run_update("", lots)
+      expect ran.exit_code == 0 and ran.stderr == stderr and Peers.take_log().is_empty()
+      expect run_customers() == CommandResult { exit_code: 4, stdout, stderr }
+      rename_at_warehouse("Acme", "Zenith")
+    }
+  })
+}
+
 test "two customers who have notices for the same shipment can trade names" {
   with_recall(() => {
     finish("--suspect CATH-3", ["CATH-3"])
