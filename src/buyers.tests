@@ -6,21 +6,31 @@ data Unit { customer: Text, lot: Text, shipment: Text, number: Int }
 // `is_recalled` goes by the unit's last confirmed notice.
 data Word { is_recalled: Bool = false, is_unconfirmed: Bool = false }
 
+data Tenure { name: Text, since: Int }
+
 pub type Buyers {
   words: Map<Unit, Word> = Map(),
   replies: Map<(Text, Text), [Int; 3]> = Map(),  // Returning, destroyed and used.
-  new_names: Map<(Text, Text), Text> = Map(),    // By a shipment's id and a former name.
+  names: Map<Text, List<Tenure>> = Map(),        // Each customer's names, under the last of them.
+  time: Int = 0,
 }
 
 pub fn Buyers.new() -> Buyers { Buyers {} }
 
-pub fn Buyers.buyer_of(self, sale: Sale) -> Text {
-  @new_names.get((sale.id, sale.customer)) else sale.customer
+pub fn Buyers.buyer_of(self, sale: Sale, lot: Str) -> Text {
+  var ranked = List<(Bool, Int, Text)>()
+  for customer, tenures in @names {
+    tenure = tenures.first_where(tenure => tenure.name == sale.customer) else continue
+    has_notice = @words.has(Unit { customer, lot, shipment: sale.id, number: 0 })
+    ranked.push((has_notice, tenure.since, customer))
+  }
+
+  ranked.max()?.2 else sale.customer
 }
 
 fn Buyers.units_of(self, sale: Sale, lot: Str) -> List<Unit> {
   List.filled_by(sale.quantity, number => Unit {
-    customer: @buyer_of(sale),
+    customer: @buyer_of(sale, lot),
     lot,
     shipment: sale.id,
     number,
@@ -49,6 +59,8 @@ pub fn Buyers.recalled_units(self) -> Map<Text, Int> {
 pub fn Buyers.update(edit self, affected: [Text], shelves: Map<Text, Shelf>, unreachable: [Text]) {
   for lot, shelf in shelves {
     for sale in shelf.shipments.filter(sale => sale.garbled is none) {
+      buyer = @buyer_of(sale, lot)
+      _ = @names.get_or_insert(buyer, [Tenure { name: buyer, since: @time }])
       for unit in @units_of(sale, lot) { _ = @words.get_or_insert(unit, Word {}) }
     }
   }
@@ -79,17 +91,16 @@ pub fn Buyers.knows(self, customer: Str) -> Bool {
 
 // Returns how many of their units were told beforehand.
 pub fn Buyers.rename(edit self, from: Text, to: Text) -> Int {
-  for _, edit name in @new_names {
-    if name == from { name = to }
-  }
+  @time += 1
+  var tenures = @names.swap_remove(from) else panic("the customer is known")
+  if tenures.find_where(tenure => tenure.name == to) is some(at) { tenures.truncate(at) }
+  @names[to] = tenures + [Tenure { name: to, since: @time }]
 
   var told = 0
   for unit in @words.keys().filter(unit => unit.customer == from) {
     if @is_told(unit) { told += 1 }
     if @words.swap_remove(unit) is some(word) { @words[Unit { ..unit, customer: to }] = word }
     if @replies.swap_remove((from, unit.lot)) is some(reply) { @replies[(to, unit.lot)] = reply }
-    @new_names[(unit.shipment, from)] = to
-    _ = @new_names.swap_remove((unit.shipment, to))
   }
 
   told
@@ -120,7 +131,7 @@ pub fn Buyers.table(
 
 fn Buyers.row(self, customer: Text, lot: Text, shelves: Map<Text, Shelf>) -> ([Int; 7], Text)? {
   entries = (shelves.get(lot) else Shelf {}).shipments
-  sales = entries.filter(sale => sale.garbled is none and @buyer_of(sale) == customer)
+  sales = entries.filter(sale => sale.garbled is none and @buyer_of(sale, lot) == customer)
   has_notice = @words.any((unit, _) => unit.customer == customer and unit.lot == lot)
   if sales.is_empty() and not has_notice { return none }
 

@@ -1883,16 +1883,17 @@ test "a rename takes turns with a reply, and with another rename to the same nam
 const followed_lots: List<Text> = ["CATH-3", "PACK-1"]
 
 // The two buyers start with the first two of these.
-const followed_names: List<Text> = ["Acme", "Acme East", "Zenith"]
+const followed_names: List<Text> = ["Acme", "Acme East", "Cedar", "Zenith"]
 
 type Either = Int where 0 <= it <= 1
-type NamePick = Int where 0 <= it <= 2
+type NamePick = Int where 0 <= it <= 3
 type Few = Int where 0 <= it <= 3
 
 type Happening =
   | answer(buyer: Either, returning: Few?, destroyed: Few?, used: Few?)
   | promise(buyer: Either, returning: Few)
   | relist(place: Few, buyer: Either, kept: Few, returned: Few)
+  | list_under(place: Few, NamePick)
   | toggle_garbled(place: Either)
   | toggle_stock
   | toggle_buyer(Either)
@@ -1946,8 +1947,8 @@ fn check_rename(edit model: Buyers, from: Text, to: Text) -> Bool {
 fn allow_new_names(model: Buyers, shelves: Map<Text, fakes.Shelf>) {
   for lot, shelf in shelves {
     for sale in shelf.shipments {
-      if sale.garbled is none and model.buyer_of(sale) != sale.customer {
-        label = Sale { ..sale, customer: model.buyer_of(sale) }.label(lot)
+      if sale.garbled is none and model.buyer_of(sale, lot) != sale.customer {
+        label = Sale { ..sale, customer: model.buyer_of(sale, lot) }.label(lot)
         Peers.most_reported[label] = max(Peers.most_reported.get(label) else 0, sale.quantity)
       }
     }
@@ -1971,6 +1972,11 @@ fn let_happen(
       Peers.shelves[lot].shipments.retain(sale => sale.id != id)
       sale = Sale { id, customer: followed_buyers[buyer], quantity: kept + returned, returned }
       if sale.quantity > 0 { Peers.shelves[lot].shipments.push(sale) }
+    }
+    :list_under(place, name) => {
+      sale = Sale { id: "S{place}", customer: followed_names[name], quantity: 3 }
+      Peers.shelves[lot].shipments.retain(other => other.id != sale.id)
+      Peers.shelves[lot].shipments.insert(0, sale)
     }
     :toggle_garbled(place) => if place < Peers.shelves[lot].shipments.size {
       is_sound = Peers.shelves[lot].shipments[place].garbled is none
@@ -1997,8 +2003,21 @@ fn let_happen(
   }
 }
 
-test "any follow-up agrees with a plain model" (happenings: Happenings) {
-  set_time_limit(120s)
+fn expect_former_names(ran: CommandResult, model: Buyers, affected: [Text]) {
+  var lines = Set<Text>()
+  for lot, shelf in readable_shelves(affected) {
+    for sale in shelf.shipments {
+      if sale.garbled is none and model.buyer_of(sale, lot) != sale.customer {
+        lines.add(former_name_line(sale.customer, model.buyer_of(sale, lot)))
+      }
+    }
+  }
+
+  expect ran.stderr.count("is taken for") == lines.size
+  for line in lines { expect ran.stderr.lines().has(line) }
+}
+
+fn check_follow_up(happenings: [(Either, Happening)]) {
   with_recall(() => {
     var followed_buyers = copy followed_names[..2]
     for lot in followed_lots {
@@ -2013,6 +2032,7 @@ test "any follow-up agrees with a plain model" (happenings: Happenings) {
       let_happen(happening, followed_lots[at], edit followed_buyers, edit affected, edit model)
       expect Peers.recalls["R-1"].recalled_units() == model.recalled_units()
       ran = run_customers()
+      expect_former_names(ran, model, affected)
       if affected.is_empty() {
         expect ran.stdout.lines().size == 1 and ran.exit_code != 4
         continue
@@ -2024,6 +2044,29 @@ test "any follow-up agrees with a plain model" (happenings: Happenings) {
       expect ran.exit_code != if is_done { 4 } else { 0 }
     }
   })
+}
+
+test "any follow-up agrees with a plain model" (happenings: Happenings) {
+  set_time_limit(120s)
+  check_follow_up(happenings)
+}
+
+type Renames = List<(NamePick, NamePick)> where it.size <= 6
+
+// Some renames, and then an update that finds a shipment under any name.
+data Mixup { renames: Renames, lot: Either, place: Few, listed: NamePick }
+type Mixups = List<Mixup> where it.size <= 4
+
+test "however names are traded, each shipment's notice goes to its buyer" (mixups: Mixups) {
+  set_time_limit(120s)
+  var happenings = List<(Either, Happening)>()
+  for mixup in mixups {
+    for (from, to) in mixup.renames { happenings.push((0, :rename(from, to, false))) }
+    happenings.push((mixup.lot, :list_under(mixup.place, mixup.listed)))
+    happenings.push((mixup.lot, :update(false)))
+  }
+
+  check_follow_up(happenings)
 }
 
 // ## Other servers
