@@ -1,9 +1,5 @@
 # Notes
 
-## Open questions
-- After a rename, whose is a shipment that the warehouse lists under the old name, and that had no notice in any lot? The warehouse may be behind, or another customer may have that name now. The program takes it for another customer's, since sending its notice to the new name could leave its buyer untold (rule 5). If the warehouse was only behind, that costs a second row in `customers`, and a second notice once it catches up.
-- Does a shipment's id mean the same shipment in every lot, as it does in the demo? A rename assumes so. If each lot numbers its own, another customer who has both the old name and the same id would be taken for the renamed one.
-
 ## Rules that must always hold
 1. Every lot that a suspect lot went into, by however many steps, is put on hold, and no other lot is.
 2. Every affected unit is counted exactly once as held, shipped, scrapped or unaccounted for.
@@ -21,6 +17,8 @@
 14. A rename changes no count: every told unit and every reply is kept, under the new name.
 15. A rename changes no hold, and nothing of any other customer's.
 16. Exit code 0 means that every buyer was told, through servers that the user chose for this recall.
+
+The owner accepts one exception to rules 5 and 15, which limits rules 9 and 16 too: another buyer who takes a former name is mistaken for the renamed customer.
 
 ## Other rules
 - A customer whose units are cleared gets one release notice. If those units become suspect again, the customer gets a new recall notice.
@@ -52,6 +50,6 @@
 - For `rename`, any notice that was drawn up counts, even an unconfirmed, canceled or released one. So a customer can't be renamed to the name that they have. If both names are at fault, it names the old one.
 - A name that a rename has freed can be given back, or to another customer.
 - A notice that's unconfirmed at a rename keeps its id, so it lands once, under whichever name reaches the server first.
-- If a customer had a notice for a shipment when they were renamed, that shipment stays theirs, in each of its lots, while the warehouse lists it under the old name. If two renamed customers have had both that name and that shipment id, it's the later one's.
- names by their bytes, so capitals come first.
+- In choosing a shipment's buyer, too, any notice that was drawn up counts.
+- `customers` sorts names by their bytes, so capitals come first.
 - Runs in the same folder wait for each other.

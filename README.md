@@ -88,9 +88,14 @@ As soon as the warehouse calls a customer by a new name, and **before the next `
 That prints `Acme is now Zenith, with 80 told`, which counts their told units over all lots. Like `reply`, it needs only recall.json, and sends nothing.
 - Acme's notices and replies become Zenith's, in every lot, affected or cleared. `reply` and `customers` then go by Zenith, and later notices, releases included, are addressed to Zenith.
 - It's refused if the recall has no notice for the old name, or already has one for the new name, since it never merges two customers. An update that runs first takes Zenith for a new customer and draws up a second notice, and then it's too late to rename. `customers` shows the change beforehand, as an `untold` row under the new name.
-- Spell the new name as the warehouse does. If you mistype it, rename the customer again before the next update.
-- A shipment that already had a notice stays Zenith's even where the warehouse still lists it as Acme's. Any other shipment to Acme is taken for another customer's.
+- Spell the new name as the warehouse does. **To put a wrong name right, rename the customer back first,** and then to the right name. Going back to an earlier name forgets the names that they've had since. Otherwise the wrong one stays a former name of theirs.
 - Each recall has to be told, in its own folder.
+
+The warehouse may go on using a former name. So a shipment's buyer is a customer who has or had the listed name: first one with a notice for that shipment, and then whoever had the name last. If there's none, it's a new customer. A shipment's id means nothing outside its lot.
+
+**Another buyer who takes a former name is mistaken for the renamed customer,** who gets their notices. So check the line that `update`, `report` and `customers` print on standard error for each former name that they meet. It doesn't change the exit code.
+
+    recall: the warehouse's Acme is taken for Zenith, who had that name
 
 ## The folder
 

@@ -645,24 +645,33 @@ pub spec fn Ledger.knows(self, customer: Name) -> Bool {
   }
 }
 
-// The id of each shipment that the customer has a notice for, confirmed or not.
-pub fn Ledger.shipments_to(self, customer: Name) -> Set<Name> {
-  claim result.is_empty() == (not @knows(customer))
+// Each customer who has a notice, confirmed or not.
+pub fn Ledger.customers(self) -> Set<Name> {
+  claim every customer: Name { result.has(customer) == @knows(customer) }
 
-  var ids = Set<Name>()
+  var customers = Set<Name>()
   for subject, _ in @threads {
+    invariant every customer in customers { @knows(customer) }
     invariant every delivery: Delivery {
       if @watches(:delivery(delivery)) and not _rest.has(:delivery(delivery)) {
-        delivery.customer != customer or ids.has(delivery.shipment)
+        customers.has(delivery.customer)
       }
     }
 
-    if subject is :delivery(delivery) and delivery.customer == customer {
-      ids.add(delivery.shipment)
-    }
+    if subject is :delivery(delivery) { customers.add(delivery.customer) }
   }
 
-  ids
+  customers
+}
+
+// Each consignment that has a notice, confirmed or not.
+pub fn Ledger.consignments(self) -> Set<Consignment> {
+  var consignments = Set<Consignment>()
+  for subject, _ in @threads {
+    if subject is :delivery(delivery) { consignments.add(delivery.consignment()) }
+  }
+
+  consignments
 }
 
 // The number of each consignment's first unit that isn't told. It's 0 for any that's left out.

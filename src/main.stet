@@ -270,9 +270,10 @@ fn print_customers(recall: Recall, affected: Affected, progress: Progress) -> u8
 fn report_work_left(recall: Recall, affected: Affected, progress: Progress) -> u8 {
   claim result == if progress.is_finished(recall, affected) { 0 } else { 3 }
 
-  for problem in progress.problems + report.set_aside_entries(progress.stocks) {
-    Log.line("recall: {system.unquoted_line(problem)}")
-  }
+  lines = report.former_names(progress.former_names)
+    + progress.problems
+    + report.set_aside_entries(progress.stocks)
+  for line in lines { Log.line("recall: {system.unquoted_line(line)}") }
 
   if progress.is_finished(recall, affected) { return 0 }
   io.report(exit_unfinished, "recall: there is work left, so run `recall update` to finish it")

@@ -1745,7 +1745,7 @@ test "a shipment that's still listed under the old name gets no second notice" {
       ]
     }
 
-    // The same shipment has units of another lot, which are listed as Acme's too.
+    // Another lot's shipment is listed as Acme's too.
     Peers.most_reported["Zenith S1 CATH-1"] = 120
     expect run_update("--suspect CATH-1 --clear CATH-3", ["CATH-1", "PACK-1"]).exit_code == 0
     expect Peers.recalls["R-1"].recalled_units()
@@ -1753,14 +1753,49 @@ test "a shipment that's still listed under the old name gets no second notice" {
   })
 }
 
-test "another customer with the old name, or with a mistyped one, gets their own notice" {
+test "another buyer with a mistyped name gets their own notice, if that rename was undone" {
+  with_recall(() => {
+    finish("--suspect CATH-3", ["CATH-3"])
+    rename_at_warehouse("Acme", "Zenith")
+    rename_in_recall("Acme", "Cedar", 80)
+    rename_in_recall("Cedar", "Acme", 80)
+    rename_in_recall("Acme", "Zenith", 80)
+    Peers.ship("PACK-1", Sale { id: "S9", customer: "Cedar", quantity: 5 })
+    finish("--suspect PACK-1", ["CATH-3", "PACK-1"])
+  })
+}
+
+test "another buyer with a former name is taken for the renamed customer, with a warning" {
   with_recall(() => {
     finish("--suspect CATH-3", ["CATH-3"])
     rename_at_warehouse("Acme", "Zenith")
     rename_in_recall("Acme", "Cedar", 80)
     rename_in_recall("Cedar", "Zenith", 80)
-    Peers.ship("PACK-1", Sale { id: "S9", customer: each("Acme", "Cedar"), quantity: 5 })
-    finish("--suspect PACK-1", ["CATH-3", "PACK-1"])
+    customer = each("Acme", "Cedar")
+    Peers.ship("PACK-1", Sale { id: "S9", customer, quantity: 5 })
+    Peers.most_reported["Zenith S9 PACK-1"] = 5
+    ran = run_update("--suspect PACK-1", ["CATH-3", "PACK-1"])
+    expect ran.exit_code == 0 and ran.stderr == "{former_name_line(customer, "Zenith")}\n"
+    expect Peers.take_log().last() == "recall Zenith S9 PACK-1 5"
+  })
+}
+
+test "of those who have had a name, one with a notice comes first, and then the last to have it" {
+  // Acme becomes Zenith. Acme East takes the name Acme, and may give it up again.
+  var happenings: List<(Either, Happening)> = [(0, :rename(0, 3, false)), (0, :rename(1, 0, false))]
+  if each(false, true) { happenings.push((0, :rename(0, 2, false))) }
+  check_follow_up(happenings + [(0, :list_under(2, 0)), (0, :update(false))])
+}
+
+// An earlier version saved this. Acme was told of 80 of CATH-3, replied and was renamed Cedar.
+const recall_with_rename: [u8] = embed "../test/recall_with_rename.json"
+
+test "a rename that an earlier version saved can be undone" {
+  with_only(recall_with_rename, () => {
+    expect_renamed("Cedar", "Acme", 80)
+    expect run_reply("--destroyed 10") == CommandResult {
+      stdout: "Acme, lot CATH-3: 0 returning, 10 destroyed, 30 used, of 80 told\n",
+    }
   })
 }
 

@@ -205,10 +205,11 @@ pub fn Recall.rename(edit self, from: Name, to: Name) -> i128 {
 
   claim if (old @ledger).counts_units_once() { @ledger.counts_units_once() }
 
-  rename = Rename { from, to, shipments: @ledger.shipments_to(from) }
-  if rename.shipments.is_empty() { fail Refusal.unknown_customer(from) }
-  if not @ledger.shipments_to(to).is_empty() { fail Refusal.name_taken(to) }
+  customers = @ledger.customers()
+  if not customers.has(from) { fail Refusal.unknown_customer(from) }
+  if customers.has(to) { fail Refusal.name_taken(to) }
 
+  rename = Rename { from, to }
   @ledger.rename(rename)
   @replies = renamed_replies(@replies, rename)
   @renames.push(rename)

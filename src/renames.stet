@@ -1,12 +1,10 @@
 // Customers' changes of name.
 import json { Json }
 import ./records { Name }
-import ./stock { Shipment, Stock }
 
-// `shipments` has the id of each shipment that the customer had a notice for at the time.
-pub data Rename { from: Name, to: Name, shipments: Set<Name> }
+pub data Rename { from: Name, to: Name }
 
-pub Rename is Json
+pub Rename is Json { removed = ["shipments"] }
 
 // The two names trade places, so different customers never end up with the same one.
 pub fn Rename.swap(self, name: Name) -> Name {
@@ -41,38 +39,25 @@ pub proof fn names_stay_apart(history: [Rename], a: Name, b: Name) {
   }
 }
 
-// The warehouse may still list a shipment under a name that its buyer has given up. Taking that for
-// another customer would send a second notice about the same units.
-pub fn with_current_names(history: [Rename], take listed: Stock) -> Stock {
-  // Only names change, and only that of a shipment which was renamed from the name that it's under.
-  claim result == Stock { ..listed, shipments: result.shipments }
-  claim result.shipments.size == listed.shipments.size and every at, shipment in listed.shipments {
-    result.shipments[at] == Shipment { ..shipment, customer: result.shipments[at].customer }
-      and (result.shipments[at] == shipment or was_renamed(history, shipment))
-  }
+// `customer` is the present name of someone who used to be called `name`.
+pub data FormerName { name: Name, customer: Name }
 
-  if history.is_empty() { return listed }
-  shipments =
-    listed.shipments.map(shipment => Shipment { ..shipment, customer: buyer_of(history, shipment) })
-  Stock { ..listed, shipments }
-}
-
-spec fn was_renamed(history: [Rename], listed: Shipment) -> Bool {
-  any rename in history {
-    rename.from == listed.customer and rename.shipments.has(listed.id)
-  }
-}
-
-// Of those who have had both the listed name and this shipment id, it follows the latest.
-fn buyer_of(history: [Rename], listed: Shipment) -> Name {
-  claim result == listed.customer or was_renamed(history, listed)
-
-  var name = listed.customer
+// They're in the order that they were given up. A customer who goes back to an earlier name forgets
+// those that they've had since, which may have been another buyer's all along.
+pub fn former_names(history: [Rename]) -> List<FormerName> {
+  var names = List<FormerName>()
   for rename in history {
-    if (rename.from == name or rename.to == listed.customer) and rename.shipments.has(listed.id) {
-      name = rename.to
+    if names.find(FormerName { name: rename.to, customer: rename.from }) is some(at) {
+      since = names.split_off(at)
+      names.append(since.filter(former => former.customer != rename.from))
+    } else {
+      names.push(FormerName { name: rename.from, customer: rename.from })
+    }
+
+    for edit former in names {
+      if former.customer == rename.from { former.customer = rename.to }
     }
   }
 
-  name
+  names
 }

@@ -5,6 +5,7 @@ import ./ledger { Message }
 import ./recall { Recall }
 import ./reconciliation { Tally }
 import ./records { Name, Records }
+import ./renames { FormerName }
 import ./stock { Stock }
 import ./tracing { Affected }
 
@@ -22,6 +23,12 @@ pub fn affected_table(records: Records, affected: Affected) -> Text {
 pub fn deliveries(messages: [Message]) -> Text {
   if messages.is_empty() { return "" }
   messages.map(message => "Confirmed: {message.describe()}\n").join("") + "\n"
+}
+
+pub fn former_names(met: Set<FormerName>) -> List<Text> {
+  met.map(
+    former => "the warehouse's {former.name} is taken for {former.customer}, who had that name"
+  )
 }
 
 pub fn set_aside_entries(stocks: Map<Name, Stock>) -> List<Text> {

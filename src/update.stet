@@ -1,11 +1,12 @@
 // Brings the servers into line with the affected lots. A call that fails doesn't stop the others,
 // and its message stays open for the next run.
 import tasks
+import ./directory { Directory }
 import ./folder
 import ./ledger { Audience, Consignment, Ledger, Message, Outcome, Stage, Subject }
 import ./recall { Recall, continuing_is_transitive }
 import ./records { Name, Records }
-import ./renames { Rename }
+import ./renames { FormerName }
 import ./servers { Servers, Trouble }
 import ./stock { Stock }
 import ./tracing { Affected }
@@ -21,6 +22,7 @@ const release_notices = Stage { audience: :customers, news: :released }
 pub data Progress {
   delivered: List<Message> = [],
   stocks: Map<Name, Stock> = Map(),
+  former_names: Set<FormerName> = Set(),  // Those that the warehouse still uses.
   problems: List<Text> = [],
   outages: Set<Audience> = Set(),  // Those whose server was found to be out.
 }
@@ -59,7 +61,7 @@ pub fn update(
   progress.tell(holds, path, servers, edit recall, affected)
 
   // This has to come after the holds, or it could miss a shipment that left just before one.
-  progress.read_stocks(servers, recall.renames, affected.keys())
+  progress.read_stocks(servers, recall, affected.keys())
 
   // A hold that somebody lifted is placed again, and its lot may have shipped meanwhile.
   spec before_lifts = recall.ledger
@@ -72,7 +74,7 @@ pub fn update(
   renewals = recall.ledger.open_changes(holds, affected)
   prove recall.continues(old recall)
   progress.exchange(holds, renewals, path, servers, edit recall, affected)
-  progress.read_stocks(servers, recall.renames, renewals.map(message => message.subject.lot()))
+  progress.read_stocks(servers, recall, renewals.map(message => message.subject.lot()))
   prove recall.continues(old recall)
   if not progress.outages.has(:warehouse) {
     progress.tell(releases, path, servers, edit recall, affected)
@@ -106,16 +108,19 @@ pub fn survey(
 
   var progress = Progress {}
   recall.ledger.watch_lots(affected)
-  progress.read_stocks(servers, recall.renames, affected.keys())
+  progress.read_stocks(servers, recall, affected.keys())
   recall.ledger.watch_shipments(records, progress.stocks)
   progress
 }
 
-fn Progress.read_stocks(edit self, servers: Servers, history: [Rename], lots: [Name]) {
+fn Progress.read_stocks(edit self, servers: Servers, recall: Recall, lots: [Name]) {
+  if lots.is_empty() { return }
+  buyers = Directory(recall.renames, recall.ledger)
   calls = call_each(lots, lot => servers.stock_of(lot), () => servers.is_out_for_stock())
   for at, reply in calls.replies {
     match reply {
-      :answered(stock) => @stocks[lots[at]] = renames.with_current_names(history, stock)
+      :answered(stock) =>
+        @stocks[lots[at]] = buyers.with_buyers(lots[at], stock, edit @former_names)
       :failed(trouble) => @problems.push("can't read the stock of lot {lots[at]}: {trouble.reason}")
     }
   }
