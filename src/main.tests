@@ -377,6 +377,51 @@ test "a lot's name can have characters that mean something in a URL" {
   })
 }
 
+// ## Corrected products
+
+fn call_cath_3(product: Str) {
+  write_file("r/lots.csv", lots_csv.replace("CATH-3,Catheter", "CATH-3,{product}"))
+}
+
+// Runs an update, and returns the product that each of its notices names.
+fn products_sent(options: Str, lots: [Text]) -> List<Text> {
+  since = checkpoint()
+  finish(options, lots)
+  since.outgoing_calls("PUT /notices")
+    .filter_map(call => { copy (try call.body.cut_text(`"product":"`).1).cut('"').0 })
+}
+
+test "a notice names the product that the records give when it's sent" {
+  with_recall(() => {
+    call_cath_3("Syringe")
+    set_peer("notices", :down)
+    expect run_update("--suspect CATH-3", ["CATH-3"]).exit_code == 3
+    set_peer("notices", :ok)
+
+    call_cath_3("Catheter")
+    expect products_sent("", ["CATH-3"]) == ["Catheter"]
+    expect products_sent("--clear CATH-3", []) == ["Catheter"]
+    expect products_sent("--suspect CATH-3", ["CATH-3"]) == ["Catheter"]
+
+    call_cath_3("Syringe")
+    expect products_sent("", ["CATH-3"]).is_empty()
+    expect products_sent("--clear CATH-3", []) == ["Syringe"]
+  })
+}
+
+test "if its lot has left the records, a notice names the product that was last saved" {
+  with_recall(() => {
+    call_cath_3("Syringe")
+    finish("--suspect CATH-3", ["CATH-3"])
+    product = each("Syringe", "Catheter")
+    call_cath_3(product)
+    expect products_sent("", ["CATH-3"]).is_empty()
+
+    write_short_records()
+    expect products_sent("--clear CATH-3", []) == [product]
+  })
+}
+
 // ## Malformed shipments
 
 // The places that standard error names in this lot's list of shipments.
