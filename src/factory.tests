@@ -5,10 +5,13 @@ import ./fakes { Shelf }
 pub data Row { from: Int, to: Int, units: Int, is_repacking: Bool = false }
 
 // Every row goes from a lot to a later one, so there's no circle.
-pub data Factory { lot_count: Int, rows: List<Row> = [] }
+pub data Factory { lot_count: Int, rows: List<Row> = [], relabeled: Set<Int> = Set() }
 
 pub fn name_of(lot: Int) -> Text { "L{lot}" }
-fn product_of(lot: Int) -> Text { "P{lot % 3}" }
+
+pub fn Factory.product_of(self, lot: Int) -> Text {
+  "{if @relabeled.has(lot) { "Q" } else { "P" }}{lot % 3}"
+}
 
 pub fn Factory.made(self, lot: Int) -> Int {
   repacked = @rows.filter(row => row.is_repacking and row.to == lot).sum(row => row.units)
@@ -21,13 +24,13 @@ pub fn Factory.passed_on(self, lot: Int) -> Int {
 
 // Does nothing if some lot would then pass on more units than were made.
 pub fn Factory.try_rows(edit self, take rows: List<Row>) {
-  changed = Factory { lot_count: @lot_count, rows }
+  changed = Factory { ..self, rows }
   if every lot in 0..@lot_count { changed.passed_on(lot) <= changed.made(lot) } { self = changed }
 }
 
 pub fn Factory.files(self) -> List<(Text, Text)> {
   var lots = "lot,product,quantity\n"
-  for lot in 0..@lot_count { lots += "{name_of(lot)},{product_of(lot)},{@made(lot)}\n" }
+  for lot in 0..@lot_count { lots += "{name_of(lot)},{@product_of(lot)},{@made(lot)}\n" }
 
   var assembly = "from_lot,to_lot,quantity\n", repacking = copy assembly
   for row in @rows {
@@ -102,7 +105,7 @@ pub fn Factory.reconciliation(self, lots: [Int], shelves: Map<Text, Shelf>) -> L
       affected - seen,
     ]
     for at, count in counts { totals[at] += count }
-    rows.push("{product_of(lot)} {name_of(lot)} {spaced(counts)}")
+    rows.push("{@product_of(lot)} {name_of(lot)} {spaced(counts)}")
   }
 
   rows.sort()

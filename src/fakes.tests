@@ -49,6 +49,7 @@ pub shared type World {
   // Every call about one of these gets that response, and does nothing. A key is "order LOT",
   // "stock LOT" or "notice CUSTOMER".
   pub stuck: Map<Text, FakeResponse> = Map(),
+  pub products: Map<Text, Text> = Map(),  // What the records call these lots. The test sets this.
   pub token: Text = "token",
   log: List<Landing> = [],
   pub states: Map<Text, Text> = Map(),
@@ -190,6 +191,7 @@ fn World.notify(edit self, notice: PeerRequest, at: Moment) {
   edit recall = @recalls[notice.text_at("recall")]
   expect notice.text_at("reason") == recall.reason
   expect recall.affected.has(lot) == (kind == "recall")
+  if @products.get(lot) is some(product) { expect notice.text_at("product") == product }
 
   edit in_force = recall.notices.get_or_insert(units, [])
   if kind == "recall" {

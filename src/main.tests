@@ -938,6 +938,7 @@ type Event =
   | add_row(from: Pick, to: Pick, Units, is_repacking: Bool)
   | lose_row(Pick)
   | cut_rows(kept: Pick)
+  | relabel_from(lot: Pick)
 
 type Events = List<Event> where it.size <= 6
 type Toggles = List<Pick> where it.size <= 2
@@ -1003,11 +1004,15 @@ fn apply(event: Event, edit maker: Factory) {
       maker.try_rows(maker.rows.filter(row => row != lost))
     }
     :cut_rows(kept) => maker.try_rows(copy maker.rows.first_items(kept))
+    :relabel_from(at) => for lot in at % maker.lot_count..maker.lot_count {
+      if not maker.relabeled.swap_remove(lot) { maker.relabeled.add(lot) }
+    }
   }
 }
 
 // Each recall's folder is named by its id.
 fn export_records(maker: Factory) {
+  for lot in 0..maker.lot_count { Peers.products[name_of(lot)] = maker.product_of(lot) }
   for id in ["R-1", "R-2"] {
     for (name, text) in maker.files() { write_file("{id}/{name}", text) }
   }
