@@ -109,6 +109,8 @@ Each recall has a folder, in which you supply three CSV files, each with a heade
 
 Other columns are ignored, and cells may be quoted. But no cell may have a line break, in any column or in the header, since a note of two lines looks just like a row that two stray quotes have swallowed. Every command that reads the records refuses them, and names the file and the line on which the cell starts.
 
+A notice names the product that the records give when it's sent, or the one that was last saved if they no longer have its lot. **Correcting a product sends nothing by itself,** so you have to tell any customer whose notice named the wrong one.
+
 The program keeps recall.json there, with the servers' URLs, what everyone has been told, the customers' replies and former names, and the steps that the records have had. Don't delete it, edit it or put back an older copy. The program can't notice an older copy, and the servers may then drop new messages as repeats.
 
 Every `open` begins a new recall, whose messages the servers never take for an earlier one's, even if it has the same id. So if recall.json is lost, open the recall again and name its suspect lots. There are limits:

@@ -10,7 +10,8 @@ import ./stock { Shipment, Stock }
 import ./tracing { Affected }
 
 // Units of one shipment. `units_before` is how many of its units earlier notices cover, which is 0
-// unless the warehouse has corrected its quantity upward.
+// unless the warehouse has corrected its quantity upward. `product` is what the records first
+// said, and `Recall.product_of` gives the one to send.
 pub data Delivery {
   product: Name,
   lot: Name,
@@ -672,6 +673,26 @@ pub fn Ledger.consignments(self) -> Set<Consignment> {
   }
 
   consignments
+}
+
+// The lots that have a delivery whose product isn't the one in the records.
+pub fn Ledger.mislabeled_lots(self, records: Records) -> Set<Name> {
+  claim every delivery: Delivery {
+    if @watches(:delivery(delivery)) and delivery.is_mislabeled(records) {
+      result.has(delivery.lot)
+    }
+  }
+
+  var lots = Set<Name>()
+  for subject, _ in @threads {
+    if subject is :delivery(delivery) and delivery.is_mislabeled(records) { lots.add(delivery.lot) }
+  }
+
+  lots
+}
+
+fn Delivery.is_mislabeled(self, records: Records) -> Bool {
+  records.lots.get(@lot) is some(lot) and lot.product != @product
 }
 
 // The number of each consignment's first unit that isn't told. It's 0 for any that's left out.

@@ -202,6 +202,7 @@ fn update_recall(path: Path, change: Change) -> u8 {
   affected = find_affected(records, recall.suspects)
   if not change.accept_corrections { recall.check_no_link_lost(records, affected) }
   recall.remember_links(records, affected)
+  recall.correct_products(records)
 
   progress = update.update(path, apis, edit recall, records, affected)
   print_result(recall, records, affected, progress)

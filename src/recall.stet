@@ -36,6 +36,7 @@ pub data Recall {
   replies: Map<Purchase, Reply> = Map(),
   renames: List<Rename> = [],  // The oldest is first.
   urls: Urls? = none,
+  corrected_products: Map<Name, Name> = Map(),  // By lot. Each outlasts its row in the records.
 }
 
 pub Recall is Json {
@@ -257,6 +258,31 @@ pub fn Recall.settle(edit self, message: Message, outcome: Outcome) {
   @ledger.settle(message, outcome)
   if outcome == :delivered and message.news == :released and message.subject is :delivery(units) {
     if edit @replies.get(units.purchase()) is some(reply) { reply.returning = 0 }
+  }
+}
+
+pub fn Recall.product_of(self, units: Delivery) -> Name {
+  @corrected_products.get(units.lot) else units.product
+}
+
+pub fn Recall.correct_products(edit self, records: Records) {
+  // This goes for the notices that have been drawn up, and for any that these records lead to.
+  claim every units: Delivery {
+    if records.lots.get(units.lot) is some(lot) {
+      @product_of(units) == lot.product
+        or (not @ledger.watches(:delivery(units)) and units.product != lot.product)
+    } else {
+      @product_of(units) == (old self).product_of(units)
+    }
+  }
+
+  claim identical(self, Recall { ..old self, corrected_products: @corrected_products })
+
+  mislabeled = @ledger.mislabeled_lots(records)
+  for name, lot in records.lots {
+    if mislabeled.has(name) or @corrected_products.has(name) {
+      @corrected_products[name] = lot.product
+    }
   }
 }
 

@@ -161,7 +161,7 @@ fn body_of(recall: Recall, message: Message) -> Text {
       reason: recall.reason,
       kind: if is_recalled { :recall } else { :release },
       customer: units.customer,
-      product: units.product,
+      product: recall.product_of(units),
       lot: units.lot,
       shipment: units.shipment,
       quantity: units.quantity,
