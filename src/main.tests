@@ -1,4 +1,5 @@
 // These tests run the real main on a simulated machine, with the demo's records in the folder r.
+import file_details
 import tasks
 import server/scenarios {
   CommandResult, Behavior, FakeResponse, Peers, checkpoint, peer_address, read_file, remove_file,
@@ -2230,5 +2231,90 @@ test "only update accepts servers, and it needs their settings" {
     reported = run_command("report r --accept-servers")
     expect reported.exit_code == 2 and reported.stderr.contains("accept-servers")
     expect updated.stdout == "" and reported.stdout == ""
+  })
+}
+
+// ## A folder that's switched during a run
+
+fn copy_folder(from: Str, to: Str) {
+  for name in ["lots.csv", "assembly.csv", "repacking.csv", "recall.json"] {
+    if read_file("{from}/{name}") is some(text) { write_file("{to}/{name}", text) }
+  }
+}
+
+// A way to make `path` lead to the folder r2 in place of r, and where those two end up.
+table Switch | path: Str | first_folder: Str | second_folder: Str {
+  link       | "current" | "r"               | "r2"
+  move       | "r"       | "old"             | "r"
+}
+
+fn Switch.carry_out(self) {
+  match self {
+    :link => {
+      file_details.make_symlink("r2", "next")
+      io.rename("next", "current")
+    }
+    :move => {
+      io.rename("r", "old")
+      io.rename("r2", "r")
+    }
+  }
+}
+
+// Calls `meanwhile` as the update waits for its holds.
+fn update_with_pause(path: Str, meanwhile: fn()) -> Int? {
+  Peers.recalls["R-1"].affected.extend(from_tube_1)
+  running = scenarios.start_command("update {path} --suspect TUBE-1")
+  wait(100ms)
+  expect running.exit_code() is none
+  meanwhile()
+  running.wait_for_exit(1m)
+}
+
+test "an update finishes where it began, when another recall's folder takes its path" {
+  with_records(() => {
+    copy_folder("r", "r2")
+    file_details.make_symlink("r", "current")
+    expect run_command("open r --id R-1 --reason Cracks").exit_code == 0
+    expect run_command("open r2 --id R-2 --reason Leaks").exit_code == 0
+    other = read_file("r2/recall.json")
+
+    switch = each(Switch.all)
+    expect update_with_pause(switch.path, () => switch.carry_out()) == 0
+    expect read_file("{switch.second_folder}/recall.json") == other
+    expect run_command("report {switch.first_folder}") == CommandResult { stdout: tube_1_summary }
+  })
+}
+
+test "an update doesn't erase a reply in a copy that has replaced its folder" {
+  with_recall(() => {
+    finish("--suspect CATH-3", ["CATH-3"])
+    is_removed = each(false, true)
+    exit_code = update_with_pause("r", () => {
+      copy_folder("r", "r2")
+      Switch.move.carry_out()
+      if is_removed { io.remove_tree("old") }
+      expect run_reply("--used 30").exit_code == 0
+    })
+
+    expect saved_counts() == "0 returning, 0 destroyed, 30 used"
+    expect exit_code == if is_removed { 1 } else { 0 }
+    finish("", from_tube_1 + ["CATH-3"])
+  })
+}
+
+test "a file may be a link to another in its folder, but not to one outside it" {
+  with_recall(() => {
+    io.make_folders("r/kept")
+    io.rename("r/lots.csv", "r/kept/export.csv")
+    io.rename("r/recall.json", "r/kept/saved.json")
+    file_details.make_symlink("kept/export.csv", "r/lots.csv")
+    file_details.make_symlink("kept/saved.json", "r/recall.json")
+    finish("--suspect CATH-3", ["CATH-3"])
+    expect read_file("r/kept/saved.json")?.contains("Acme") == true
+
+    io.make_folders("r2")
+    file_details.make_symlink("../r/kept/saved.json", "r2/recall.json")
+    expect run_command("rename r2 --customer Acme --to Zenith").exit_code == 1
   })
 }
