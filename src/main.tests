@@ -1,5 +1,6 @@
 // These tests run the real main on a simulated machine, with the demo's records in the folder r.
 import file_details
+import sim
 import tasks
 import server/scenarios {
   CommandResult, Behavior, FakeResponse, Peers, checkpoint, peer_address, read_file, remove_file,
@@ -2316,5 +2317,44 @@ test "a file may be a link to another in its folder, but not to one outside it" 
     io.make_folders("r2")
     file_details.make_symlink("../r/kept/saved.json", "r2/recall.json")
     expect run_command("rename r2 --customer Acme --to Zenith").exit_code == 1
+  })
+}
+
+test "whenever its path is switched, each command keeps to the folder where it began" {
+  set_time_limit(120s)
+  with_recall(() => {
+    finish("--suspect CATH-3", ["CATH-3"])
+    Peers.recalls["R-1"].affected.add("PACK-1")
+    command = each(
+      "trace FOLDER TUBE-1",
+      "open FOLDER --id R-1 --reason Cracks",
+      "update FOLDER --suspect PACK-1",
+      "report FOLDER",
+      "reply FOLDER --customer Acme --lot CATH-3 --used 1",
+      "customers FOLDER",
+      "rename FOLDER --customer Acme --to Zenith",
+    )
+    if command.starts_with("open") { remove_file("r/recall.json") }
+    copy_folder("r", "undisturbed")
+    expected = run_command(command.replace("FOLDER", "undisturbed"))
+
+    // A command that read any of the other folder's files would refuse it.
+    names = io.list_names("r")
+    for name in names { write_file("r2/{name}", "other") }
+    file_details.make_symlink("r", "current")
+
+    (switch, operation) = (each(Switch.all), each(2..=100))
+    (ran, switched) = sim.pause_at_file_operation(
+      operation,
+      1m,
+      () => run_command(command.replace("FOLDER", switch.path)),
+      _ => switch.carry_out(),
+    )
+    if switched is none { return }
+
+    expect operation < 100  // So none was left out.
+    expect ran == expected
+    expect io.list_names("./{switch.second_folder}") == names
+    for name in names { expect read_file("{switch.second_folder}/{name}") == "other" }
   })
 }
