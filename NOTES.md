@@ -17,6 +17,7 @@
 14. A rename changes no count: every told unit and every reply is kept, under the new name.
 15. A rename changes no hold, and nothing of any other customer's.
 16. Exit code 0 means that every buyer was told, through servers that the user chose for this recall.
+17. No command changes another recall. Each finishes in the folder where it began, or exits with 1.
 
 The owner accepts one exception to rules 5 and 15, which limits rules 9 and 16 too: another buyer who takes a former name is mistaken for the renamed customer.
 
@@ -52,4 +53,4 @@ The owner accepts one exception to rules 5 and 15, which limits rules 9 and 16 t
 - A notice that's unconfirmed at a rename keeps its id, so it lands once, under whichever name reaches the server first.
 - In choosing a shipment's buyer, too, any notice that was drawn up counts.
 - `customers` sorts names by their bytes, so capitals come first.
-- Runs in the same folder wait for each other.
+- Runs in the same folder wait for each other, except `trace`.

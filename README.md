@@ -113,6 +113,8 @@ A notice names the product that the records give when it's sent, or the one that
 
 The program keeps recall.json there, with the servers' URLs, what everyone has been told, the customers' replies and former names, and the steps that the records have had. Don't delete it, edit it or put back an older copy. The program can't notice an older copy, and the servers may then drop new messages as repeats.
 
+If the folder is moved or replaced while a command runs, or a link to it is switched, the command finishes in the folder where it began, or exits with 1. It leaves the other folder untouched.
+
 Every `open` begins a new recall, whose messages the servers never take for an earlier one's, even if it has the same id. So if recall.json is lost, open the recall again and name its suspect lots. There are limits:
 - The new recall knows nothing of the lost one's holds, notices, replies and renames. Customers may hear again what it told them, and a lot that only the lost recall affected stays held, with no release notice.
 - Two live recalls mustn't share an id, since the warehouse would take either one's release for the other's.

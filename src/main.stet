@@ -140,15 +140,16 @@ spec fn was_traced_from(suspects: Set<Name>) -> Bool {
 }
 
 fn print_trace(path: Path, lots: [Name]) -> u8 {
-  records = folder.read_records(path)
+  records = folder.read_records(folder.open(path))
   io.write_stdout(report.affected_table(records, find_affected(records, Set.of(lots))))
   0
 }
 
 fn open_recall(path: Path, opening: Opening) -> u8 {
-  _ = folder.read_records(path)  // This catches a wrong folder before anything is written there.
+  locked = folder.lock(path)
+  _ = folder.read_records(locked.folder)  // This catches a wrong folder before it's written to.
   nonce = codec.hex(Random.bytes(16))
-  folder.create_recall(path, Recall(opening.id, nonce, opening.reason))
+  folder.create_recall(locked, Recall(opening.id, nonce, opening.reason))
   io.write_stdout("Opened recall {opening.id}. No lot is suspect yet.\n")
   0
 }
@@ -193,9 +194,9 @@ fn update_recall(path: Path, change: Change) -> u8 {
   }
 
   apis = servers.from_settings()
-  _lock = folder.lock(path)
-  records = folder.read_records(path)
-  var recall = folder.load_recall(path)
+  locked = folder.lock(path)
+  records = folder.read_records(locked.folder)
+  var recall = folder.load_recall(locked)
   if not change.accept_servers { recall.check_servers(apis.urls) }
   recall.urls = apis.urls
   recall.change_suspects(change.suspect, change.clear)
@@ -204,7 +205,7 @@ fn update_recall(path: Path, change: Change) -> u8 {
   recall.remember_links(records, affected)
   recall.correct_products(records)
 
-  progress = update.update(path, apis, edit recall, records, affected)
+  progress = update.update(locked, apis, edit recall, records, affected)
   print_result(recall, records, affected, progress)
 }
 
@@ -232,9 +233,9 @@ fn report_recall(path: Path, view: View) -> u8 {
   }
 
   apis = servers.from_settings()
-  _lock = folder.lock(path)
-  records = folder.read_records(path)
-  var recall = folder.load_recall(path)
+  locked = folder.lock(path)
+  records = folder.read_records(locked.folder)
+  var recall = folder.load_recall(locked)
   recall.check_servers(apis.urls)
   affected = find_affected(records, recall.suspects)
   recall.check_no_link_lost(records, affected)
@@ -302,10 +303,10 @@ fn record_reply(path: Path, answer: Answer) -> u8 {
   Answer { customer, lot, returning, destroyed, used } = answer
   purchase = Purchase { customer, lot }
 
-  _lock = folder.lock(path)
-  var recall = folder.load_recall(path)
+  locked = folder.lock(path)
+  var recall = folder.load_recall(locked)
   told = recall.record_reply(purchase, Amendment { returning, destroyed, used })
-  folder.save_recall(path, recall)
+  folder.save_recall(locked, recall)
   counts = recall.reply_about(purchase).describe()
   io.write_stdout("{customer}, lot {lot}: {counts}, of {told} told\n")
   0
@@ -324,10 +325,10 @@ fn rename_customer(path: Path, given: NewName) -> u8 {
 
   claim before io.write_stdout(_) { folder.save_recall returned _ }
 
-  _lock = folder.lock(path)
-  var recall = folder.load_recall(path)
+  locked = folder.lock(path)
+  var recall = folder.load_recall(locked)
   told = recall.rename(given.customer, given.to)
-  folder.save_recall(path, recall)
+  folder.save_recall(locked, recall)
   io.write_stdout("{given.customer} is now {given.to}, with {told} told\n")
   0
 }

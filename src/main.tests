@@ -2304,6 +2304,18 @@ test "an update doesn't erase a reply in a copy that has replaced its folder" {
   })
 }
 
+test "a recall can't be opened where a running update would overwrite it" {
+  with_recall(() => {
+    exit_code = update_with_pause("r", () => {
+      remove_file("r/recall.json")
+      expect run_command("open r --id R-2 --reason Leaks")
+        == refusal("this folder already has a recall")
+    })
+
+    expect exit_code == 0
+  })
+}
+
 test "a file may be a link to another in its folder, but not to one outside it" {
   with_recall(() => {
     io.make_folders("r/kept")
@@ -2317,6 +2329,20 @@ test "a file may be a link to another in its folder, but not to one outside it" 
     io.make_folders("r2")
     file_details.make_symlink("../r/kept/saved.json", "r2/recall.json")
     expect run_command("rename r2 --customer Acme --to Zenith").exit_code == 1
+  })
+}
+
+test "an update doesn't follow the links of a folder that has taken its path" {
+  with_recall(() => {
+    copy_folder("r", "r2")
+    io.rename("r/recall.json", "r/r.json")
+    io.rename("r2/recall.json", "r2/r2.json")
+    file_details.make_symlink("r.json", "r/recall.json")
+    file_details.make_symlink("r2.json", "r2/recall.json")
+
+    other = read_file("r2/r2.json")
+    expect update_with_pause("r", () => Switch.move.carry_out()) == 1
+    expect read_file("r/r2.json") == other and read_file("old/r2.json") is none
   })
 }
 

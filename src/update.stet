@@ -2,7 +2,7 @@
 // and its message stays open for the next run.
 import tasks
 import ./directory { Directory }
-import ./folder
+import ./folder { Locked }
 import ./ledger { Audience, Consignment, Ledger, Message, Outcome, Stage, Subject }
 import ./recall { Recall, continuing_is_transitive }
 import ./records { Name, Records }
@@ -28,7 +28,7 @@ pub data Progress {
 }
 
 pub fn update(
-  path: Path,
+  locked: Locked,
   servers: Servers,
   edit recall: Recall,
   records: Records,
@@ -58,7 +58,7 @@ pub fn update(
   var progress = Progress {}
   recall.ledger.watch_lots(affected)
   prove recall.continues(old recall)
-  progress.tell(holds, path, servers, edit recall, affected)
+  progress.tell(holds, locked, servers, edit recall, affected)
 
   // This has to come after the holds, or it could miss a shipment that left just before one.
   progress.read_stocks(servers, recall, affected.keys())
@@ -73,23 +73,23 @@ pub fn update(
 
   renewals = recall.ledger.open_changes(holds, affected)
   prove recall.continues(old recall)
-  progress.exchange(holds, renewals, path, servers, edit recall, affected)
+  progress.exchange(holds, renewals, locked, servers, edit recall, affected)
   progress.read_stocks(servers, recall, renewals.map(message => message.subject.lot()))
   prove recall.continues(old recall)
   if not progress.outages.has(:warehouse) {
-    progress.tell(releases, path, servers, edit recall, affected)
+    progress.tell(releases, locked, servers, edit recall, affected)
   }
 
   prove recall.continues(old recall)
   recall.ledger.watch_shipments(records, progress.stocks)
   prove recall.continues(old recall)
-  progress.tell(recall_notices, path, servers, edit recall, affected)
+  progress.tell(recall_notices, locked, servers, edit recall, affected)
   prove recall.continues(old recall)
   if not progress.outages.has(:customers) {
-    progress.tell(release_notices, path, servers, edit recall, affected)
+    progress.tell(release_notices, locked, servers, edit recall, affected)
   }
 
-  folder.save_recall(path, recall)
+  folder.save_recall(locked, recall)
   progress
 }
 
@@ -178,7 +178,7 @@ pub fn Progress.is_finished(self, recall: Recall, affected: Affected) -> Bool {
 fn Progress.tell(
   edit self,
   stage: Stage,
-  path: Path,
+  locked: Locked,
   servers: Servers,
   edit recall: Recall,
   affected: Affected,
@@ -191,7 +191,7 @@ fn Progress.tell(
   @exchange(
     stage,
     recall.ledger.open_messages(stage, affected),
-    path,
+    locked,
     servers,
     edit recall,
     affected,
@@ -199,14 +199,14 @@ fn Progress.tell(
 
   // Messages from an earlier run kept these changes back until they were settled.
   kept_back = recall.ledger.open_changes(stage, affected)
-  @exchange(stage, kept_back, path, servers, edit recall, affected)
+  @exchange(stage, kept_back, locked, servers, edit recall, affected)
 }
 
 fn Progress.exchange(
   edit self,
   stage: Stage,
   messages: [Message],
-  path: Path,
+  locked: Locked,
   servers: Servers,
   edit recall: Recall,
   affected: Affected,
@@ -229,7 +229,7 @@ fn Progress.exchange(
   if messages.is_empty() { return }
 
   // If this run is killed, the next one has to know what may have been sent.
-  folder.save_recall(path, recall)
+  folder.save_recall(locked, recall)
 
   calls = call_each(
     messages,
