@@ -2384,3 +2384,51 @@ test "whenever its path is switched, each command keeps to the folder where it b
     for name in names { expect read_file("{switch.second_folder}/{name}") == "other" }
   })
 }
+
+// ## A buyer who is corrected
+
+fn list_cath_3_under(customer: Str) { Peers.shelves["CATH-3"].shipments[0].customer = customer }
+
+// The notice server refuses each PUT for Acem.
+fn suspect_with_mistyped_buyer(lot: Str, affected: [Text]) {
+  list_cath_3_under("Acem")
+  Peers.stuck["notice Acem"] = FakeResponse { status: 422 }
+  expect run_update("--suspect {lot}", affected).exit_code == 3
+  _ = Peers.take_log()
+}
+
+test "a mistyped buyer's notice is canceled once it's corrected, and the recall can finish" {
+  with_recall(() => {
+    Peers.shelves["HUB-1"] = fakes.Shelf {}
+    from_hub: List<Text> = ["CATH-1", "CATH-2", "CATH-3", "HUB-1", "PACK-1"]
+    suspect_with_mistyped_buyer("HUB-1", from_hub)
+
+    list_cath_3_under("Acme")
+    since = checkpoint()
+    finish("", from_hub)
+    expect Peers.take_log() == ["recall Acme S1 CATH-3 80"]
+    expect since.outgoing_calls("DELETE").size == 1
+
+    expect run_reply("--used 120", "Acme", "CATH-1").exit_code == 0
+    expect run_reply("--used 80", "Acme", "CATH-3").exit_code == 0
+    expect run_reply("--used 60", "Borealis", "PACK-1").exit_code == 0
+    ran = run_customers()
+    expect ran.exit_code == 0 and table_of(ran).last() == "Customers done: 2 of 2"
+    expect not ran.stdout.contains("Acem")
+
+    finish("--clear HUB-1", [])
+    finish("--suspect HUB-1", from_hub)
+    expect since.outgoing_calls("DELETE").size == 1
+    expect not since.outgoing_calls("PUT").any(call => call.contains("Acem"))
+  })
+}
+
+test "a notice that was canceled with its lot isn't made again for a buyer who was corrected" {
+  with_recall(() => {
+    suspect_with_mistyped_buyer("CATH-3", ["CATH-3"])
+    finish("--clear CATH-3", [])
+    list_cath_3_under("Acme")
+    finish("--suspect CATH-3", ["CATH-3"])
+    expect_only_row("80 80 0 0 0 0 80 chase", 4)
+  })
+}
