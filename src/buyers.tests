@@ -3,8 +3,14 @@ import ./fakes { Sale, Shelf }
 
 data Unit { customer: Text, lot: Text, shipment: Text, number: Int }
 
-// `is_recalled` goes by the unit's last confirmed notice.
-data Word { is_recalled: Bool = false, is_unconfirmed: Bool = false }
+// `is_recalled` goes by the unit's last confirmed notice. `is_canceled` means that its recall
+// notice was called off, because its shipment went to another customer.
+data Word {
+  is_recalled: Bool = false,
+  was_ever_recalled: Bool = false,
+  is_unconfirmed: Bool = false,
+  is_canceled: Bool = false,
+}
 
 data Tenure { name: Text, since: Int }
 
@@ -37,7 +43,11 @@ fn Buyers.units_of(self, sale: Sale, lot: Str) -> List<Unit> {
   })
 }
 
-fn Buyers.is_told(self, unit: Unit) -> Bool { @words.get(unit) == Word { is_recalled: true } }
+fn Buyers.is_told(self, unit: Unit) -> Bool {
+  @words.get(unit) is some(word) and word.is_recalled and not word.is_unconfirmed
+}
+
+pub fn Buyers.is_all_confirmed(self) -> Bool { @words.all((_, word) => not word.is_unconfirmed) }
 
 pub fn Buyers.told(self, customer: Str, lot: Str) -> Int {
   @words.count((unit, _) => unit.customer == customer and unit.lot == lot and @is_told(unit))
@@ -62,13 +72,21 @@ pub fn Buyers.update(edit self, affected: [Text], shelves: Map<Text, Shelf>, unr
       buyer = @buyer_of(sale, lot)
       _ = @names.get_or_insert(buyer, [Tenure { name: buyer, since: @time }])
       for unit in @units_of(sale, lot) { _ = @words.get_or_insert(unit, Word {}) }
+      for unit, edit word in @words {
+        if unit.lot != lot or unit.shipment != sale.id { continue }
+        if unit.customer == buyer {
+          word.is_canceled = false
+        } else if not word.is_recalled and (word.is_unconfirmed or not word.was_ever_recalled) {
+          word.is_canceled = true
+        }
+      }
     }
   }
 
   for unit, edit word in @words {
-    word.is_unconfirmed = word.is_recalled != affected.has(unit.lot)
+    word.is_unconfirmed = not word.is_canceled and word.is_recalled != affected.has(unit.lot)
     if word.is_unconfirmed and not unreachable.has(unit.customer) {
-      word = Word { is_recalled: affected.has(unit.lot) }
+      word = Word { is_recalled: affected.has(unit.lot), was_ever_recalled: true }
       if not word.is_recalled {
         @replies.get_or_insert((unit.customer, unit.lot), [0; 3])[0] = 0
       }
@@ -132,7 +150,9 @@ pub fn Buyers.table(
 fn Buyers.row(self, customer: Text, lot: Text, shelves: Map<Text, Shelf>) -> ([Int; 7], Text)? {
   entries = (shelves.get(lot) else Shelf {}).shipments
   sales = entries.filter(sale => sale.garbled is none and @buyer_of(sale, lot) == customer)
-  has_notice = @words.any((unit, _) => unit.customer == customer and unit.lot == lot)
+  has_notice = @words.any(
+    (unit, word) => unit.customer == customer and unit.lot == lot and not word.is_canceled
+  )
   if sales.is_empty() and not has_notice { return none }
 
   told = @told(customer, lot)

@@ -2077,9 +2077,12 @@ fn let_happen(
       }
 
       allow_new_names(model, readable_shelves(affected))
-      _ = run_update("{if affected.has(lot) { "--suspect" } else { "--clear" }} {lot}", affected)
+      ran = run_update("{if affected.has(lot) { "--suspect" } else { "--clear" }} {lot}", affected)
       unreachable = followed_names.filter(buyer => Peers.stuck.has("notice {buyer}"))
       model.update(affected, readable_shelves(affected), unreachable)
+      is_all_read = affected.size == readable_shelves(affected)
+        .count((_, shelf) => { shelf.shipments.all(sale => sale.garbled is none) })
+      expect ran.exit_code == if is_all_read and model.is_all_confirmed() { 0 } else { 3 }
     }
     :rename(from_at, to_at, is_relisted) => {
       (from, to) = (followed_names[from_at], followed_names[to_at])
@@ -2154,6 +2157,34 @@ test "however names are traded, each shipment's notice goes to its buyer" (mixup
   }
 
   check_follow_up(happenings)
+}
+
+type Snag = buyer(Either) | entry | stock | withdrawal
+
+// One shipment of CATH-3 is listed under either buyer. Something may then break or mend.
+data Correction { buyer: Either, snag: Snag?, toggles_lot: Bool }
+type Corrections = List<Correction> where it.size <= 8
+
+test "however a shipment changes hands, just the notices that are still due are work" (
+  corrections: Corrections,
+) {
+  set_time_limit(120s)
+  var happenings: List<Happening> = [:toggle_buyer(0)]
+  for correction in corrections {
+    happenings.push(:list_under(2, correction.buyer))
+    if correction.snag is some(snag) {
+      happenings.push(match snag {
+        :buyer(buyer) => :toggle_buyer(buyer)
+        :entry => :toggle_garbled(0)
+        :stock => :toggle_stock
+        :withdrawal => :relist(2, 0, 0, 0)
+      })
+    }
+
+    happenings.push(:update(correction.toggles_lot))
+  }
+
+  check_follow_up(happenings.map(happening => (Either(0), happening)))
 }
 
 // ## Other servers
