@@ -1,5 +1,8 @@
 # Notes
 
+## Open questions
+- An earlier buyer's notice had landed when its shipment went to another customer. Should they hear again if the lot is cleared and then suspect again? The program takes "stands" to mean what it does for a withdrawn shipment, so they get the release notice and a new recall notice. If that one goes unconfirmed, the next update cancels it, and their row goes too.
+
 ## Rules that must always hold
 1. Every lot that a suspect lot went into, by however many steps, is put on hold, and no other lot is.
 2. Every affected unit is counted exactly once as held, shipped, scrapped or unaccounted for.
@@ -40,6 +43,8 @@ The owner accepts one exception to rules 5 and 15, which limits rules 9 and 16 t
 - An entry is set aside even if it isn't valid JSON or UTF-8. If its id can be read, any other entry with that id is set aside too. But if the list's quotes or brackets don't pair up, or a comma is doubled, left over or missing between shipments, the entries can't be told apart, and the answer is refused whole.
 - Returned units aren't counted as shipped, but a notice gives the whole quantity that was shipped.
 - There's one notice for each lot in each shipment. If the warehouse raises a shipment's quantity, only the extra units get another. If it lowers it or withdraws the shipment, the first notice stands, and is released and recalled again along with its lot.
+- Once an update has set out to cancel an earlier buyer's notice, it stays work, and keeps its row, until the server answers. It's canceled even if the shipment is withdrawn or set aside meanwhile. If the shipment comes back, the notice is made again with its first quantity.
+- A recall notice that never landed, and was canceled when its lot was cleared, isn't made again once its shipment is another customer's.
 - Holds are sent before releases, and recall notices before release notices. No release is sent until each of those has been answered or has used up its tries. One that fails keeps back no release, so a release can land before a hold that the update reported as unconfirmed.
 - Calls go 16 at a time, and each is tried up to four times. If a whole batch gets no answer, or a 401, 429, 502, 503 or 504, one more call is made, about no real lot or message. Only if that fails in such a way too is the server out, and then the rest of that step waits for the next run. If they were holds or recall notices, so do that server's releases.
 - recall.json is refused as damaged if its notices for a shipment overlap or leave a gap, or if it has a count that couldn't have been reached.

@@ -64,7 +64,7 @@ Then Acme's 50 units reach the toy warehouse, which ends the follow-up:
 - A unit is *told* if its last confirmed notice is a recall notice, and it has no unconfirmed release notice. A reply is refused if the customer has no told units of that lot, or if the three counts would add up to more than those.
 - When a release notice is confirmed, that customer's returning count for that lot becomes 0. Destroyed and used stand, and count again if the lot is recalled again.
 
-`customers` reads what `report` reads, and changes nothing. It has a row for each customer and affected lot that have a sound shipment or a notice. Sent and Returned are the warehouse's figures, less any entries that are set aside. Due is returning less Returned, and at least 0. Unanswered is the rest of Sent. The status is the first of these that applies:
+`customers` reads what `report` reads, and changes nothing. It has a row for each customer and affected lot that have a sound shipment or a notice, unless that was canceled because its shipment is another customer's. Sent and Returned are the warehouse's figures, less any entries that are set aside. Due is returning less Returned, and at least 0. Unanswered is the rest of Sent. The status is the first of these that applies:
 
 | Status | Meaning |
 |-|-|
@@ -140,6 +140,8 @@ A hold is in force by the time that it's confirmed, and a lot doesn't ship while
      "shipments": [{"id": "S1", "customer": "Acme", "quantity": 120, "returned": 0}]}
 
 A shipment is known by its lot, its id and its customer's name. So if the warehouse renumbers a shipment, or renames a customer and you haven't run `rename`, the buyer gets a second notice about the same units. A release notice speaks only for its own recall, and another recall may still cover those units.
+
+When a sound entry gives a shipment to another customer, `update` tells them, and cancels the earlier buyer's unconfirmed recall notices for it. A canceled one is no longer work, earns no row in `customers`, and is made again only if the shipment comes back to them. One that had landed stands, as do those for withdrawn or set-aside shipments.
 
 An entry in `shipments` is *set aside* if anything is wrong with it, or if another entry has its id. The rest of the answer is used as usual. Such an entry gets no new notice, and its units show as unaccounted for. `update` and `report` name its lot, its place in the list and its fault, and exit with 3 for as long as an affected lot has one. Once the warehouse corrects it, the next update notifies its buyer of the units that no notice covers yet. An answer that's wrong outside its entries, or over 64 MiB, is refused whole.
 

@@ -102,12 +102,22 @@ pub fn Message.describe(self) -> Text {
 
 pub type Outcome = delivered | canceled
 
-// The messages about one subject.
-pub type Thread { heard: List<News> = [], settled_count: Int = 0, open: News? = none }
+// The messages about one subject. `is_void` means that its shipment went to another customer before
+// its recall notice was confirmed. That notice has to be canceled if it's open, and no other is
+// due.
+pub type Thread {
+  heard: List<News> = [],
+  settled_count: Int = 0,
+  open: News? = none,
+  is_void: Bool = false,
+}
   // Nobody hears the same news twice running, or of a release before a recall.
   claim every i in 1..@heard.size { @heard[i] != @heard[i - 1] }
   claim @heard.first() != :released
   claim @open != (@heard.last() else :released)
+
+  // A recall notice that has landed stands.
+  claim not @is_void or @heard.last() != :recalled
 
 spec fn Thread.follows(self, earlier: Thread) -> Bool {
   earlier.heard.is_prefix_of(@heard)
@@ -118,6 +128,14 @@ spec fn Thread.follows(self, earlier: Thread) -> Bool {
 fn Thread.last_heard(self) -> News { @heard.last() else :released }
 
 fn Thread.is_told(self) -> Bool { @last_heard() == :recalled and @open != :released }
+
+fn Thread.is_canceled(self) -> Bool { @is_void and @open is none }
+
+// If nothing is open or was ever heard, the notice is new, or was canceled when its lot was
+// cleared.
+fn Thread.has_unconfirmed_recall(self) -> Bool {
+  @open == :recalled or @heard.is_empty() or @is_void
+}
 
 fn Thread.open_message(self, subject: Subject) -> Message? {
   Message { subject, number: @settled_count, news: try @open }
@@ -130,7 +148,11 @@ fn Thread.settle(edit self, news: News, outcome: Outcome) {
   claim @heard == if outcome == :delivered { old @heard + [news] } else { old @heard }
   claim @open is none and @settled_count > old @settled_count
 
-  if outcome == :delivered { @heard.push(news) }
+  if outcome == :delivered {
+    @heard.push(news)
+    @is_void = false
+  }
+
   @settled_count += 1
   @open = none
 }
@@ -191,7 +213,7 @@ pub proof fn no_unit_has_two_threads(ledger: Ledger, a: Delivery, b: Delivery, u
   claim if a.covers(a.consignment(), unit) and b.covers(a.consignment(), unit) { a == b }
 }
 
-pub Thread is Json
+pub Thread is Json { omits_defaults = true }
 pub Ledger is Json
 
 pub fn Ledger.new() -> Ledger {
@@ -372,6 +394,92 @@ spec fn was_shipped(delivery: Delivery, records: Records, stocks: Map<Name, Stoc
     }
 }
 
+pub fn Ledger.is_void(self, subject: Subject) -> Bool {
+  @threads.get(subject) is some(thread) and thread.is_void
+}
+
+pub spec fn Ledger.voids_no_buyer(self, stocks: Map<Name, Stock>) -> Bool {
+  every units: Delivery {
+    if is_listed(units.consignment(), stocks) { not @is_void(:delivery(units)) }
+  }
+}
+
+// Voids each unconfirmed recall notice whose shipment is now another customer's, and revives each
+// whose shipment has come back.
+pub fn Ledger.follow_buyers(edit self, stocks: Map<Name, Stock>) {
+  claim @voids_no_buyer(stocks)
+
+  // It changes nothing else. So it leaves alone a shipment that's withdrawn, set aside or unread.
+  claim every subject: Subject { @watches(subject) == (old self).watches(subject) }
+  claim every subject, earlier in old @threads {
+    is_void = match subject {
+      :delivery(units) if is_listed(units.consignment(), stocks) => false
+      :delivery(units) if has_buyer(units.lot, units.shipment, stocks) =>
+        earlier.has_unconfirmed_recall()
+      else => earlier.is_void
+    }
+
+    @threads.get(subject) is some(thread)
+      and thread.is_void == is_void
+      and (thread.heard, thread.settled_count, thread.open)
+        == (earlier.heard, earlier.settled_count, earlier.open)
+  }
+
+  claim @has_same_releases(old self)
+
+  if not @threads.any((_, thread) => thread.has_unconfirmed_recall()) { return }
+  buyers = buyers_in(stocks)
+  for subject, edit thread in @threads {
+    if subject is :delivery(units)
+        and thread.has_unconfirmed_recall()
+        and buyers.get((units.lot, units.shipment)) is some(buyer) {
+      thread.is_void = buyer != units.customer
+    }
+  }
+}
+
+spec fn is_listed(consignment: Consignment, stocks: Map<Name, Stock>) -> Bool {
+  stocks.get(consignment.lot) is some(stock) and any shipment in stock.shipments {
+    shipment.id == consignment.shipment and shipment.customer == consignment.customer
+  }
+}
+
+spec fn has_buyer(lot: Name, shipment: Name, stocks: Map<Name, Stock>) -> Bool {
+  any customer: Name { is_listed(Consignment { lot, shipment, customer }, stocks) }
+}
+
+// Each sound shipment's buyer, by its lot and its id.
+fn buyers_in(stocks: Map<Name, Stock>) -> Map<(Name, Name), Name> {
+  claim every sold: Consignment {
+    (result.get((sold.lot, sold.shipment)) == sold.customer) == is_listed(sold, stocks)
+  }
+
+  var buyers = Map<(Name, Name), Name>()
+  for lot, stock in stocks {
+    invariant every sold: Consignment {
+      (buyers.get((sold.lot, sold.shipment)) == sold.customer)
+        == (is_listed(sold, stocks) and not _rest.has(sold.lot))
+    }
+
+    spec earlier = buyers
+    for at, shipment in stock.shipments {
+      invariant every sold: Consignment {
+        if sold.lot == lot {
+          (buyers.get((lot, sold.shipment)) == sold.customer) == any done in stock.shipments[..at] {
+            done.id == sold.shipment and done.customer == sold.customer
+          }
+        } else {
+          buyers.get((sold.lot, sold.shipment)) == earlier.get((sold.lot, sold.shipment))
+        }
+      }
+
+      buyers[(lot, shipment.id)] = shipment.customer
+    }
+  }
+
+  buyers
+}
+
 pub fn Ledger.is_open(self, message: Message) -> Bool {
   @threads.get(message.subject) is some(thread) and thread.open_message(message.subject) == message
 }
@@ -389,6 +497,7 @@ pub fn Ledger.open_messages(self, stage: Stage, affected: Affected) -> List<Mess
 spec fn Ledger.is_due(self, subject: Subject, affected: Affected) -> Bool {
   @threads.get(subject) is some(thread)
     and thread.open is none
+    and not thread.is_void
     and (thread.heard.last() == :recalled) != affected.has(subject.lot())
 }
 
@@ -410,6 +519,7 @@ pub fn Ledger.open_changes(edit self, stage: Stage, affected: Affected) -> List<
   var changes = List<Message>()
   for subject, edit thread in @threads {
     if thread.open is none
+        and not thread.is_void
         and thread.last_heard() != stage.news
         and subject.stage(affected) == stage {
       thread.open = stage.news
@@ -557,7 +667,9 @@ spec fn Ledger.has_same_releases(self, earlier: Ledger) -> Bool {
 }
 
 pub spec fn Ledger.is_all_settled(self, affected: Affected) -> Bool {
-  every subject, _ in @threads { @is_settled(subject, subject.true_news(affected)) }
+  every subject, thread in @threads {
+    @is_settled(subject, if thread.is_void { :released } else { subject.true_news(affected) })
+  }
 }
 
 // Returns the subjects that aren't known to have the true news as their last word.
@@ -566,7 +678,7 @@ pub fn Ledger.unconfirmed(self, affected: Affected) -> List<Subject> {
 
   @threads.filter_map((subject, thread) => {
     is_confirmed = thread.open is none and thread.last_heard() == subject.true_news(affected)
-    if is_confirmed { none } else { subject }
+    if is_confirmed or thread.is_canceled() { none } else { subject }
   })
 }
 
@@ -577,7 +689,11 @@ pub spec fn Ledger.is_told(self, consignment: Consignment, unit: Int) -> Bool {
 }
 
 pub spec fn Ledger.has_notice_for(self, purchase: Purchase) -> Bool {
-  any delivery: Delivery { @watches(:delivery(delivery)) and delivery.is_of(purchase) }
+  any delivery: Delivery { @has_notice(delivery) and delivery.is_of(purchase) }
+}
+
+spec fn Ledger.has_notice(self, delivery: Delivery) -> Bool {
+  @threads.get(:delivery(delivery)) is some(thread) and not thread.is_canceled()
 }
 
 pub spec fn Ledger.told_count(self, purchase: Purchase) -> Int {
@@ -608,12 +724,12 @@ pub fn Ledger.told_counts(self) -> Map<Purchase, i128> {
 
     invariant every purchase, _ in counts { @has_notice_for(purchase) }
     invariant every delivery: Delivery {
-      if @watches(:delivery(delivery)) and not _rest.has(:delivery(delivery)) {
+      if @has_notice(delivery) and not _rest.has(:delivery(delivery)) {
         counts.has(delivery.purchase())
       }
     }
 
-    if subject is :delivery(delivery) {
+    if subject is :delivery(delivery) and not thread.is_canceled() {
       edit told = counts.get_or_insert(delivery.purchase(), 0)
       if thread.is_told() { told += delivery.quantity }
     }

@@ -82,6 +82,7 @@ pub fn update(
 
   prove recall.continues(old recall)
   recall.ledger.watch_shipments(records, progress.stocks)
+  recall.ledger.follow_buyers(progress.stocks)
   prove recall.continues(old recall)
   progress.tell(recall_notices, locked, servers, edit recall, affected)
   prove recall.continues(old recall)
@@ -110,6 +111,7 @@ pub fn survey(
   recall.ledger.watch_lots(affected)
   progress.read_stocks(servers, recall, affected.keys())
   recall.ledger.watch_shipments(records, progress.stocks)
+  recall.ledger.follow_buyers(progress.stocks)
   progress
 }
 
@@ -128,7 +130,9 @@ fn Progress.read_stocks(edit self, servers: Servers, recall: Recall, lots: [Name
 
 // The ledger has a thread for each affected lot, and for each unit that's known to have shipped.
 pub spec fn Progress.is_watched_by(self, ledger: Ledger, affected: Affected) -> Bool {
-  every lot, _ in affected { ledger.watches(:stock(lot)) } and ledger.covers_shipments(@stocks)
+  every lot, _ in affected { ledger.watches(:stock(lot)) }
+    and ledger.covers_shipments(@stocks)
+    and ledger.voids_no_buyer(@stocks)
 }
 
 // What exit code 0 means. Each affected lot's hold is confirmed, its stock was read under that
@@ -258,7 +262,8 @@ fn send_or_cancel(
   affected: Affected,
   message: Message,
 ) -> Outcome {
-  if message.news == message.subject.true_news(affected) {
+  if message.news == message.subject.true_news(affected)
+      and not recall.ledger.is_void(message.subject) {
     servers.send(recall, message)
   } else {
     servers.cancel(recall, message)
