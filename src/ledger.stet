@@ -147,6 +147,7 @@ fn Thread.settle(edit self, news: News, outcome: Outcome) {
   // What has been heard is just what was delivered, and a message's number is never used again.
   claim @heard == if outcome == :delivered { old @heard + [news] } else { old @heard }
   claim @open is none and @settled_count > old @settled_count
+  claim @is_void == (old @is_void and outcome == :canceled)
 
   if outcome == :delivered {
     @heard.push(news)
@@ -158,6 +159,9 @@ fn Thread.settle(edit self, news: News, outcome: Outcome) {
 }
 
 pub type Ledger { threads: Map<Subject, Thread> = Map() }
+  // A hold is never void.
+  claim every subject, thread in @threads { not thread.is_void or subject is :delivery(_) }
+
   // No thread is lost, and no unit gets a second one.
   claim every method except [rename] { @continues(old self) }
 
@@ -404,6 +408,12 @@ pub spec fn Ledger.voids_no_buyer(self, stocks: Map<Name, Stock>) -> Bool {
   }
 }
 
+pub spec fn Ledger.voids_no_more(self, earlier: Ledger) -> Bool {
+  every subject: Subject {
+    if @is_void(subject) { earlier.is_void(subject) }
+  }
+}
+
 // Voids each unconfirmed recall notice whose shipment is now another customer's, and revives each
 // whose shipment has come back.
 pub fn Ledger.follow_buyers(edit self, stocks: Map<Name, Stock>) {
@@ -412,40 +422,67 @@ pub fn Ledger.follow_buyers(edit self, stocks: Map<Name, Stock>) {
   // It changes nothing else. So it leaves alone a shipment that's withdrawn, set aside or unread.
   claim every subject: Subject { @watches(subject) == (old self).watches(subject) }
   claim every subject, earlier in old @threads {
-    is_void = match subject {
-      :delivery(units) if is_listed(units.consignment(), stocks) => false
-      :delivery(units) if has_buyer(units.lot, units.shipment, stocks) =>
-        earlier.has_unconfirmed_recall()
-      else => earlier.is_void
-    }
-
-    @threads.get(subject) is some(thread)
-      and thread.is_void == is_void
-      and (thread.heard, thread.settled_count, thread.open)
-        == (earlier.heard, earlier.settled_count, earlier.open)
+    @threads.get(subject) is some(thread) and thread.has_followed_buyer(earlier, subject, stocks)
   }
 
   claim @has_same_releases(old self)
 
   if not @threads.any((_, thread) => thread.has_unconfirmed_recall()) { return }
   buyers = buyers_in(stocks)
+  prove every units: Delivery {
+    buyer = buyers.get((units.lot, units.shipment))
+    (buyer == units.customer) == is_listed(units.consignment(), stocks)
+      and (buyer is not none) == has_buyer(units.lot, units.shipment, stocks)
+  }
+
   for subject, edit thread in @threads {
+    invariant every other, before in old @threads {
+      @threads.get(other) is some(now)
+        and if _rest.has(other) {
+          now == before
+        } else {
+          now.has_followed_buyer(before, other, stocks)
+        }
+    }
+
+    spec earlier = thread
     if subject is :delivery(units)
         and thread.has_unconfirmed_recall()
         and buyers.get((units.lot, units.shipment)) is some(buyer) {
       thread.is_void = buyer != units.customer
     }
+
+    prove thread.has_followed_buyer(earlier, subject, stocks)
   }
 }
 
-spec fn is_listed(consignment: Consignment, stocks: Map<Name, Stock>) -> Bool {
+spec fn Thread.has_followed_buyer(
+  self,
+  earlier: Thread,
+  subject: Subject,
+  stocks: Map<Name, Stock>,
+) -> Bool {
+  is_void = match subject {
+    :delivery(units) if is_listed(units.consignment(), stocks) => false
+    :delivery(units) if has_buyer(units.lot, units.shipment, stocks) =>
+      earlier.has_unconfirmed_recall()
+    else => earlier.is_void
+  }
+
+  @is_void == is_void
+    and @heard == earlier.heard
+    and @settled_count == earlier.settled_count
+    and @open == earlier.open
+}
+
+pub spec fn is_listed(consignment: Consignment, stocks: Map<Name, Stock>) -> Bool {
   stocks.get(consignment.lot) is some(stock) and any shipment in stock.shipments {
     shipment.id == consignment.shipment and shipment.customer == consignment.customer
   }
 }
 
 spec fn has_buyer(lot: Name, shipment: Name, stocks: Map<Name, Stock>) -> Bool {
-  any customer: Name { is_listed(Consignment { lot, shipment, customer }, stocks) }
+  stocks.get(lot) is some(stock) and any listed in stock.shipments { listed.id == shipment }
 }
 
 // Each sound shipment's buyer, by its lot and its id.
@@ -454,11 +491,17 @@ fn buyers_in(stocks: Map<Name, Stock>) -> Map<(Name, Name), Name> {
     (result.get((sold.lot, sold.shipment)) == sold.customer) == is_listed(sold, stocks)
   }
 
+  claim every key: (Name, Name) { result.has(key) == has_buyer(key.0, key.1, stocks) }
+
   var buyers = Map<(Name, Name), Name>()
   for lot, stock in stocks {
     invariant every sold: Consignment {
       (buyers.get((sold.lot, sold.shipment)) == sold.customer)
         == (is_listed(sold, stocks) and not _rest.has(sold.lot))
+    }
+
+    invariant every key: (Name, Name) {
+      buyers.has(key) == (has_buyer(key.0, key.1, stocks) and not _rest.has(key.0))
     }
 
     spec earlier = buyers
@@ -471,6 +514,12 @@ fn buyers_in(stocks: Map<Name, Stock>) -> Map<(Name, Name), Name> {
         } else {
           buyers.get((sold.lot, sold.shipment)) == earlier.get((sold.lot, sold.shipment))
         }
+      }
+
+      invariant every key: (Name, Name) {
+        buyers.has(key)
+          == (earlier.has(key)
+            or (key.0 == lot and any done in stock.shipments[..at] { done.id == key.1 }))
       }
 
       buyers[(lot, shipment.id)] = shipment.customer
@@ -514,7 +563,7 @@ pub fn Ledger.open_changes(edit self, stage: Stage, affected: Affected) -> List<
     if subject.stage(affected) == stage { not @is_due(subject, affected) }
   }
 
-  claim @has_same_releases(old self)
+  claim @has_same_releases(old self) and @voids_no_more(old self)
 
   var changes = List<Message>()
   for subject, edit thread in @threads {
@@ -539,7 +588,7 @@ spec fn Ledger.differs_only_in(self, changed: Subject, earlier: Ledger) -> Bool 
 
 pub fn Ledger.settle(edit self, message: Message, outcome: Outcome) {
   require @is_open(message)
-  claim @differs_only_in(message.subject, old self)
+  claim @differs_only_in(message.subject, old self) and @voids_no_more(old self)
   claim every delivery: Delivery {
     is_release = message.subject == :delivery(delivery) and message.news == :released
     added = if is_release and outcome == :delivered { 1 } else { 0 }
@@ -710,7 +759,7 @@ spec fn Ledger.told_in(self, subject: Subject, purchase: Purchase) -> Int {
   }
 }
 
-// How many units are told, for each purchase that has a notice, confirmed or not.
+// How many units are told, for each purchase that has a notice that isn't void and canceled.
 pub fn Ledger.told_counts(self) -> Map<Purchase, i128> {
   claim every purchase: Purchase { (result.get(purchase) else 0) == @told_count(purchase) }
   claim every purchase: Purchase { result.has(purchase) == @has_notice_for(purchase) }
@@ -801,6 +850,12 @@ pub fn Ledger.mislabeled_lots(self, records: Records) -> Set<Name> {
 
   var lots = Set<Name>()
   for subject, _ in @threads {
+    invariant every delivery: Delivery {
+      if @watches(:delivery(delivery)) and not _rest.has(:delivery(delivery)) {
+        not delivery.is_mislabeled(records) or lots.has(delivery.lot)
+      }
+    }
+
     if subject is :delivery(delivery) and delivery.is_mislabeled(records) { lots.add(delivery.lot) }
   }
 

@@ -72,6 +72,9 @@ claim before servers.Servers.send(_, recall, message) {
     and (message.news == :recalled) == affected.has(message.subject.lot())
 }
 
+// A notice that's to be canceled, since its shipment is another customer's, is never sent.
+claim before servers.Servers.send(_, recall, message) { not recall.ledger.is_void(message.subject) }
+
 // No message is sent until it has been saved as open.
 claim before servers.Servers.send(_, _, message) {
   last folder.save_recall(_, saved) returned _ and saved.ledger.is_open(message)

@@ -280,6 +280,16 @@ pub fn Recall.correct_products(edit self, records: Records) {
 
   mislabeled = @ledger.mislabeled_lots(records)
   for name, lot in records.lots {
+    invariant every other: Name {
+      earlier = (old @corrected_products).get(other)
+      is_corrected = not _rest.has(other) and (mislabeled.has(other) or earlier is not none)
+      if is_corrected and records.lots.get(other) is some(done) {
+        @corrected_products.get(other) == done.product
+      } else {
+        @corrected_products.get(other) == earlier
+      }
+    }
+
     if mislabeled.has(name) or @corrected_products.has(name) {
       @corrected_products[name] = lot.product
     }

@@ -34,6 +34,8 @@ pub fn update(
   records: Records,
   affected: Affected,
 ) -> Progress {
+  proved require recall.urls == servers.urls
+
   // No hold is sent after a release, and no recall notice after a release notice.
   claim before Progress.exchange(_, stage) {
     (stage != holds or Progress.exchange(stage: releases) never called)
@@ -168,6 +170,8 @@ pub fn Progress.is_finished(self, recall: Recall, affected: Affected) -> Bool {
     every unit: Int {
       if recall.ledger.is_all_settled(affected)
           and affected.has(consignment.lot)
+          and recall.ledger.voids_no_buyer(@stocks)
+          and ledger.is_listed(consignment, @stocks)
           and recall.ledger.covers(consignment, unit) {
         recall.ledger.is_told(consignment, unit)
       }
@@ -187,8 +191,10 @@ fn Progress.tell(
   edit recall: Recall,
   affected: Affected,
 ) {
+  proved require recall.urls == servers.urls
   claim identical(@stocks, old @stocks) and recall.continues(old recall)
   claim before folder.save_recall(_, saved) { saved.continues(old recall) }
+  claim recall.ledger.voids_no_more(old recall.ledger)
 
   proof continuing_is_transitive(recall)
   _ = recall.ledger.open_changes(stage, affected)
@@ -217,17 +223,21 @@ fn Progress.exchange(
 ) {
   proved require every message in messages { recall.ledger.is_open(message) }
   proved require every message in messages { message.subject.stage(affected) == stage }
+  proved require recall.urls == servers.urls
   claim identical(@stocks, old @stocks) and recall.continues(old recall)
+  claim recall.ledger.voids_no_more(old recall.ledger)
   claim before folder.save_recall(_, saved) { saved.continues(old recall) }
   claim before Servers.send(_, _, message) {
     message.subject.audience() == stage.audience and message.news == stage.news
   }
 
-  claim before Servers.send(_, sender, message) {
+  claim before Servers.send(apis, sender, message) {
     identical(sender, old recall)
       and message.news == message.subject.true_news(affected)
+      and not sender.ledger.is_void(message.subject)
       and last folder.save_recall(_, saved) returned _
       and saved.ledger.is_open(message)
+      and saved.urls == apis.urls
   }
 
   if messages.is_empty() { return }
