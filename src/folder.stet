@@ -25,7 +25,10 @@ pub fn lock(path: Path) -> Locked {
 // the path, which still has to lead here.
 fn Folder.resolve(self, name: Str) -> Text {
   if @opened.stat(name)?.kind != :link { return name }
-  target = file_details.resolve_inside_text(@path, name, :follow)
+  target = file_details.resolve_inside_text(@path, name, :follow) catch e {
+    fail @opened.error(name, e.reason)
+  }
+
   here = file_details.metadata_of(@opened)
   if file_details.metadata(@path, follow: true)?.is_same_file(here) != true {
     fail error.other("the folder was moved or replaced while this command ran")
@@ -55,8 +58,8 @@ pub fn create_recall(locked: Locked, recall: Recall) {
 pub fn load_recall(locked: Locked) -> Recall {
   claim if succeeds { result.ledger.counts_units_once() }
 
-  name = locked.folder.resolve(recall_file)
-  saved = locked.folder.opened.read(name) catch io.Error { reason: :missing, .. } {
+  folder = locked.folder
+  saved = folder.opened.read(folder.resolve(recall_file)) catch io.Error { reason: :missing, .. } {
     fail error.other("this folder has no recall.json. Start a recall with `recall open`")
   }
 

@@ -2359,7 +2359,8 @@ test "a file may be a link to another in its folder, but not to one outside it" 
 
     io.make_folders("r2")
     file_details.make_symlink("../r/kept/saved.json", "r2/recall.json")
-    expect run_command("rename r2 --customer Acme --to Zenith").exit_code == 1
+    expect run_command("rename r2 --customer Acme --to Zenith")
+      == refusal(`"r2/recall.json": access is denied`)
   })
 }
 
