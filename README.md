@@ -150,17 +150,21 @@ An entry in `shipments` is *set aside* if anything is wrong with it, or if anoth
 These limits apply to all the rules below:
 - *Confirmed* means marked so in recall.json. Matching each server's answer to the message or the lot that it's about is only tested.
 - The rules go by a shipment's lot, id and buyer. If the warehouse changes one of those, the same units can count as a new shipment, and get a second notice.
-- After a rename, the program may credit a shipment to a buyer other than the one that the warehouse names. It isn't proved to choose the right one, and REVIEWS.md has cases where a buyer is never told, or is told twice.
+- After a rename, a shipment's buyer may not be the one that the warehouse names. That choice is only partly proved, as below, and it's wrong for another buyer who takes a former name.
 
 Proved about the records:
 - The program uses just the lots, steps and quantities that are in the CSV rows. A *step* is one lot going into another. The units repacked into a lot add up to its quantity. Turning the files' text into rows is only tested.
 - The trace finds every lot that the records lead to from a suspect lot, and no other. An update uses the saved suspect lots, changed only as its command line says, and `report` uses them as they are.
 - An update remembers every step in the records, and forgets one only when its loss is accepted. If the records lose a step from an affected lot, it sends and saves nothing without `--accept-corrections`. It can't notice the loss of a row that no update has saved.
 
+Proved about the servers:
+- If a recall has saved other URLs than this run's, `report` and `customers` don't start their calls, and nor does `update` without `--accept-servers`. No message is sent or canceled until this run's URLs are saved. That those are the URLs which are called is only tested.
+
 Proved about holds and notices:
 - A hold or a recall notice is sent only for an affected lot. A release is sent, to the warehouse or to a customer, only for a lot that none of this recall's suspect lots leads to.
 - An update never sends a hold after a release, or a recall notice after a release notice. The order in which they land is only tested.
 - The notices that are drawn up for a shipment cover each of its units exactly once, however its quantity is corrected. Each is for a shipment that the warehouse listed, and that wasn't set aside.
+- The step that compares notices with the warehouse's buyers marks for canceling just the unconfirmed recall notices whose shipment a sound entry gives to another customer, and unmarks those whose shipment has come back. A marked notice is never sent. That it's then canceled, and stays marked, is only tested.
 - A bad entry in the warehouse's answer is set aside, along with any that share an id, and all the others are used. Cutting the answer into entries, reading them and their ids, and noticing a bad one are only tested.
 - By recall.json's history, no lot and no shipped unit gets the same news twice running, and none is forgotten. A new message is made only when the news has changed, and is saved before it's sent.
 - Different messages of a recall get different ids, unless SHA-256 has a collision. So do those of recalls that differ in their id or their *nonce*, which is 16 random bytes that each `open` draws. A recall's nonce never changes, and one that an older version opened has none.
@@ -175,7 +179,7 @@ Proved about replies and renames:
 - An update changes a reply in just one way: confirming a release notice for its customer and lot makes its returning count 0.
 - `customers` has just the rows and figures that "Following up" describes. Every unit sent is counted exactly once as returned, destroyed, used, due or unanswered, and none of the five is negative. For each lot, the last four add up to the reconciliation's Shipped.
 - A rename is accepted if, and only if, the recall has a notice for the old name and none for the new one. It moves that customer's saved notices, told units and replies to the new name. It changes no hold, no message's id, and no other customer's saved notices or replies.
-- After a rename, the warehouse's answers are used as they are, except for the buyer of a shipment that's listed under a former name.
+- After a rename, the warehouse's answers are used as they are, except for the buyer of a shipment that's listed under a former name. That's a customer who has or had the name, and one with a notice for the shipment if any of them has one. Finding their names and notices, and who had the name last, is only tested.
 - `reply` and `rename` save before they print, and call no server.
 
 Proved about exit code 0. It doesn't rule out unaccounted units, but `update`, `report` and `customers` give it only if:
@@ -195,6 +199,8 @@ Only tested:
 - That the servers end up agreeing with a plain model, in drawn investigations of two recalls and up to 20 lots. Between updates, units ship or come back, shipments are corrected, holds are lifted, rows are added or lost, and the servers fail.
 - Each row's status, the order of the rows, the Total row, the count of customers who are done, and when `customers` exits with 4. `reply`, `rename` and `customers` are compared with a plain model in drawn follow-ups.
 - That a reply or a rename lasts through kills, power cuts and runs at the same time, and that `reply`, `rename` and `customers` work on a recall from an older version.
-- That a renamed customer's later notices are addressed to the new name, and that a shipment which had a notice gets no second one, whichever of their names the warehouse lists. Both can fail for a shipment that's listed under the old name and had no notice before the rename (see REVIEWS.md).
+- That a renamed customer's later notices are addressed to the new name, that a shipment gets one notice whichever of their names the warehouse lists, and that each former name that's met is reported.
+- That each notice names the product that the records give.
+- That each command keeps to the folder where it began, whenever its path is switched.
 
 Checked whenever they're read: the records agree with each other, recall.json covers no shipped unit twice, and the warehouse shows a hold on each affected lot.
