@@ -3,12 +3,19 @@ import file_details
 import sim
 import tasks
 import server/scenarios {
-  CommandResult, Behavior, FakeResponse, Peers, checkpoint, peer_address, read_file, remove_file,
+  Behavior, CommandResult, FakeResponse, Peers, checkpoint, peer_address, read_file, remove_file,
   run_command, set_peer, set_peer_behavior, wait, write_file,
 }
 import ./buyers { Buyers }
 import ./factory { Factory, Inquiry, Row, name_of }
-import ./fakes { Sale, World }
+import ./scenes/fakes { Sale, World }
+import ./scenes/helpers {
+  Health, LotCount, Pick, Units, copy_folder, expect_only_row, expect_recalled, expect_renamed,
+  finish, former_name_line, from_tube_1, from_tube_2, list_cath_3_under, recall_with_reply,
+  recall_without_nonce, refusal, rename_at_warehouse, rename_in_recall, response_of, run_customers,
+  run_rename, run_reply, run_update, saved_counts, table_of, taken_refusal, to_tube_1, to_tube_2,
+  transfer_header, tube_1_summary, unknown_refusal, write_short_records,
+}
 
 const lots_csv: [u8] = embed "../demo/records/lots.csv"
 const assembly_csv: [u8] = embed "../demo/records/assembly.csv"
@@ -37,20 +44,6 @@ fn with_recall(scene: fn()) {
     expect run_command("open r --id R-1 --reason Cracks").exit_code == 0
     scene()
   })
-}
-
-// What each lot of tubing went into, worked out by hand.
-const from_tube_1: List<Text> = ["CATH-1", "CATH-2", "PACK-1", "TUBE-1"]
-const from_tube_2: List<Text> = ["CATH-2", "CATH-3", "PACK-1", "TUBE-2"]
-
-// Runs an update, and tells the fakes which lots mustn't be released from now on.
-fn run_update(options: Str, affected: [Text]) -> CommandResult {
-  Peers.recalls["R-1"].affected = Set.of(affected)
-  run_command("update r {options}")
-}
-
-fn refusal(message: Str) -> CommandResult {
-  CommandResult { exit_code: 1, stderr: "recall: {message}\n" }
 }
 
 test "trace lists each affected lot once, with its cause" {
@@ -101,17 +94,6 @@ test "open refuses a reason that isn't UTF-8, and accepts one that is" {
 }
 
 // ## Cells with line breaks
-
-const short_lots =
-  "lot,product,quantity\nT,Tubing,100\nA,Catheter,10\nB,Catheter,10\nC,Catheter,10\n"
-
-const transfer_header = "from_lot,to_lot,quantity"
-
-fn write_short_records() {
-  write_file("r/lots.csv", short_lots)
-  write_file("r/assembly.csv", "{transfer_header}\nT,A,10\n")
-  write_file("r/repacking.csv", "{transfer_header}\n")
-}
 
 fn line_break_refusal(file: Str, line: Int) -> CommandResult {
   refusal("{file}: a cell has a line break or an unclosed quote, on line {line}")
@@ -489,18 +471,6 @@ test "a notice stands when its shipment is set aside, and is released with its l
 
 // ## The reconciliation
 
-const tube_1_summary = """
-  Recall R-1. Suspect lots: TUBE-1
-  Product          Lot     Made  Passed on  Surplus  Affected  Held  Shipped  Scrapped  Unaccounted
-  Catheter         CATH-1   400        100        0       300   165      120         5           10
-  Catheter         CATH-2   300         50        0       250   250        0         0            0
-  Catheter         (all)    700        150        0       550   415      120         5           10
-  Export catheter  PACK-1   150          0        0       150    90       60         0            0
-  Tubing           TUBE-1  1000        500        0       500   480        0        20            0
-  Total                    1850        650        0      1200   985      180        25           10
-
-  """
-
 test "update prints what it sent and the reconciliation, and report prints that again" {
   with_recall(() => {
     sent = """
@@ -644,9 +614,6 @@ test "a recall that's opened again under its id is news to the servers" {
   })
 }
 
-// An earlier version saved this when it had held CATH-3, and Acme's notice was unconfirmed.
-const recall_without_nonce: [u8] = embed "../test/recall_without_nonce.json"
-
 test "a recall that an earlier version opened keeps its message ids" {
   with_records(() => {
     write_file("r/recall.json", recall_without_nonce)
@@ -706,27 +673,6 @@ test "releases wait for the next run if their server is out, but not if it refus
 }
 
 // ## Failures and races
-
-// The warehouse holds just these lots, and just their buyers believe that they have recalled units.
-fn expect_recalled(lots: [Text], recall_id: Str = "R-1") {
-  var units = Map<Text, Int>()
-  for lot in lots {
-    for sale in Peers.shelves[lot].shipments { units[sale.label(lot)] = sale.quantity }
-  }
-
-  expect Peers.recalls[recall_id].held == Set.of(lots)
-  expect Peers.recalls[recall_id].recalled_units() == units
-}
-
-// Does what a user would do after a failure, and lets any late call arrive.
-fn finish(options: Str, lots: [Text]) {
-  expect run_update(options, lots).exit_code == 0
-  wait(1m)
-  expect_recalled(lots)
-}
-
-const to_tube_1 = "--suspect TUBE-1 --clear TUBE-2"
-const to_tube_2 = "--suspect TUBE-2 --clear TUBE-1"
 
 test "whatever fails, running the update again finishes it, and nothing is done twice" {
   with_recall(() => {
@@ -811,15 +757,6 @@ table Suspect | lot: Str | leads_to: Str {
   tube_1      | "TUBE-1" | "TUBE-1 CATH-1 CATH-2 PACK-1"
   tube_2      | "TUBE-2" | "TUBE-2 CATH-2 CATH-3 PACK-1"
   cath_1      | "CATH-1" | "CATH-1 PACK-1"
-}
-
-type Health = well | flaky | late | down
-
-table response_of(health: Health) -> scenarios.PeerResponse {
-  :well  => :ok
-  :flaky => :flaky(60)
-  :late  => :late(10s)
-  :down  => :down
 }
 
 data Step { toggled: Suspect, warehouse: Health, notices: Health }
@@ -926,11 +863,6 @@ test "a customer who can't be reached doesn't keep back another's notice" {
 }
 
 // ## Two recalls in a world that keeps changing
-
-// A pick chooses among whatever there is, by its remainder.
-type Pick = Int where 0 <= it < 20
-type Units = Int where 1 <= it <= 40
-type LotCount = Int where 2 <= it <= 20  // More than 16 take two batches of calls.
 
 type Event =
   | ship(lot: Pick, customer: Pick, Units)
@@ -1311,10 +1243,6 @@ fn with_only(saved: [u8], scene: fn()) {
   scenarios.run(main, autostart: false, files: [("r/recall.json", saved)], scene)
 }
 
-fn run_reply(counts: Str, customer: Str = "Acme", lot: Str = "CATH-3") -> CommandResult {
-  run_command("reply r --customer '{customer}' --lot {lot} {counts}")
-}
-
 test "a count that's given replaces the saved one, and the counts can't exceed the told units" {
   with_only(recall_of_tube_1, () => {
     expect run_reply("--returning 70 --used 30", lot: "CATH-1") == CommandResult {
@@ -1394,13 +1322,6 @@ test "replies and an update can run at once, and none loses another's work" {
   })
 }
 
-// Reads a saved reply back, by one that changes nothing if its destroyed count is 0.
-fn saved_counts(customer: Str = "Acme", lot: Str = "CATH-3") -> Text {
-  ran = run_reply("--destroyed 0", customer, lot)
-  expect ran.exit_code == 0
-  ran.stdout.trim_prefix("{customer}, lot {lot}: ").cut_text(", of ").0
-}
-
 test "a confirmed release notice ends the returning count of just its customer and lot" {
   with_recall(() => {
     Peers.ship("CATH-3", Sale { id: "S9", customer: "Cedar", quantity: 9 })
@@ -1447,31 +1368,6 @@ test "whatever fails, the returning count ends just if the release notice landed
 }
 
 // ## The follow-up
-
-// Also checks that it changes nothing, and that it agrees with `report`.
-fn run_customers() -> CommandResult {
-  saved = read_file("r/recall.json")
-  since = checkpoint()
-  ran = run_command("customers r")
-  expect since.outgoing_calls("").size == since.outgoing_calls("GET").size
-  expect read_file("r/recall.json") == saved
-
-  reported = run_command("report r")
-  expect ran.stderr == reported.stderr and ran.stdout.lines()[0] == reported.stdout.lines()[0]
-  expect reported.exit_code == if ran.exit_code == 4 { 0 } else { ran.exit_code }
-  ran
-}
-
-// The lines below the table's header, with one space between their words.
-fn table_of(ran: CommandResult) -> List<Text> {
-  ran.stdout.lines()[2..].map(line => line.words().list().join(" "))
-}
-
-fn expect_only_row(row: Str, exit_code: Int) {
-  ran = run_customers()
-  expect table_of(ran).size == 3 and table_of(ran)[0] == "Acme CATH-3 {row}"
-  expect ran.exit_code == exit_code
-}
 
 fn take_back(lot: Str, units: Int) {
   Peers.shelves[lot].shipments[0].returned += units
@@ -1626,24 +1522,6 @@ test "a recall that an earlier version opened is followed up, with its unconfirm
 
 // ## Renames
 
-// An earlier version saved this. Acme is told of 120 of CATH-1 and 80 of CATH-3, and has replied
-// for CATH-1 with 70 returning and 30 used. Borealis is told of 60 of PACK-1.
-const recall_with_reply: [u8] = embed "../test/recall_with_reply.json"
-
-fn run_rename(from: Str, to: Str) -> CommandResult {
-  run_command("rename r --customer '{from}' --to '{to}'")
-}
-
-fn expect_renamed(from: Str, to: Str, told: i128) {
-  expect run_rename(from, to) == CommandResult { stdout: "{from} is now {to}, with {told} told\n" }
-}
-
-fn unknown_refusal(name: Str) -> CommandResult { refusal("this recall has no notice for {name}") }
-
-fn taken_refusal(name: Str) -> CommandResult {
-  refusal("this recall already has a notice for {name}, and two customers can't be merged")
-}
-
 test "a customer's notices and replies go by their new name, and they can be renamed again" {
   with_only(recall_with_reply, () => {
     expect_renamed("Acme", "Acme Medical", 200)
@@ -1677,24 +1555,6 @@ test "a rename that's refused, or has a missing or wrong name, saves nothing" {
 
     expect read_file("r/recall.json") == recall_with_reply.utf8_lossy()
   })
-}
-
-fn rename_at_warehouse(from: Str, to: Str) {
-  for lot in Peers.shelves.keys() {
-    for at in 0..Peers.shelves[lot].shipments.size {
-      if Peers.shelves[lot].shipments[at].customer == from {
-        Peers.shelves[lot].shipments[at].customer = to
-      }
-    }
-  }
-}
-
-// Also tells the fakes that the two names are one customer's.
-fn rename_in_recall(from: Str, to: Str, told: i128) {
-  since = checkpoint()
-  expect_renamed(from, to, told)
-  expect since.outgoing_calls("").is_empty()
-  Peers.move_notices(from, to)
 }
 
 test "a renamed customer has one row with their reply, and gets their later notices" {
@@ -1875,10 +1735,6 @@ test "a shipment's id means nothing outside its lot" {
     expect Peers.take_log()
       == ["hold CATH-2", "hold PACK-1", "hold TUBE-2", "recall Borealis S1 PACK-1 60"]
   })
-}
-
-fn former_name_line(name: Str, customer: Str) -> Text {
-  "recall: the warehouse's {name} is taken for {customer}, who had that name"
 }
 
 test "a shipment that's first seen under a former name gets one notice, to the new name" {
@@ -2268,12 +2124,6 @@ test "only update accepts servers, and it needs their settings" {
 
 // ## A folder that's switched during a run
 
-fn copy_folder(from: Str, to: Str) {
-  for name in ["lots.csv", "assembly.csv", "repacking.csv", "recall.json"] {
-    if read_file("{from}/{name}") is some(text) { write_file("{to}/{name}", text) }
-  }
-}
-
 // A way to make `path` lead to the folder r2 in place of r, and where those two end up.
 table Switch | path: Str | first_folder: Str | second_folder: Str {
   link       | "current" | "r"               | "r2"
@@ -2418,8 +2268,6 @@ test "whenever its path is switched, each command keeps to the folder where it b
 }
 
 // ## A buyer who is corrected
-
-fn list_cath_3_under(customer: Str) { Peers.shelves["CATH-3"].shipments[0].customer = customer }
 
 // The notice server refuses each PUT for Acem.
 fn suspect_with_mistyped_buyer(lot: Str, affected: [Text]) {
