@@ -6,8 +6,7 @@ import server/scenarios {
   Behavior, CommandResult, FakeResponse, Peers, checkpoint, peer_address, read_file, remove_file,
   run_command, set_peer, set_peer_behavior, wait, write_file,
 }
-import ./buyers { Buyers }
-import ./factory { Factory, Inquiry, Row, name_of }
+import ./models/factory { Factory, name_of }
 import ./scenes/fakes { Sale, World }
 import ./scenes/helpers {
   Health, LotCount, Pick, Units, copy_folder, expect_only_row, expect_recalled, expect_renamed,
@@ -24,7 +23,7 @@ const repacking_csv: [u8] = embed "../demo/records/repacking.csv"
 with scenarios
 with Peers = World()
 
-fn with_records(scene: fn()) {
+pub fn with_records(scene: fn()) {
   files: [(Str, [u8])] = [
     ("r/lots.csv", lots_csv),
     ("r/assembly.csv", assembly_csv),
@@ -39,7 +38,7 @@ fn with_records(scene: fn()) {
   scenarios.run(main, autostart: false, settings: settings, files: files, scene)
 }
 
-fn with_recall(scene: fn()) {
+pub fn with_recall(scene: fn()) {
   with_records(() => {
     expect run_command("open r --id R-1 --reason Cracks").exit_code == 0
     scene()
@@ -862,212 +861,6 @@ test "a customer who can't be reached doesn't keep back another's notice" {
   })
 }
 
-// ## Two recalls in a world that keeps changing
-
-type Event =
-  | ship(lot: Pick, customer: Pick, Units)
-  | give_back(sale: Pick, Units)
-  | correct(sale: Pick, Units)
-  | lift_hold(Pick)
-  | add_row(from: Pick, to: Pick, Units, is_repacking: Bool)
-  | lose_row(Pick)
-  | cut_rows(kept: Pick)
-  | relabel_from(lot: Pick)
-
-type Events = List<Event> where it.size <= 6
-type Toggles = List<Pick> where it.size <= 2
-
-// Some events, then a report on one of the recalls, and then its update.
-data Turn {
-  events: Events,
-  is_second_recall: Bool,
-  toggled: Toggles,
-  accepts_corrections: Bool,
-  outage: (Health, Health)?,
-}
-
-type Turns = List<Turn> where it.size <= 8
-
-fn pick<T: Copy + Owned>(items: [T], at: Pick) -> T? { items.get(at % max(items.size, 1)) }
-
-fn pick_sale(at: Pick) -> (Text, Int)? {
-  var sales = List<(Text, Int)>()
-  for lot, shelf in Peers.shelves {
-    for index in 0..shelf.shipments.size { sales.push((lot, index)) }
-  }
-
-  pick(sales, at)
-}
-
-fn apply(event: Event, edit maker: Factory) {
-  match event {
-    :ship(at, customer, quantity) => {
-      lot = name_of(at % maker.lot_count)
-      id = "S{Peers.shelves[lot].shipments.size}"
-      sale = Sale { id, customer: "C{customer % 2}", quantity }
-      if quantity >= Peers.shelves[lot].on_hand { return }
-      if Peers.held_by(lot).is_empty() { Peers.ship(lot, sale) }
-
-      // Another leaves just before the lot's next hold.
-      Peers.last_moment_sales[lot] = Sale { ..sale, id: "L{id}", quantity: 1 }
-    }
-    :give_back(at, units) => if pick_sale(at) is some((lot, index)) {
-      sale = copy Peers.shelves[lot].shipments[index]
-      returned = min(units, sale.quantity - sale.returned)
-      Peers.shelves[lot].shipments[index].returned += returned
-      Peers.shelves[lot].on_hand += returned
-    }
-    :correct(at, quantity) => if pick_sale(at) is some((lot, index)) {
-      returned = Peers.shelves[lot].shipments[index].returned
-      Peers.shelves[lot].shipments[index].quantity = max(quantity, returned)
-    }
-    :lift_hold(at) => {
-      var holds = List<(Text, Text)>()
-      for id, standing in Peers.recalls {
-        for lot in standing.held { holds.push((id, lot)) }
-      }
-
-      if pick(holds, at) is some((id, lot)) { Peers.lift_hold(id, lot) }
-    }
-    :add_row(a, b, units, is_repacking) => {
-      (from, to) = (a % maker.lot_count, b % maker.lot_count)
-      row = Row { from: min(from, to), to: max(from, to), units, is_repacking }
-      if from != to { maker.try_rows(maker.rows + [row]) }
-    }
-    :lose_row(at) => if pick(maker.rows, at) is some(lost) {
-      maker.try_rows(maker.rows.filter(row => row != lost))
-    }
-    :cut_rows(kept) => maker.try_rows(copy maker.rows.first_items(kept))
-    :relabel_from(at) => for lot in at % maker.lot_count..maker.lot_count {
-      if not maker.relabeled.swap_remove(lot) { maker.relabeled.add(lot) }
-    }
-  }
-}
-
-// Each recall's folder is named by its id.
-fn export_records(maker: Factory) {
-  for lot in 0..maker.lot_count { Peers.products[name_of(lot)] = maker.product_of(lot) }
-  for id in ["R-1", "R-2"] {
-    for (name, text) in maker.files() { write_file("{id}/{name}", text) }
-  }
-}
-
-// Checks all that exit code 0 promises.
-fn expect_finished(ran: CommandResult, maker: Factory, inquiry: Inquiry) {
-  standing = copy Peers.recalls[inquiry.id]
-  expect standing.held == Set.of(inquiry.affected.map(lot => name_of(lot)))
-
-  // The fakes have refused any notice beyond the highest quantity that a shipment was given.
-  var recalled = standing.recalled_units()
-  for lot in standing.held {
-    for sale in Peers.shelves[lot].shipments {
-      expect (recalled.swap_remove(sale.label(lot)) else 0) >= sale.quantity
-    }
-  }
-
-  expect recalled.is_empty()
-
-  rows = ran.stdout.lines().map(line => line.words().list().join(" ")).filter(row => {
-    row.words().get(1)?.starts_with("L") == true or row.starts_with("Total")
-  })
-
-  expect rows.filter(row => not row.starts_with("Product"))
-    == maker.reconciliation(inquiry.affected, Peers.shelves)
-}
-
-// The user is shown just the losses that --accept-corrections would accept, each once.
-fn expect_refused(ran: CommandResult, lost: factory.Lost) {
-  expect ran.exit_code == 1 and ran.stderr.count("the records no longer say") == lost.steps.size
-  for (from, to) in lost.steps {
-    expect ran.stderr.contains("no longer say that lot {name_of(from)} went into {name_of(to)}")
-  }
-}
-
-fn take_turn(turn: Turn, maker: Factory, edit inquiry: Inquiry) {
-  toggled = Set.of(turn.toggled.map(at => at % maker.lot_count))
-  var command = "update {inquiry.id}"
-  for lot in toggled {
-    command += " {if inquiry.suspects.has(lot) { "--clear" } else { "--suspect" }} {name_of(lot)}"
-  }
-
-  if turn.accepts_corrections { command += " --accept-corrections" }
-
-  (warehouse, notices) = turn.outage else (Health.well, Health.well)
-  set_peer("warehouse", response_of(warehouse), optional: true)
-  set_peer("notices", response_of(notices), optional: true)
-  _ = Peers.take_log()
-
-  since = checkpoint()
-  updated = inquiry.updated(maker, toggled, turn.accepts_corrections) catch lost {
-    expect_refused(run_command(command), lost)
-    expect since.outgoing_calls("").is_empty()
-    return
-  }
-
-  inquiry = updated
-  Peers.recalls[inquiry.id].affected = Set.of(inquiry.affected.map(lot => name_of(lot)))
-  ran = run_command(command)
-  if warehouse == :well and notices == :well {
-    expect ran.exit_code == 0 and Peers.have_releases_come_last()
-  }
-
-  if ran.exit_code == 0 { expect_finished(ran, maker, inquiry) } else { expect ran.exit_code == 3 }
-
-  // The fakes judge a message by when it arrives, so it has to arrive before the next turn.
-  wait(1m)
-}
-
-fn check_report(maker: Factory, inquiry: Inquiry) {
-  for peer in ["warehouse", "notices"] { set_peer(peer, :ok, optional: true) }
-  since = checkpoint()
-  ran = run_command("report {inquiry.id}")
-  expect since.outgoing_calls("").size == since.outgoing_calls("GET").size
-
-  current = inquiry.updated(maker, Set(), accepts_corrections: false) catch lost {
-    expect_refused(ran, lost)
-    return
-  }
-
-  if ran.exit_code == 0 { expect_finished(ran, maker, current) } else { expect ran.exit_code == 3 }
-}
-
-test "two recalls keep every rule while the stock and the records change" (
-  lot_count: LotCount,
-  is_chain: Bool,
-  history: List<Event>,
-  turns: Turns,
-) {
-  set_time_limit(120s)
-  with_records(() => {
-    var maker = Factory { lot_count }
-    Peers.shelves.clear()
-    for lot in 0..lot_count {
-      Peers.shelves[name_of(lot)] = fakes.Shelf { on_hand: 990, scrapped: lot }
-      apply(:ship(lot, lot, lot + 1), edit maker)
-      if is_chain and lot > 0 { apply(:add_row(lot - 1, lot, 5, false), edit maker) }
-    }
-
-    for event in history { apply(event, edit maker) }
-    export_records(maker)
-    expect run_command("open R-1 --id R-1 --reason Cracks").exit_code == 0
-    expect run_command("open R-2 --id R-2 --reason Leaks").exit_code == 0
-
-    var inquiries = [Inquiry { id: "R-1" }, Inquiry { id: "R-2" }]
-    for turn in turns + last_turns {
-      for event in turn.events { apply(event, edit maker) }
-      export_records(maker)
-      edit inquiry = inquiries[if turn.is_second_recall { 1 } else { 0 }]
-      check_report(maker, inquiry)
-      take_turn(turn, maker, edit inquiry)
-    }
-  })
-}
-
-// With the servers well again, one more update has to finish each recall.
-const last_turns: List<Turn> = [false, true].map(is_second_recall => {
-  Turn { events: [], is_second_recall, toggled: [], accepts_corrections: true, outage: none }
-})
-
 // ## Calls that always fail
 
 type Topic = order | stock | notice
@@ -1692,13 +1485,6 @@ test "another buyer with a former name is taken for the renamed customer, with a
   })
 }
 
-test "of those who have had a name, one with a notice comes first, and then the last to have it" {
-  // Acme becomes Zenith. Acme East takes the name Acme, and may give it up again.
-  var happenings: List<(Either, Happening)> = [(0, :rename(0, 3, false)), (0, :rename(1, 0, false))]
-  if each(false, true) { happenings.push((0, :rename(0, 2, false))) }
-  check_follow_up(happenings + [(0, :list_under(2, 0)), (0, :update(false))])
-}
-
 // An earlier version saved this. Acme was told of 80 of CATH-3, replied and was renamed Cedar.
 const recall_with_rename: [u8] = embed "../test/recall_with_rename.json"
 
@@ -1818,229 +1604,6 @@ test "a rename takes turns with a reply, and with another rename to the same nam
   with_only(recall_with_reply, () => {
     scenarios.check_concurrent("rename r --customer Acme --to Zenith", other)
   })
-}
-
-// ## Drawn follow-ups
-
-// Each of these lots starts with a shipment to each buyer, and neither went into another lot.
-const followed_lots: List<Text> = ["CATH-3", "PACK-1"]
-
-// The two buyers start with the first two of these.
-const followed_names: List<Text> = ["Acme", "Acme East", "Cedar", "Zenith"]
-
-type Either = Int where 0 <= it <= 1
-type NamePick = Int where 0 <= it <= 3
-type Few = Int where 0 <= it <= 3
-
-type Happening =
-  | answer(buyer: Either, returning: Few?, destroyed: Few?, used: Few?)
-  | promise(buyer: Either, returning: Few)
-  | relist(place: Few, buyer: Either, kept: Few, returned: Few)
-  | list_under(place: Few, NamePick)
-  | toggle_garbled(place: Either)
-  | toggle_stock
-  | toggle_buyer(Either)
-  | update(toggles_lot: Bool)
-  | rename(from: NamePick, to: NamePick, is_relisted: Bool)
-
-type Happenings = List<(Either, Happening)> where it.size <= 24
-
-fn toggle_stuck(topic: Str) {
-  if Peers.stuck.swap_remove(topic) is none { Peers.stuck[topic] = FakeResponse { status: 422 } }
-}
-
-fn readable_shelves(affected: [Text]) -> Map<Text, fakes.Shelf> {
-  readable = affected.filter(lot => not Peers.stuck.has("stock {lot}"))
-  Map.of(readable, lot => (lot, copy Peers.shelves[lot]))
-}
-
-fn check_reply(edit model: Buyers, customer: Text, lot: Text, given: [Int?]) {
-  var options = ""
-  for at, name in ["returning", "destroyed", "used"] {
-    if given[at] is some(count) { options += " --{name} {count}" }
-  }
-
-  ran = run_reply(options, customer, lot)
-  told = "of {model.told(customer, lot)} told\n"
-  if options.is_empty() {
-    expect ran.exit_code == 2
-  } else if model.reply(customer, lot, given) is some(counts) {
-    saved = "{counts[0]} returning, {counts[1]} destroyed, {counts[2]} used"
-    expect ran == CommandResult { stdout: "{customer}, lot {lot}: {saved}, {told}" }
-  } else {
-    expect ran.exit_code == 1 and ran.stdout == "" and ran.stderr.ends_with(told)
-  }
-}
-
-// Returns whether it's accepted.
-fn check_rename(edit model: Buyers, from: Text, to: Text) -> Bool {
-  if not model.knows(from) {
-    expect run_rename(from, to) == unknown_refusal(from)
-  } else if model.knows(to) {
-    expect run_rename(from, to) == taken_refusal(to)
-  } else {
-    rename_in_recall(from, to, model.rename(from, to))
-    return true
-  }
-
-  false
-}
-
-// Tells the fakes whose the sales are that are listed under a former name.
-fn allow_new_names(model: Buyers, shelves: Map<Text, fakes.Shelf>) {
-  for lot, shelf in shelves {
-    for sale in shelf.shipments {
-      if sale.garbled is none and model.buyer_of(sale, lot) != sale.customer {
-        label = Sale { ..sale, customer: model.buyer_of(sale, lot) }.label(lot)
-        Peers.most_reported[label] = max(Peers.most_reported.get(label) else 0, sale.quantity)
-      }
-    }
-  }
-}
-
-fn let_happen(
-  happening: Happening,
-  lot: Text,
-  edit followed_buyers: List<Text>,
-  edit affected: List<Text>,
-  edit model: Buyers,
-) {
-  match happening {
-    :answer(buyer, returning, destroyed, used) =>
-      check_reply(edit model, followed_buyers[buyer], lot, [returning, destroyed, used])
-    :promise(buyer, returning) =>
-      check_reply(edit model, followed_buyers[buyer], lot, [returning, none, none])
-    :relist(place, buyer, kept, returned) => {
-      id = "S{place}"
-      Peers.shelves[lot].shipments.retain(sale => sale.id != id)
-      sale = Sale { id, customer: followed_buyers[buyer], quantity: kept + returned, returned }
-      if sale.quantity > 0 { Peers.shelves[lot].shipments.push(sale) }
-    }
-    :list_under(place, name) => {
-      sale = Sale { id: "S{place}", customer: followed_names[name], quantity: 3 }
-      Peers.shelves[lot].shipments.retain(other => other.id != sale.id)
-      Peers.shelves[lot].shipments.insert(0, sale)
-    }
-    :toggle_garbled(place) => if place < Peers.shelves[lot].shipments.size {
-      is_sound = Peers.shelves[lot].shipments[place].garbled is none
-      Peers.shelves[lot].shipments[place].garbled = if is_sound { copy "null".bytes } else { none }
-    }
-    :toggle_stock => toggle_stuck("stock {lot}")
-    :toggle_buyer(buyer) => toggle_stuck("notice {followed_buyers[buyer]}")
-    :update(toggles_lot) => {
-      if toggles_lot {
-        affected = followed_lots.filter(other => affected.has(other) != (other == lot))
-      }
-
-      allow_new_names(model, readable_shelves(affected))
-      ran = run_update("{if affected.has(lot) { "--suspect" } else { "--clear" }} {lot}", affected)
-      unreachable = followed_names.filter(buyer => Peers.stuck.has("notice {buyer}"))
-      model.update(affected, readable_shelves(affected), unreachable)
-      is_all_read = affected.size == readable_shelves(affected)
-        .count((_, shelf) => { shelf.shipments.all(sale => sale.garbled is none) })
-      expect ran.exit_code == if is_all_read and model.is_all_confirmed() { 0 } else { 3 }
-    }
-    :rename(from_at, to_at, is_relisted) => {
-      (from, to) = (followed_names[from_at], followed_names[to_at])
-      if not check_rename(edit model, from, to) { return }
-      if followed_buyers.find(from) is some(buyer) { followed_buyers[buyer] = to }
-      if is_relisted { rename_at_warehouse(from, to) }
-    }
-  }
-}
-
-fn expect_former_names(ran: CommandResult, model: Buyers, affected: [Text]) {
-  var lines = Set<Text>()
-  for lot, shelf in readable_shelves(affected) {
-    for sale in shelf.shipments {
-      if sale.garbled is none and model.buyer_of(sale, lot) != sale.customer {
-        lines.add(former_name_line(sale.customer, model.buyer_of(sale, lot)))
-      }
-    }
-  }
-
-  expect ran.stderr.count("is taken for") == lines.size
-  for line in lines { expect ran.stderr.lines().has(line) }
-}
-
-fn check_follow_up(happenings: [(Either, Happening)]) {
-  with_recall(() => {
-    var followed_buyers = copy followed_names[..2]
-    for lot in followed_lots {
-      Peers.shelves[lot].shipments =
-        [1, 0].map(at => Sale { id: "S{at}", customer: followed_buyers[at], quantity: 3 })
-    }
-
-    var affected = copy followed_lots, model = Buyers()
-    finish("--suspect PACK-1 --suspect CATH-3", affected)
-    model.update(affected, readable_shelves(affected), [])
-    for (at, happening) in happenings {
-      let_happen(happening, followed_lots[at], edit followed_buyers, edit affected, edit model)
-      expect Peers.recalls["R-1"].recalled_units() == model.recalled_units()
-      ran = run_customers()
-      expect_former_names(ran, model, affected)
-      if affected.is_empty() {
-        expect ran.stdout.lines().size == 1 and ran.exit_code != 4
-        continue
-      }
-
-      lines = model.table(followed_names, affected, readable_shelves(affected))
-      expect table_of(ran) == lines
-      is_done = lines[..lines.size - 2].all(line => line.ends_with(" done"))
-      expect ran.exit_code != if is_done { 4 } else { 0 }
-    }
-  })
-}
-
-test "any follow-up agrees with a plain model" (happenings: Happenings) {
-  set_time_limit(120s)
-  check_follow_up(happenings)
-}
-
-type Renames = List<(NamePick, NamePick)> where it.size <= 6
-
-// Some renames, and then an update that finds a shipment under any name.
-data Mixup { renames: Renames, lot: Either, place: Few, listed: NamePick }
-type Mixups = List<Mixup> where it.size <= 4
-
-test "however names are traded, each shipment's notice goes to its buyer" (mixups: Mixups) {
-  set_time_limit(120s)
-  var happenings = List<(Either, Happening)>()
-  for mixup in mixups {
-    for (from, to) in mixup.renames { happenings.push((0, :rename(from, to, false))) }
-    happenings.push((mixup.lot, :list_under(mixup.place, mixup.listed)))
-    happenings.push((mixup.lot, :update(false)))
-  }
-
-  check_follow_up(happenings)
-}
-
-type Snag = buyer(Either) | entry | stock | withdrawal
-
-// One shipment of CATH-3 is listed under either buyer. Something may then break or mend.
-data Correction { buyer: Either, snag: Snag?, toggles_lot: Bool }
-type Corrections = List<Correction> where it.size <= 8
-
-test "however a shipment changes hands, just the notices that are still due are work" (
-  corrections: Corrections,
-) {
-  set_time_limit(120s)
-  var happenings: List<Happening> = [:toggle_buyer(0)]
-  for correction in corrections {
-    happenings.push(:list_under(2, correction.buyer))
-    if correction.snag is some(snag) {
-      happenings.push(match snag {
-        :buyer(buyer) => :toggle_buyer(buyer)
-        :entry => :toggle_garbled(0)
-        :stock => :toggle_stock
-        :withdrawal => :relist(2, 0, 0, 0)
-      })
-    }
-
-    happenings.push(:update(correction.toggles_lot))
-  }
-
-  check_follow_up(happenings.map(happening => (Either(0), happening)))
 }
 
 // ## Other servers

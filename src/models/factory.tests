@@ -1,6 +1,6 @@
 // A plain model of a maker's records and of a recall, for drawn tests. It shares no code with the
 // program. Lots are known by their numbers.
-import ./scenes/fakes { Shelf }
+import ../scenes/fakes { Shelf }
 
 pub data Row { from: Int, to: Int, units: Int, is_repacking: Bool = false }
 

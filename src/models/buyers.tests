@@ -1,5 +1,5 @@
 // A slow model of replies, renames and the follow-up, which keeps track of each unit by itself.
-import ./scenes/fakes { Sale, Shelf }
+import ../scenes/fakes { Sale, Shelf }
 
 data Unit { customer: Text, lot: Text, shipment: Text, number: Int }
 
