@@ -1,20 +1,19 @@
 // These tests run the real main on a simulated machine, with the demo's records in the folder r.
-import file_details
-import sim
 import tasks
 import server/scenarios {
-  Behavior, CommandResult, FakeResponse, Peers, checkpoint, peer_address, read_file, remove_file,
-  run_command, set_peer, set_peer_behavior, wait, write_file,
+  Behavior, CommandResult, FakeResponse, Peers, checkpoint, peer_address, read_file, run_command,
+  set_peer, set_peer_behavior, wait, write_file,
 }
 import ./models/factory { Factory, name_of }
 import ./scenes/fakes { Sale, World }
 import ./scenes/helpers {
-  Health, LotCount, Pick, Units, copy_folder, expect_only_row, expect_recalled, expect_renamed,
-  finish, former_name_line, from_tube_1, from_tube_2, list_cath_3_under, recall_with_reply,
+  Health, LotCount, Pick, Units, expect_only_row, expect_recalled, expect_renamed, finish,
+  former_name_line, from_tube_1, from_tube_2, list_cath_3_under, recall_with_reply,
   recall_without_nonce, refusal, rename_at_warehouse, rename_in_recall, response_of, run_customers,
   run_rename, run_reply, run_update, saved_counts, table_of, taken_refusal, to_tube_1, to_tube_2,
   tube_1_summary, unknown_refusal, write_short_records,
 }
+import ./scenes/opening { lose_and_reopen }
 
 const lots_csv: [u8] = embed "../demo/records/lots.csv"
 pub const assembly_csv: [u8] = embed "../demo/records/assembly.csv"
@@ -42,25 +41,6 @@ pub fn with_recall(scene: fn()) {
   with_records(() => {
     expect run_command("open r --id R-1 --reason Cracks").exit_code == 0
     scene()
-  })
-}
-
-test "open starts a recall, and never replaces one" {
-  with_records(() => {
-    expect run_command("open r --id R-1 --reason Cracks")
-      == CommandResult { stdout: "Opened recall R-1. No lot is suspect yet.\n" }
-    saved = read_file("r/recall.json")
-    expect run_command("open r --id R-2 --reason Leaks")
-      == refusal("this folder already has a recall")
-    expect saved is not none and read_file("r/recall.json") == saved
-  })
-}
-
-test "open refuses a reason that isn't UTF-8, and accepts one that is" {
-  with_records(() => {
-    latin_1 = system.decode_file_name(['d', 0xe9, 'f', 'a', 'u', 't'])
-    expect run_command("open r --id R-1 --reason {latin_1}").exit_code == 2
-    expect run_command("open r --id R-1 --reason 'défaut\n欠陥'").exit_code == 0
   })
 }
 
@@ -114,48 +94,6 @@ test "a confirmed hold that the stock doesn't show leaves work" {
     ran = run_update("--suspect CATH-3", ["CATH-3"])
     expect ran.exit_code == 3 and ran.stdout.contains("Confirmed: hold on lot CATH-3")
     expect run_command("report r").exit_code == 3
-  })
-}
-
-test "an update that's refused changes nothing" {
-  with_recall(() => {
-    expect run_update("--suspect TUBE-1", from_tube_1).exit_code == 0
-    saved = read_file("r/recall.json")
-    since = checkpoint()
-    expect run_command("update r --clear TUBE-1 --suspect TUBE-9")
-      == refusal("suspect lot TUBE-9 isn't in lots.csv")
-    expect run_command("update r --clear CATH-1")
-      == refusal("lot CATH-1 can't be cleared, since it was never a suspect lot")
-    expect read_file("r/recall.json") == saved
-
-    write_file("r/recall.json", "\{")
-    expect run_command("update r").stderr.starts_with("recall: recall.json is damaged")
-    expect read_file("r/recall.json") == "\{"
-
-    remove_file("r/recall.json")
-    expect run_command("update r")
-      == refusal("this folder has no recall.json. Start a recall with `recall open`")
-    expect since.outgoing_calls("PUT").is_empty()
-  })
-}
-
-test "a recall.json whose counts don't add up is refused" {
-  with_recall(() => {
-    expect run_update("--suspect CATH-3", ["CATH-3"]).exit_code == 0
-    Peers.shelves["CATH-3"].shipments[0].quantity = 95
-    expect run_update("", ["CATH-3"]).exit_code == 0
-
-    most = Int.max_value()
-    (intact, damaged) = each(
-      (`"units_before":80`, "\"units_before\":79"),
-      (`"units_before":80`, "\"units_before\":81"),
-      (`"units_before":80`, "\"units_before\":{most}"),
-      (`"quantity":15`, "\"quantity\":{most}"),
-      (`"settled_count":1`, "\"settled_count\":{most}"),
-    )
-    saved = read_file("r/recall.json") else panic("the recall was saved")
-    write_file("r/recall.json", saved.replace(intact, damaged))
-    expect run_command("update r") == refusal("recall.json is damaged: its counts don't add up")
   })
 }
 
@@ -430,45 +368,6 @@ test "a hold that was lifted at the warehouse is placed again, and what got out 
     expect run_command("report r").exit_code == 3
     expect run_update("", ["CATH-3"]).exit_code == 0
     expect Peers.take_log() == ["hold CATH-3", "recall Cedar S9 CATH-3 5"]
-  })
-}
-
-// ## An id that's used again
-
-fn lose_and_reopen() {
-  remove_file("r/recall.json")
-  Peers.lose_recall("R-1")
-  expect run_command("open r --id R-1 --reason Cracks").exit_code == 0
-}
-
-test "a recall that's opened again under its id is news to the servers" {
-  with_recall(() => {
-    expect run_update("--suspect CATH-3", ["CATH-3"]).exit_code == 0
-    expect run_update("--clear CATH-3", []).exit_code == 0
-    _ = Peers.take_log()
-    lose_and_reopen()
-
-    since = checkpoint()
-    ran = run_update("--suspect CATH-3", ["CATH-3"])
-    expect Peers.take_log() == ["hold CATH-3", "recall Acme S1 CATH-3 80"]
-    expect ran.exit_code == 0
-    expect run_update("", ["CATH-3"]).exit_code == 0
-
-    calls = since.outgoing_calls("PUT")
-    expect calls.size == 2 and calls.all(call => call.contains(`"recall":"R-1"`))
-  })
-}
-
-test "a recall that an earlier version opened keeps its message ids" {
-  with_records(() => {
-    write_file("r/recall.json", recall_without_nonce)
-    Peers.recalls["R-1"].held.add("CATH-3")
-    Peers.recalls["R-1"].notices["Acme S1 CATH-3"] = [80]
-    Peers.states["505f9d1df6a219a03c70b6e6de3b23b6bfdc1708eb103af306c730c283cdff0b"] = "delivered"
-
-    ran = run_update("", ["CATH-3"])
-    expect ran.exit_code == 0 and ran.stdout.starts_with("Confirmed: recall notice to Acme for 80")
-    expect Peers.take_log().is_empty() and Peers.states.size == 1
   })
 }
 
@@ -878,7 +777,7 @@ const recall_of_tube_1: [u8] = embed "../test/recall_of_tube_1.json"
 const recall_partly_told: [u8] = embed "../test/recall_partly_told.json"
 
 // There are no records, servers or settings.
-fn with_only(saved: [u8], scene: fn()) {
+pub fn with_only(saved: [u8], scene: fn()) {
   scenarios.run(main, autostart: false, files: [("r/recall.json", saved)], scene)
 }
 
@@ -1449,230 +1348,6 @@ test "a rename takes turns with a reply, and with another rename to the same nam
   )
   with_only(recall_with_reply, () => {
     scenarios.check_concurrent("rename r --customer Acme --to Zenith", other)
-  })
-}
-
-// ## Other servers
-
-fn url_setting(name: Str, peer: Str) -> Text { "{name}_URL={peer_address(peer)}" }
-
-test "a recall that was rehearsed doesn't pass for finished at other servers" {
-  with_recall(() => {
-    finish("--suspect TUBE-1", from_tube_1)
-    saved = read_file("r/recall.json")
-    since = checkpoint()
-    urls = "{url_setting("WAREHOUSE", "new-warehouse")} {url_setting("NOTICES", "new-notices")}"
-    for command in ["update", "report", "customers"] {
-      expect run_command("{urls} {command} r") == refusal(
-        "this recall was updated with another WAREHOUSE_URL and NOTICES_URL. A rehearsal needs its "
-          + "own recall. If the servers have only moved, run `recall update` with --accept-servers"
-      )
-    }
-
-    expect since.outgoing_calls("").is_empty() and read_file("r/recall.json") == saved
-  })
-}
-
-test "a server that has moved is refused until it's accepted, and then its old URL is" {
-  with_recall(() => {
-    finish("--suspect TUBE-1", from_tube_1)
-    _ = Peers.take_log()
-    (name, peer) = each(("NOTICES", "new-notices"), ("WAREHOUSE", "new-warehouse"))
-    moved = url_setting(name, peer)
-    Peers.recalls["R-1"].affected = Set.of(from_tube_1 + from_tube_2)
-
-    saved = read_file("r/recall.json")
-    since = checkpoint()
-    refused = run_command("{moved} update r --suspect TUBE-2")
-    expect refused.exit_code == 1 and refused.stderr.contains("another {name}_URL. ")
-    expect run_command("{moved} update r --suspect TUBE-9 --accept-servers").exit_code == 1
-    expect since.outgoing_calls("").is_empty() and read_file("r/recall.json") == saved
-
-    expect run_command("{moved} update r --suspect TUBE-2 --accept-servers").exit_code == 0
-    expect Peers.take_log() == ["hold CATH-3", "hold TUBE-2", "recall Acme S1 CATH-3 80"]
-    expect run_command("{moved} update r").exit_code == 0
-    expect since.outgoing_calls("PUT").size == 3
-    expect run_command("update r") == refused
-  })
-}
-
-test "a token may change, but not a URL's path or query" {
-  with_recall(() => {
-    finish("", [])
-    for ending in ["/test", "?site=test"] {
-      ran = run_command("{url_setting("NOTICES", "notices")}{ending} update r")
-      expect ran.exit_code == 1 and ran.stderr.contains("another NOTICES_URL")
-    }
-
-    Peers.token = "new"
-    Peers.recalls["R-1"].affected.add("CATH-3")
-    tokens = "WAREHOUSE_TOKEN=warehouse-new NOTICES_TOKEN=notices-new"
-    expect run_command("{tokens} update r --suspect CATH-3").exit_code == 0
-  })
-}
-
-test "a recall that an earlier version began takes the URLs of its next update" {
-  with_records(() => {
-    write_file("r/recall.json", recall_without_nonce)
-    moved = url_setting("WAREHOUSE", "new-warehouse")
-    expect run_command("{moved} report r").exit_code == 3
-    finish("", ["CATH-3"])
-    expect run_command("{moved} report r").exit_code == 1
-  })
-}
-
-test "only update accepts servers, and it needs their settings" {
-  with_only(recall_with_reply, () => {
-    updated = run_command("update r --accept-servers")
-    expect updated.exit_code == 1 and updated.stderr.contains("WAREHOUSE_URL")
-    reported = run_command("report r --accept-servers")
-    expect reported.exit_code == 2 and reported.stderr.contains("accept-servers")
-    expect updated.stdout == "" and reported.stdout == ""
-  })
-}
-
-// ## A folder that's switched during a run
-
-// A way to make `path` lead to the folder r2 in place of r, and where those two end up.
-table Switch | path: Str | first_folder: Str | second_folder: Str {
-  link       | "current" | "r"               | "r2"
-  move       | "r"       | "old"             | "r"
-}
-
-fn Switch.carry_out(self) {
-  match self {
-    :link => {
-      file_details.make_symlink("r2", "next")
-      io.rename("next", "current")
-    }
-    :move => {
-      io.rename("r", "old")
-      io.rename("r2", "r")
-    }
-  }
-}
-
-// Calls `meanwhile` as the update waits for its holds.
-fn update_with_pause(path: Str, meanwhile: fn()) -> Int? {
-  Peers.recalls["R-1"].affected.extend(from_tube_1)
-  running = scenarios.start_command("update {path} --suspect TUBE-1")
-  wait(100ms)
-  expect running.exit_code() is none
-  meanwhile()
-  running.wait_for_exit(1m)
-}
-
-test "an update finishes where it began, when another recall's folder takes its path" {
-  with_records(() => {
-    copy_folder("r", "r2")
-    file_details.make_symlink("r", "current")
-    expect run_command("open r --id R-1 --reason Cracks").exit_code == 0
-    expect run_command("open r2 --id R-2 --reason Leaks").exit_code == 0
-    other = read_file("r2/recall.json")
-
-    switch = each(Switch.all)
-    expect update_with_pause(switch.path, () => switch.carry_out()) == 0
-    expect read_file("{switch.second_folder}/recall.json") == other
-    expect run_command("report {switch.first_folder}") == CommandResult { stdout: tube_1_summary }
-  })
-}
-
-test "an update doesn't erase a reply in a copy that has replaced its folder" {
-  with_recall(() => {
-    finish("--suspect CATH-3", ["CATH-3"])
-    is_removed = each(false, true)
-    exit_code = update_with_pause("r", () => {
-      copy_folder("r", "r2")
-      Switch.move.carry_out()
-      if is_removed { io.remove_tree("old") }
-      expect run_reply("--used 30").exit_code == 0
-    })
-
-    expect saved_counts() == "0 returning, 0 destroyed, 30 used"
-    expect exit_code == if is_removed { 1 } else { 0 }
-    finish("", from_tube_1 + ["CATH-3"])
-  })
-}
-
-test "a recall can't be opened where a running update would overwrite it" {
-  with_recall(() => {
-    exit_code = update_with_pause("r", () => {
-      remove_file("r/recall.json")
-      expect run_command("open r --id R-2 --reason Leaks")
-        == refusal("this folder already has a recall")
-    })
-
-    expect exit_code == 0
-  })
-}
-
-test "a file may be a link to another in its folder, but not to one outside it" {
-  with_recall(() => {
-    io.make_folders("r/kept")
-    io.rename("r/lots.csv", "r/kept/export.csv")
-    io.rename("r/recall.json", "r/kept/saved.json")
-    file_details.make_symlink("kept/export.csv", "r/lots.csv")
-    file_details.make_symlink("kept/saved.json", "r/recall.json")
-    finish("--suspect CATH-3", ["CATH-3"])
-    expect read_file("r/kept/saved.json")?.contains("Acme") == true
-
-    io.make_folders("r2")
-    file_details.make_symlink("../r/kept/saved.json", "r2/recall.json")
-    expect run_command("rename r2 --customer Acme --to Zenith")
-      == refusal(`"r2/recall.json": access is denied`)
-  })
-}
-
-test "an update doesn't follow the links of a folder that has taken its path" {
-  with_recall(() => {
-    copy_folder("r", "r2")
-    io.rename("r/recall.json", "r/r.json")
-    io.rename("r2/recall.json", "r2/r2.json")
-    file_details.make_symlink("r.json", "r/recall.json")
-    file_details.make_symlink("r2.json", "r2/recall.json")
-
-    other = read_file("r2/r2.json")
-    expect update_with_pause("r", () => Switch.move.carry_out()) == 1
-    expect read_file("r/r2.json") == other and read_file("old/r2.json") is none
-  })
-}
-
-test "whenever its path is switched, each command keeps to the folder where it began" {
-  set_time_limit(120s)
-  with_recall(() => {
-    finish("--suspect CATH-3", ["CATH-3"])
-    Peers.recalls["R-1"].affected.add("PACK-1")
-    command = each(
-      "trace FOLDER TUBE-1",
-      "open FOLDER --id R-1 --reason Cracks",
-      "update FOLDER --suspect PACK-1",
-      "report FOLDER",
-      "reply FOLDER --customer Acme --lot CATH-3 --used 1",
-      "customers FOLDER",
-      "rename FOLDER --customer Acme --to Zenith",
-    )
-    if command.starts_with("open") { remove_file("r/recall.json") }
-    copy_folder("r", "undisturbed")
-    expected = run_command(command.replace("FOLDER", "undisturbed"))
-
-    // A command that read any of the other folder's files would refuse it.
-    names = io.list_names("r")
-    for name in names { write_file("r2/{name}", "other") }
-    file_details.make_symlink("r", "current")
-
-    (switch, operation) = (each(Switch.all), each(2..=100))
-    (ran, switched) = sim.pause_at_file_operation(
-      operation,
-      1m,
-      () => run_command(command.replace("FOLDER", switch.path)),
-      _ => switch.carry_out(),
-    )
-    if switched is none { return }
-
-    expect operation < 100  // So none was left out.
-    expect ran == expected
-    expect io.list_names("./{switch.second_folder}") == names
-    for name in names { expect read_file("{switch.second_folder}/{name}") == "other" }
   })
 }
 
