@@ -11,11 +11,11 @@ import ./scenes/helpers {
   former_name_line, from_tube_1, from_tube_2, list_cath_3_under, recall_with_reply,
   recall_without_nonce, refusal, rename_at_warehouse, rename_in_recall, response_of, run_customers,
   run_rename, run_reply, run_update, saved_counts, table_of, taken_refusal, to_tube_1, to_tube_2,
-  tube_1_summary, unknown_refusal, write_short_records,
+  tube_1_summary, unknown_refusal,
 }
 import ./scenes/opening { lose_and_reopen }
 
-const lots_csv: [u8] = embed "../demo/records/lots.csv"
+pub const lots_csv: [u8] = embed "../demo/records/lots.csv"
 pub const assembly_csv: [u8] = embed "../demo/records/assembly.csv"
 pub const repacking_csv: [u8] = embed "../demo/records/repacking.csv"
 
@@ -44,141 +44,7 @@ pub fn with_recall(scene: fn()) {
   })
 }
 
-// ## Holds
-
-test "as the recall widens and narrows, only additions and releases are sent" {
-  with_recall(() => {
-    expect run_update("--suspect TUBE-1", from_tube_1).exit_code == 0
-    expect Peers.recalls["R-1"].held == Set.of(from_tube_1)
-
-    since = checkpoint()
-    expect run_update("--suspect TUBE-2", from_tube_1 + from_tube_2).exit_code == 0
-    expect Peers.recalls["R-1"].held == Set.of(from_tube_1 + from_tube_2)
-    expect since.outgoing_calls("PUT /orders").size == 2
-
-    // CATH-2 and PACK-1 have tubing of both lots in them, so they stay on hold.
-    for _ in 0..2 {
-      expect run_update("--clear TUBE-1", from_tube_2).exit_code == 0
-      expect Peers.recalls["R-1"].held == Set.of(from_tube_2)
-      expect since.outgoing_calls("PUT /orders").size == 4
-    }
-  })
-}
-
-test "a release that arrives late doesn't free stock that is suspect again" {
-  with_recall(() => {
-    expect run_update("--suspect TUBE-1", from_tube_1).exit_code == 0
-    set_peer("warehouse", :late(20s))
-    expect run_update("--clear TUBE-1", []).exit_code == 3
-
-    set_peer("warehouse", :ok)
-    expect run_update("--suspect TUBE-1", from_tube_1).exit_code == 0
-    wait(1m)
-    expect Peers.recalls["R-1"].held == Set.of(from_tube_1)
-  })
-}
-
-test "a 200 that isn't a receipt doesn't confirm a hold" {
-  with_recall(() => {
-    set_peer_behavior("warehouse", Behavior { path: "/orders", body: "<html>" })
-    ran = run_update("--suspect CATH-3", ["CATH-3"])
-    expect ran.exit_code == 3
-    expect ran.stderr.contains("hold on lot CATH-3 isn't confirmed: the server's answer is invalid")
-  })
-}
-
-test "a confirmed hold that the stock doesn't show leaves work" {
-  with_recall(() => {
-    body = `{"state": "delivered"}`
-    set_peer_behavior("warehouse", Behavior { path: "/orders", response: :status(200), body })
-    ran = run_update("--suspect CATH-3", ["CATH-3"])
-    expect ran.exit_code == 3 and ran.stdout.contains("Confirmed: hold on lot CATH-3")
-    expect run_command("report r").exit_code == 3
-  })
-}
-
 // ## Notices
-
-test "customers hear once of each change, and not at all of units that stay recalled" {
-  with_recall(() => {
-    expect run_update("--suspect TUBE-1", from_tube_1).exit_code == 0
-    expect Peers.take_log() == [
-      "hold CATH-1",
-      "hold CATH-2",
-      "hold PACK-1",
-      "hold TUBE-1",
-      "recall Acme S1 CATH-1 120",
-      "recall Borealis S2 PACK-1 60",
-    ]
-
-    since = checkpoint()
-    expect run_update("", from_tube_1).exit_code == 0
-    expect since.outgoing_calls("PUT").is_empty()
-
-    expect run_update("--suspect TUBE-2 --clear TUBE-1", from_tube_2).exit_code == 0
-    expect Peers.take_log() == [
-      "hold CATH-3",
-      "hold TUBE-2",
-      "release CATH-1",
-      "release TUBE-1",
-      "recall Acme S1 CATH-3 80",
-      "release Acme S1 CATH-1 120",
-    ]
-
-    Peers.ship("CATH-1", Sale { id: "S3", customer: "Acme", quantity: 7 })
-    expect run_update("--suspect TUBE-1", from_tube_1 + from_tube_2).exit_code == 0
-    expect Peers.take_log()
-      == ["hold CATH-1", "hold TUBE-1", "recall Acme S1 CATH-1 120", "recall Acme S3 CATH-1 7"]
-  })
-}
-
-test "a shipment that leaves just before its hold lands gets a notice" {
-  with_recall(() => {
-    Peers.last_moment_sales["CATH-2"] = Sale { id: "S9", customer: "Cedar", quantity: 5 }
-    since = checkpoint()
-    expect run_update("--suspect TUBE-1", from_tube_1).exit_code == 0
-    notice = `{"recall":"R-1","reason":"Cracks","kind":"recall","customer":"Cedar",`
-      + `"product":"Catheter","lot":"CATH-2","shipment":"S9","quantity":5}`
-    expect since.outgoing_calls("PUT /notices").count(call => call.contains(notice)) == 1
-  })
-}
-
-test "a corrected shipment gets a notice only for units that had none" {
-  with_recall(() => {
-    expect run_update("--suspect CATH-3", ["CATH-3"]).exit_code == 0
-    _ = Peers.take_log()
-    for quantity in [70, 80, 95, 95] {
-      Peers.shelves["CATH-3"].shipments[0].quantity = quantity
-      expect run_update("", ["CATH-3"]).exit_code == 0
-    }
-
-    expect Peers.take_log() == ["recall Acme S1 CATH-3 15"]
-  })
-}
-
-test "a customer who never got the recall notice hears nothing when the lot is cleared" {
-  with_recall(() => {
-    set_peer("notices", :down)
-    expect run_update("--suspect CATH-3", ["CATH-3"]).exit_code == 3
-
-    set_peer("notices", :ok)
-    expect run_update("--clear CATH-3", []).exit_code == 0
-    expect Peers.take_log() == ["hold CATH-3", "release CATH-3"]
-  })
-}
-
-test "a recall notice that arrived unconfirmed is followed by a release notice" {
-  with_recall(() => {
-    set_peer("notices", :late(5s))
-    expect run_update("--suspect CATH-3", ["CATH-3"]).exit_code == 3
-    wait(1m)
-
-    set_peer("notices", :ok)
-    expect run_update("--clear CATH-3", []).exit_code == 0
-    expect Peers.take_log()
-      == ["hold CATH-3", "recall Acme S1 CATH-3 80", "release CATH-3", "release Acme S1 CATH-3 80"]
-  })
-}
 
 test "one lot's invalid stock leaves work, but doesn't keep back other lots' notices" {
   with_recall(() => {
@@ -195,62 +61,6 @@ test "a shipment that's listed twice leaves work, and gets no notice" {
     ran = run_update("--suspect TUBE-1", from_tube_1)
     expect ran.exit_code == 3 and named_entries(ran, "CATH-1") == [1, 2]
     expect Peers.recalls["R-1"].recalled_units() == Map.of_pairs([("Borealis S2 PACK-1", 60)])
-  })
-}
-
-test "a lot's name can have characters that mean something in a URL" {
-  with_recall(() => {
-    lot = each("..", "A/1 & B+2?#%41", "Lö=7")
-    write_file("r/lots.csv", "{lots_csv.utf8_lossy()}{lot},Catheter,9\n")
-    Peers.shelves[lot] = fakes.Shelf { on_hand: 9 }
-    Peers.ship(lot, Sale { id: "S3", customer: "Acme", quantity: 2 })
-    expect run_update("--suspect '{lot}'", [lot]).exit_code == 0
-    expect Peers.take_log() == ["hold {lot}", "recall Acme S3 {lot} 2"]
-  })
-}
-
-// ## Corrected products
-
-fn call_cath_3(product: Str) {
-  write_file("r/lots.csv", lots_csv.replace("CATH-3,Catheter", "CATH-3,{product}"))
-}
-
-// Runs an update, and returns the product that each of its notices names.
-fn products_sent(options: Str, lots: [Text]) -> List<Text> {
-  since = checkpoint()
-  finish(options, lots)
-  since.outgoing_calls("PUT /notices")
-    .filter_map(call => { copy (try call.body.cut_text(`"product":"`).1).cut('"').0 })
-}
-
-test "a notice names the product that the records give when it's sent" {
-  with_recall(() => {
-    call_cath_3("Syringe")
-    set_peer("notices", :down)
-    expect run_update("--suspect CATH-3", ["CATH-3"]).exit_code == 3
-    set_peer("notices", :ok)
-
-    call_cath_3("Catheter")
-    expect products_sent("", ["CATH-3"]) == ["Catheter"]
-    expect products_sent("--clear CATH-3", []) == ["Catheter"]
-    expect products_sent("--suspect CATH-3", ["CATH-3"]) == ["Catheter"]
-
-    call_cath_3("Syringe")
-    expect products_sent("", ["CATH-3"]).is_empty()
-    expect products_sent("--clear CATH-3", []) == ["Syringe"]
-  })
-}
-
-test "if its lot has left the records, a notice names the product that was last saved" {
-  with_recall(() => {
-    call_cath_3("Syringe")
-    finish("--suspect CATH-3", ["CATH-3"])
-    product = each("Syringe", "Catheter")
-    call_cath_3(product)
-    expect products_sent("", ["CATH-3"]).is_empty()
-
-    write_short_records()
-    expect products_sent("--clear CATH-3", []) == [product]
   })
 }
 
@@ -356,51 +166,7 @@ test "with the warehouse down, every unit is unaccounted for" {
   })
 }
 
-// ## Changes that others make
-
-test "a hold that was lifted at the warehouse is placed again, and what got out gets a notice" {
-  with_recall(() => {
-    expect run_update("--suspect CATH-3", ["CATH-3"]).exit_code == 0
-    _ = Peers.take_log()
-    Peers.lift_hold("R-1", "CATH-3")
-    Peers.last_moment_sales["CATH-3"] = Sale { id: "S9", customer: "Cedar", quantity: 5 }
-
-    expect run_command("report r").exit_code == 3
-    expect run_update("", ["CATH-3"]).exit_code == 0
-    expect Peers.take_log() == ["hold CATH-3", "recall Cedar S9 CATH-3 5"]
-  })
-}
-
 // ## The order of the messages
-
-test "a hold that has to be placed again lands before any release" {
-  with_recall(() => {
-    expect run_update("--suspect CATH-3 --suspect PACK-1", ["CATH-3", "PACK-1"]).exit_code == 0
-    _ = Peers.take_log()
-    Peers.lift_hold("R-1", "CATH-3")
-    expect run_update("--clear PACK-1", ["CATH-3"]).exit_code == 0
-    expect Peers.take_log() == ["hold CATH-3", "release PACK-1", "release Borealis S2 PACK-1 60"]
-  })
-}
-
-test "a recall that had to wait for an unconfirmed release lands before any new release" {
-  with_recall(() => {
-    expect run_update("--suspect CATH-3 --suspect PACK-1", ["CATH-3", "PACK-1"]).exit_code == 0
-    for peer in ["warehouse", "notices"] { set_peer(peer, :late(5s)) }
-    expect run_update("--clear CATH-3", ["PACK-1"]).exit_code == 3
-    wait(1m)
-    _ = Peers.take_log()
-
-    for peer in ["warehouse", "notices"] { set_peer(peer, :ok) }
-    expect run_update("--suspect CATH-3 --clear PACK-1", ["CATH-3"]).exit_code == 0
-    expect Peers.take_log() == [
-      "hold CATH-3",
-      "release PACK-1",
-      "recall Acme S1 CATH-3 80",
-      "release Borealis S2 PACK-1 60",
-    ]
-  })
-}
 
 test "releases wait for the next run if their server is out, but not if it refuses one message" {
   with_recall(() => {
@@ -446,23 +212,6 @@ test "whatever fails while the recall widens, it can be narrowed again" {
     finish(to_tube_1, from_tube_1)
     _ = simulate(() => run_update("--suspect TUBE-2", from_tube_1 + from_tube_2))
     finish("--clear TUBE-2", from_tube_1)
-  })
-}
-
-test "whatever fails, a lifted hold is placed again and a raised shipment gets one more notice" {
-  with_recall(() => {
-    finish("--suspect CATH-3", ["CATH-3"])
-    _ = Peers.take_log()
-    Peers.lift_hold("R-1", "CATH-3")
-    Peers.last_moment_sales["CATH-3"] = Sale { id: "S9", customer: "Cedar", quantity: 5 }
-    Peers.shelves["CATH-3"].shipments[0].quantity = 160
-
-    ran = simulate(() => run_update("", ["CATH-3"]))
-    if ran.exit_code == 0 { expect_recalled(["CATH-3"]) }
-
-    finish("", ["CATH-3"])
-    expect Peers.take_log().sorted()
-      == ["hold CATH-3", "recall Acme S1 CATH-3 80", "recall Cedar S9 CATH-3 5"]
   })
 }
 
