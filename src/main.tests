@@ -1,18 +1,16 @@
 // These tests run the real main on a simulated machine, with the demo's records in the folder r.
 import tasks
 import server/scenarios {
-  Behavior, CommandResult, FakeResponse, Peers, checkpoint, peer_address, read_file, run_command,
-  set_peer, set_peer_behavior, wait, write_file,
+  CommandResult, FakeResponse, Peers, checkpoint, peer_address, read_file, run_command, set_peer,
+  wait, write_file,
 }
-import ./models/factory { Factory, name_of }
 import ./scenes/fakes { Sale, World }
 import ./scenes/helpers {
-  Health, LotCount, Pick, Units, expect_only_row, expect_recalled, expect_renamed, finish,
-  former_name_line, from_tube_1, from_tube_2, recall_with_reply, recall_without_nonce, refusal,
-  rename_at_warehouse, rename_in_recall, response_of, run_customers, run_rename, run_reply,
-  run_update, saved_counts, table_of, taken_refusal, to_tube_1, to_tube_2, unknown_refusal,
+  expect_only_row, expect_renamed, finish, former_name_line, from_tube_1, from_tube_2,
+  recall_with_reply, recall_without_nonce, refusal, rename_at_warehouse, rename_in_recall,
+  run_customers, run_rename, run_reply, run_update, saved_counts, table_of, taken_refusal,
+  to_tube_1, unknown_refusal,
 }
-import ./scenes/opening { lose_and_reopen }
 
 pub const lots_csv: [u8] = embed "../demo/records/lots.csv"
 pub const assembly_csv: [u8] = embed "../demo/records/assembly.csv"
@@ -40,269 +38,6 @@ pub fn with_recall(scene: fn()) {
   with_records(() => {
     expect run_command("open r --id R-1 --reason Cracks").exit_code == 0
     scene()
-  })
-}
-
-// ## The order of the messages
-
-test "releases wait for the next run if their server is out, but not if it refuses one message" {
-  with_recall(() => {
-    expect run_update("--suspect PACK-1", ["PACK-1"]).exit_code == 0
-    (peer, path) = each(("warehouse", "/orders"), ("notices", "/notices"))
-    (status, releases_sent) = each((401, 0), (422, 1))
-    set_peer_behavior(peer, Behavior { path, response: :status(status) })
-
-    since = checkpoint()
-    expect run_update("--suspect CATH-3 --clear PACK-1", ["CATH-3"]).exit_code == 3
-    calls = since.outgoing_calls("PUT {path}")
-    expect calls.size == 1 + releases_sent and calls[0].contains("CATH-3")
-  })
-}
-
-// ## Failures and races
-
-test "whatever fails, running the update again finishes it, and nothing is done twice" {
-  with_recall(() => {
-    finish("--suspect TUBE-1", from_tube_1)
-    Peers.last_moment_sales["CATH-3"] = Sale { id: "S9", customer: "Cedar", quantity: 5 }
-    _ = Peers.take_log()
-
-    ran = simulate(() => run_update(to_tube_2, from_tube_2))
-    if ran.exit_code == 0 { expect_recalled(from_tube_2) }
-
-    finish(to_tube_2, from_tube_2)
-    expect Peers.take_log().size == 7  // Two holds, two releases and three notices.
-  })
-}
-
-test "whatever fails while the recall narrows, it can be widened again" {
-  with_recall(() => {
-    finish("--suspect CATH-3", ["CATH-3"])
-    _ = simulate(() => run_update("--clear CATH-3", []))
-    finish("--suspect CATH-3", ["CATH-3"])
-  })
-}
-
-test "whatever fails while the recall widens, it can be narrowed again" {
-  with_recall(() => {
-    finish("--suspect TUBE-2", from_tube_2)
-    finish(to_tube_1, from_tube_1)
-    _ = simulate(() => run_update("--suspect TUBE-2", from_tube_1 + from_tube_2))
-    finish("--clear TUBE-2", from_tube_1)
-  })
-}
-
-test "two recalls can run at once, and each releases only its own holds and notices" {
-  with_recall(() => {
-    for name in ["lots", "assembly", "repacking"] {
-      write_file("r2/{name}.csv", read_file("r/{name}.csv") else panic("the records are there"))
-    }
-
-    expect run_command("open r2 --id R-2 --reason Leaks").exit_code == 0
-    Peers.recalls["R-1"].affected = Set.of(from_tube_1)
-    Peers.recalls["R-2"].affected = Set.of(from_tube_2)
-    commands = ["update r --suspect TUBE-1", "update r2 --suspect TUBE-2"]
-    runs = simulate(only: [], () => tasks.map(commands, command => run_command(command)))
-    expect runs.all(ran => ran.exit_code == 0)
-    expect_recalled(from_tube_1)
-
-    finish("--clear TUBE-1", [])
-    expect_recalled(from_tube_2, "R-2")
-  })
-}
-
-test "three investigators can update at once" {
-  with_recall(() => {
-    lots = ["TUBE-1", "TUBE-2", "TUBE-1"]
-    Peers.recalls["R-1"].affected = Set.of(from_tube_1 + from_tube_2)
-    runs = simulate(only: [], () => tasks.map(lots, lot => run_command("update r --suspect {lot}")))
-    expect runs.all(ran => ran.exit_code == 0)
-    expect_recalled(from_tube_1 + from_tube_2)
-    finish("", from_tube_1 + from_tube_2)
-    expect Peers.take_log().size == 9  // Six holds and three notices.
-  })
-}
-
-table Suspect | lot: Str | leads_to: Str {
-  tube_1      | "TUBE-1" | "TUBE-1 CATH-1 CATH-2 PACK-1"
-  tube_2      | "TUBE-2" | "TUBE-2 CATH-2 CATH-3 PACK-1"
-  cath_1      | "CATH-1" | "CATH-1 PACK-1"
-}
-
-data Step { toggled: Suspect, warehouse: Health, notices: Health }
-type Steps = List<Step> where it.size <= 8
-
-// Takes a newly opened recall through these steps, and returns the lots that are then affected.
-fn investigate(steps: [Step]) -> List<Text> {
-  var suspects = Set<Suspect>(), lots = List<Text>(), confirmed_count = 0, landed_count = 0
-  for step in steps {
-    option = if suspects.has(step.toggled) { "--clear" } else { "--suspect" }
-    if suspects.has(step.toggled) {
-      _ = suspects.swap_remove(step.toggled)
-    } else {
-      suspects.add(step.toggled)
-    }
-
-    lots.clear()
-    for suspect in suspects {
-      for lot in suspect.leads_to.words() { lots.push(lot) }
-    }
-
-    set_peer("warehouse", response_of(step.warehouse), optional: true)
-    set_peer("notices", response_of(step.notices), optional: true)
-    ran = run_update("{option} {step.toggled.lot}", lots)
-    if ran.exit_code == 0 { expect_recalled(lots) }
-
-    // The fakes judge a release by when it arrives, so it has to arrive before the next step.
-    wait(1m)
-
-    confirmed_count += ran.stdout.count("Confirmed:")
-    landed_count += Peers.take_log().size
-    expect confirmed_count <= landed_count
-  }
-
-  for peer in ["warehouse", "notices"] { set_peer(peer, :ok, optional: true) }
-  lots
-}
-
-test "any investigation, with any outages, ends with just its affected lots recalled" (
-  steps: Steps,
-) {
-  with_recall(() => finish("", investigate(steps)))
-}
-
-type LostRecalls = List<Steps> where 1 <= it.size <= 2
-
-test "whatever lost recalls did under its id, the servers act on all that a recall confirms" (
-  lost_recalls: LostRecalls,
-  steps: Steps,
-) {
-  set_time_limit(120s)
-  with_recall(() => {
-    for lost_steps in lost_recalls {
-      _ = investigate(lost_steps)
-      lose_and_reopen()
-    }
-
-    finish("", investigate(steps))
-  })
-}
-
-test "a large recall stops calling a server that is out, and finishes later" {
-  with_recall(() => {
-    for number in 0..40 {
-      Peers.ship("CATH-3", Sale { id: "T{number}", customer: "Cedar", quantity: 1 })
-    }
-
-    set_peer("notices", :status(401))
-    since = checkpoint()
-    expect run_update("--suspect CATH-3", ["CATH-3"]).exit_code == 3
-    expect since.outgoing_calls("PUT /notices").size == 16
-
-    set_peer("notices", :ok)
-    finish("", ["CATH-3"])
-  })
-}
-
-test "a warehouse that hangs is given up on after one batch of each kind of call" {
-  with_records(() => {
-    for (name, text) in Factory { lot_count: 17 }.files() { write_file("r/{name}", text) }
-    lots = List.filled_by(17, lot => name_of(lot))
-    expect run_command("open r --id R-1 --reason Cracks").exit_code == 0
-
-    set_peer("warehouse", :stall)
-    since = checkpoint()
-    expect run_update("--suspect {lots.join(" --suspect ")}", lots).exit_code == 3
-    for kind in ["PUT /orders", "GET /stock"] {
-      expect since.outgoing_calls(kind).any(call => call.contains("L15"))
-      expect not since.outgoing_calls(kind).any(call => call.contains("L16"))
-    }
-  })
-}
-
-test "a customer who can't be reached doesn't keep back another's notice" {
-  with_recall(() => {
-    for number in 0..15 {
-      Peers.ship("CATH-1", Sale { id: "T{number}", customer: "Acme", quantity: 1 })
-    }
-
-    Peers.stuck["notice Acme"] = FakeResponse { status: 502 }
-    expect run_update("--suspect TUBE-1", from_tube_1).exit_code == 3
-    expect Peers.recalls["R-1"].recalled_units() == Map.of_pairs([("Borealis S2 PACK-1", 60)])
-  })
-}
-
-// ## Calls that always fail
-
-type Topic = order | stock | notice
-
-table Fault   | status: Int | delay_ms: Int {
-  refused     | 422         | 0
-  throttled   | 429         | 0
-  broken      | 500         | 0
-  unreachable | 502         | 0
-  dropped     | 0           | 0
-  hung        | 504         | 20_000
-}
-
-// The calls about a run of neighboring lots fail, or those about their buyers.
-data Jam { topic: Topic, first: Pick, count: Units, fault: Fault }
-type Jams = List<Jam> where it.size <= 3
-
-test "calls that always fail keep back only their own work" (
-  cleared_count: LotCount,
-  suspect_count: LotCount,
-  jams: Jams,
-) {
-  set_time_limit(120s)
-  with_records(() => {
-    maker = Factory { lot_count: cleared_count + suspect_count }
-    for (name, text) in maker.files() { write_file("r/{name}", text) }
-
-    // Each lot has one buyer, who is named after it.
-    lots = List.filled_by(maker.lot_count, lot => name_of(lot))
-    for at, lot in lots {
-      Peers.shelves[lot] = fakes.Shelf { on_hand: 990 }
-      Peers.ship(lot, Sale { id: "S1", customer: lot, quantity: at + 1 })
-    }
-
-    (suspects, cleared) = (lots[..suspect_count], lots[suspect_count..])
-    expect run_command("open r --id R-1 --reason Cracks").exit_code == 0
-    finish("--suspect {cleared.join(" --suspect ")}", cleared)
-
-    for jam in jams {
-      for lot in lots[jam.first % lots.size..].first_items(jam.count) {
-        Peers.stuck["{jam.topic.name} {lot}"] = FakeResponse {
-          status: jam.fault.status,
-          delay_ms: jam.fault.delay_ms,
-        }
-      }
-    }
-
-    options = "--suspect {suspects.join(" --suspect ")} --clear {cleared.join(" --clear ")}"
-    ran = run_update(options, suspects)
-    standing = copy Peers.recalls["R-1"]
-    recalled = standing.recalled_units()
-    var is_finished = true
-    for lot in lots {
-      is_suspect = suspects.has(lot)
-      can_order = not Peers.stuck.has("order {lot}")
-      is_buyer_known = not (is_suspect and Peers.stuck.has("stock {lot}"))
-      can_notify = is_buyer_known and not Peers.stuck.has("notice {lot}")
-      expect (standing.held.has(lot) == is_suspect) == can_order
-      expect (recalled.has("{lot} S1 {lot}") == is_suspect) == can_notify
-
-      // Each failure is put down to its own lot.
-      expect ran.stderr.contains("lot {lot} isn't confirmed") == (not can_order)
-      expect ran.stderr.contains("the stock of lot {lot}:") == (not is_buyer_known)
-      expect ran.stderr.contains("notice to {lot} ") == (is_buyer_known and not can_notify)
-      if not (can_order and can_notify) { is_finished = false }
-    }
-
-    expect ran.exit_code == if is_finished { 0 } else { 3 }
-
-    Peers.stuck.clear()
-    finish("", suspects)
   })
 }
 

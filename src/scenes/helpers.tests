@@ -1,7 +1,7 @@
 // What the scenes of several subjects share. Unless it says otherwise, each helper is about the
 // recall R-1, in the folder r.
 import server/scenarios {
-  CommandResult, Peers, checkpoint, read_file, run_command, wait, write_file,
+  CommandResult, Peers, checkpoint, read_file, remove_file, run_command, wait, write_file,
 }
 import ./fakes { World }
 
@@ -142,6 +142,12 @@ pub fn copy_folder(from: Str, to: Str) {
   for name in ["lots.csv", "assembly.csv", "repacking.csv", "recall.json"] {
     if read_file("{from}/{name}") is some(text) { write_file("{to}/{name}", text) }
   }
+}
+
+pub fn lose_and_reopen() {
+  remove_file("r/recall.json")
+  Peers.lose_recall("R-1")
+  expect run_command("open r --id R-1 --reason Cracks").exit_code == 0
 }
 
 // An earlier version saved this when it had held CATH-3, and Acme's notice was unconfirmed.

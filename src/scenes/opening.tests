@@ -5,7 +5,7 @@ import server/scenarios {
 }
 import ../main { with_recall, with_records }
 import ./fakes { World }
-import ./helpers { from_tube_1, recall_without_nonce, refusal, run_update }
+import ./helpers { from_tube_1, lose_and_reopen, recall_without_nonce, refusal, run_update }
 
 with scenarios
 with Peers = World()
@@ -69,12 +69,6 @@ test "a recall.json whose counts don't add up is refused" {
     write_file("r/recall.json", saved.replace(intact, damaged))
     expect run_command("update r") == refusal("recall.json is damaged: its counts don't add up")
   })
-}
-
-pub fn lose_and_reopen() {
-  remove_file("r/recall.json")
-  Peers.lose_recall("R-1")
-  expect run_command("open r --id R-1 --reason Cracks").exit_code == 0
 }
 
 test "a recall that's opened again under its id is news to the servers" {
