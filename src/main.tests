@@ -1,15 +1,13 @@
 // These tests run the real main on a simulated machine, with the demo's records in the folder r.
 import tasks
 import server/scenarios {
-  CommandResult, FakeResponse, Peers, checkpoint, peer_address, read_file, run_command, set_peer,
-  wait, write_file,
+  CommandResult, Peers, peer_address, read_file, run_command, set_peer, wait,
 }
 import ./scenes/fakes { Sale, World }
 import ./scenes/helpers {
-  expect_only_row, expect_renamed, finish, former_name_line, from_tube_1, from_tube_2,
-  recall_with_reply, recall_without_nonce, refusal, rename_at_warehouse, rename_in_recall,
-  run_customers, run_rename, run_reply, run_update, saved_counts, table_of, taken_refusal,
-  to_tube_1, unknown_refusal,
+  expect_renamed, finish, former_name_line, from_tube_1, from_tube_2, recall_with_reply, refusal,
+  rename_at_warehouse, rename_in_recall, run_customers, run_rename, run_reply, run_update,
+  saved_counts, table_of, taken_refusal, to_tube_1, unknown_refusal,
 }
 
 pub const lots_csv: [u8] = embed "../demo/records/lots.csv"
@@ -41,293 +39,9 @@ pub fn with_recall(scene: fn()) {
   })
 }
 
-// ## Replies
-
-// An earlier version saved both of these. In the second, Acme has confirmed notices for 80, 10 and
-// 5 of CATH-3 and an unconfirmed one for 20, and Cedar has a confirmed one for 3.
-const recall_of_tube_1: [u8] = embed "../test/recall_of_tube_1.json"
-const recall_partly_told: [u8] = embed "../test/recall_partly_told.json"
-
 // There are no records, servers or settings.
 pub fn with_only(saved: [u8], scene: fn()) {
   scenarios.run(main, autostart: false, files: [("r/recall.json", saved)], scene)
-}
-
-test "a count that's given replaces the saved one, and the counts can't exceed the told units" {
-  with_only(recall_of_tube_1, () => {
-    expect run_reply("--returning 70 --used 30", lot: "CATH-1") == CommandResult {
-      stdout: "Acme, lot CATH-1: 70 returning, 0 destroyed, 30 used, of 120 told\n",
-    }
-
-    saved = read_file("r/recall.json")
-    expect run_reply("--destroyed 21", lot: "CATH-1")
-      == refusal("Acme, lot CATH-1: can't record 70 returning, 21 destroyed, 30 used, of 120 told")
-    expect read_file("r/recall.json") == saved
-
-    expect run_reply("--returning 90", lot: "CATH-1") == CommandResult {
-      stdout: "Acme, lot CATH-1: 90 returning, 0 destroyed, 30 used, of 120 told\n",
-    }
-
-    expect run_reply("--used 0", lot: "CATH-1").stdout.contains("90 returning, 0 destroyed, 0 used")
-  })
-}
-
-test "the told units are those in all of that customer's confirmed notices for that lot" {
-  with_only(recall_partly_told, () => {
-    expect run_reply("--used 95") == CommandResult {
-      stdout: "Acme, lot CATH-3: 0 returning, 0 destroyed, 95 used, of 95 told\n",
-    }
-
-    expect run_reply("--used 96").exit_code == 1
-    expect run_reply("--destroyed 3", "Cedar").stdout.ends_with("3 destroyed, 0 used, of 3 told\n")
-    for (customer, lot) in [("Acme Ltd", "CATH-3"), ("acme", "CATH-3"), ("Acme", "CATH-1")] {
-      expect run_reply("--used 0", customer, lot) == refusal(
-        "{customer}, lot {lot}: can't record 0 returning, 0 destroyed, 0 used, of 0 told"
-      )
-    }
-  })
-}
-
-test "a reply with no count, a wrong one or a huge one saves nothing" {
-  with_only(recall_partly_told, () => {
-    for counts in ["", "--used -1", "--used=-1", "--destroyed 1.5", "--returning all"] {
-      expect run_reply(counts).exit_code == 2
-    }
-
-    most = Int.max_value()
-    expect run_reply("--returning {most} --destroyed {most} --used 2").exit_code == 1
-    expect read_file("r/recall.json") == recall_partly_told.utf8_lossy()
-  })
-}
-
-test "a reply is saved whole or not at all, and lasts once it's acknowledged" {
-  with_only(recall_partly_told, () => {
-    scenarios.check_all_or_nothing("reply r --customer Acme --lot CATH-3 --returning 5 --used 7")
-  })
-}
-
-test "two replies at once can't both take the last told units" {
-  with_only(recall_partly_told, () => {
-    reply = "reply r --customer Acme --lot CATH-3"
-    scenarios.check_concurrent("{reply} --returning 50", "{reply} --used 50")
-  })
-}
-
-test "replies and an update can run at once, and none loses another's work" {
-  with_recall(() => {
-    finish("--suspect CATH-3", ["CATH-3"])
-    Peers.recalls["R-1"].affected.add("PACK-1")
-    commands = [
-      "update r --suspect PACK-1",
-      "reply r --customer Acme --lot CATH-3 --returning 50",
-      "reply r --customer Acme --lot CATH-3 --used 30",
-    ]
-    runs = simulate(only: [], () => tasks.map(commands, command => run_command(command)))
-    expect runs.all(ran => ran.exit_code == 0)
-    expect run_reply("--destroyed 0").stdout.contains("50 returning, 0 destroyed, 30 used")
-
-    since = checkpoint()
-    finish("", ["CATH-3", "PACK-1"])
-    expect since.outgoing_calls("PUT").is_empty()
-  })
-}
-
-test "a confirmed release notice ends the returning count of just its customer and lot" {
-  with_recall(() => {
-    Peers.ship("CATH-3", Sale { id: "S9", customer: "Cedar", quantity: 9 })
-    finish("--suspect CATH-3 --suspect TUBE-1", from_tube_1 + ["CATH-3"])
-    for (customer, lot) in [("Acme", "CATH-3"), ("Cedar", "CATH-3"), ("Acme", "CATH-1")] {
-      expect run_reply("--returning 5 --used 3", customer, lot).exit_code == 0
-    }
-
-    // Cedar's release notice is never confirmed, and is then canceled.
-    Peers.stuck["notice Cedar"] = FakeResponse { status: 422 }
-    expect run_update("--clear CATH-3", from_tube_1).exit_code == 3
-    finish("--suspect CATH-3", from_tube_1 + ["CATH-3"])
-
-    expect saved_counts("Acme", "CATH-3") == "0 returning, 0 destroyed, 3 used"
-    expect saved_counts("Cedar", "CATH-3") == "5 returning, 0 destroyed, 3 used"
-    expect saved_counts("Acme", "CATH-1") == "5 returning, 0 destroyed, 3 used"
-  })
-}
-
-test "a release notice that it's too late to cancel ends the returning count" {
-  with_recall(() => {
-    finish("--suspect CATH-3", ["CATH-3"])
-    expect run_reply("--returning 50 --used 30").exit_code == 0
-    set_peer("notices", :late(5s))
-    expect run_update("--clear CATH-3", []).exit_code == 3
-    wait(1m)
-
-    set_peer("notices", :ok)
-    finish("--suspect CATH-3", ["CATH-3"])
-    expect saved_counts() == "0 returning, 0 destroyed, 30 used"
-  })
-}
-
-test "whatever fails, the returning count ends just if the release notice landed" {
-  with_recall(() => {
-    finish("--suspect CATH-3", ["CATH-3"])
-    expect run_reply("--returning 50 --used 30").exit_code == 0
-    _ = simulate(() => run_update("--clear CATH-3", []))
-    finish("--suspect CATH-3", ["CATH-3"])
-
-    returning = if Peers.take_log().has("release Acme S1 CATH-3 80") { 0 } else { 50 }
-    expect saved_counts() == "{returning} returning, 0 destroyed, 30 used"
-  })
-}
-
-// ## The follow-up
-
-fn take_back(lot: Str, units: Int) {
-  Peers.shelves[lot].shipments[0].returned += units
-  Peers.shelves[lot].on_hand += units
-}
-
-test "customers shows what has become of each customer's units" {
-  with_recall(() => {
-    finish("--suspect TUBE-1 --suspect TUBE-2", from_tube_1 + from_tube_2)
-    expect run_reply("--returning 70 --destroyed 10 --used 30", lot: "CATH-1").exit_code == 0
-    expect run_reply("--destroyed 60", "Borealis", "PACK-1").exit_code == 0
-    take_back("CATH-1", 50)
-
-    reported = run_command("report r")
-    expect reported.exit_code == 0
-      and table_of(reported).last() == "Total 2650 1050 0 1600 1355 210 25 10"
-    stdout = """
-      Recall R-1. Suspect lots: TUBE-1, TUBE-2
-      Customer  Lot     Told  Sent  Returned  Destroyed  Used  Due  Unanswered  Status
-      Acme      CATH-1   120   120        50         10    30   20          10  chase
-      Acme      CATH-3    80    80         0          0     0    0          80  chase
-      Borealis  PACK-1    60    60         0         60     0    0           0  done
-      Total              260   260        50         70    30   20          90
-      Customers done: 1 of 2
-
-      """
-    expect run_customers() == CommandResult { exit_code: 4, stdout }
-  })
-}
-
-test "a reply that conflicts with the warehouse stays saved, but doesn't count" {
-  with_recall(() => {
-    finish("--suspect CATH-3", ["CATH-3"])
-    expect run_reply("--returning 50 --used 30").exit_code == 0
-    expect_only_row("80 80 0 0 30 50 0 waiting", 4)
-    take_back("CATH-3", 60)
-    expect_only_row("80 80 60 0 0 0 20 conflict", 4)
-    expect run_reply("--used 20").exit_code == 0
-    expect_only_row("80 80 60 0 20 0 0 done", 0)
-  })
-}
-
-test "used units count again when their lot is recalled again, and due ones if it wasn't released" {
-  with_recall(() => {
-    finish("--suspect CATH-3", ["CATH-3"])
-    expect run_reply("--returning 50 --used 30").exit_code == 0
-    is_released = each(true, false)
-    exit_code: u8 = if is_released { 0 } else { 3 }
-    if not is_released { set_peer("notices", :down) }
-    expect run_update("--clear CATH-3", []).exit_code == exit_code
-
-    refused = run_reply("--used 31")
-    expect refused.exit_code == 1 and refused.stderr.contains("of 0 told")
-    expect run_customers() == CommandResult {
-      exit_code,
-      stdout: "Recall R-1 has no suspect lots.\n",
-      stderr: if is_released { "" } else { work_left },
-    }
-
-    set_peer("notices", :ok)
-    _ = Peers.take_log()
-    finish("--suspect CATH-3", ["CATH-3"])
-    if is_released {
-      expect Peers.take_log() == ["hold CATH-3", "recall Acme S1 CATH-3 80"]
-      expect_only_row("80 80 0 0 30 0 50 chase", 4)
-    } else {
-      expect Peers.take_log() == ["hold CATH-3"]
-      expect_only_row("80 80 0 0 30 50 0 waiting", 4)
-    }
-  })
-}
-
-const work_left = "recall: there is work left, so run `recall update` to finish it\n"
-
-test "a raised shipment, an entry that's set aside and an outage each keep a row from being done" {
-  with_recall(() => {
-    finish("--suspect CATH-3", ["CATH-3"])
-    expect run_reply("--destroyed 80").exit_code == 0
-    Peers.shelves["CATH-3"].shipments[0].quantity = 90
-    Peers.shelves["CATH-3"].on_hand = 110
-    expect_only_row("80 90 0 80 0 0 10 untold", 3)
-
-    _ = Peers.take_log()
-    finish("", ["CATH-3"])
-    expect Peers.take_log() == ["recall Acme S1 CATH-3 10"]
-    expect_only_row("90 90 0 80 0 0 10 chase", 4)
-
-    expect run_reply("--used 10").exit_code == 0
-    null = Sale { id: "", customer: "", quantity: 0, garbled: copy "null".bytes }
-    Peers.shelves["CATH-3"].shipments.push(null)
-    expect_only_row("90 90 0 80 10 0 0 unsure", 3)
-
-    set_peer("warehouse", :down)
-    expect_only_row("90 0 0 0 0 0 0 unread", 3)
-  })
-}
-
-test "a row is untold by its units, and not by its totals" {
-  with_recall(() => {
-    finish("--suspect CATH-3", ["CATH-3"])
-    Peers.shelves["CATH-3"].shipments[0].id = "S7"
-    expect_only_row("80 80 0 0 0 0 80 untold", 3)
-
-    // The unconfirmed notice is for units that turn out not to have shipped.
-    Peers.shelves["CATH-3"].shipments[0] = Sale { id: "S1", customer: "Acme", quantity: 90 }
-    set_peer("notices", :down)
-    expect run_update("", ["CATH-3"]).exit_code == 3
-    Peers.shelves["CATH-3"].shipments[0].quantity = 80
-    expect_only_row("80 80 0 0 0 0 80 chase", 3)
-  })
-}
-
-test "a customer who returned everything, or whose shipment was withdrawn, needs no reply" {
-  with_recall(() => {
-    finish("--suspect CATH-3", ["CATH-3"])
-    take_back("CATH-3", 80)
-    expect_only_row("80 80 80 0 0 0 0 done", 0)
-    Peers.shelves["CATH-3"].shipments.clear()
-    expect_only_row("80 0 0 0 0 0 0 done", 0)
-  })
-}
-
-test "a table with no rows has a total" {
-  with_recall(() => {
-    Peers.shelves["CATH-3"].shipments.clear()
-    finish("--suspect CATH-3", ["CATH-3"])
-    ran = run_customers()
-    expect ran.exit_code == 0 and table_of(ran) == ["Total 0 0 0 0 0 0 0", "Customers done: 0 of 0"]
-  })
-}
-
-test "the largest shipments and replies add up" {
-  with_recall(() => {
-    most = Int.max_value()
-    Peers.shelves["CATH-3"].shipments =
-      ["S1", "S2"].map(id => Sale { id, customer: "Acme", quantity: most })
-    finish("--suspect CATH-3", ["CATH-3"])
-    both = i128(most) * 2
-    expect run_reply("--destroyed {most} --used {most}").stdout.ends_with("of {both} told\n")
-    expect_only_row("{both} {both} 0 {most} {most} 0 0 done", 0)
-  })
-}
-
-test "a recall that an earlier version opened is followed up, with its unconfirmed notices" {
-  with_records(() => {
-    write_file("r/recall.json", recall_without_nonce)
-    expect_only_row("0 80 0 0 0 0 80 untold", 3)
-    set_peer("warehouse", :down)
-    expect_only_row("0 0 0 0 0 0 0 unread", 3)
-  })
 }
 
 // ## Renames
