@@ -1,4 +1,6 @@
-// These tests run the real main on a simulated machine, with the demo's records in the folder r.
+// Starts the real main on a simulated machine, with the demo's records in the folder r. The tests
+// that do so are in scenes/, with a file for each subject, and in models/, where they compare the
+// program with slow models.
 import server/scenarios { Peers, peer_address, run_command }
 import ./scenes/fakes { World }
 

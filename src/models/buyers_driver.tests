@@ -76,16 +76,17 @@ fn check_rename(edit model: Buyers, from: Text, to: Text) -> Bool {
   false
 }
 
-// Tells the fakes whose the sales are that are listed under a former name.
-fn allow_new_names(model: Buyers, shelves: Map<Text, fakes.Shelf>) {
-  for lot, shelf in shelves {
+// Each sound sale that's listed under a former name, with its lot and its buyer's present name.
+fn misnamed_sales(model: Buyers, affected: [Text]) -> List<(Text, Sale, Text)> {
+  var found = List<(Text, Sale, Text)>()
+  for lot, shelf in readable_shelves(affected) {
     for sale in shelf.shipments {
-      if sale.garbled is none and model.buyer_of(sale, lot) != sale.customer {
-        label = Sale { ..sale, customer: model.buyer_of(sale, lot) }.label(lot)
-        Peers.most_reported[label] = max(Peers.most_reported.get(label) else 0, sale.quantity)
-      }
+      buyer = model.buyer_of(sale, lot)
+      if sale.garbled is none and buyer != sale.customer { found.push((lot, sale, buyer)) }
     }
   }
+
+  found
 }
 
 fn let_happen(
@@ -122,7 +123,10 @@ fn let_happen(
         affected = followed_lots.filter(other => affected.has(other) != (other == lot))
       }
 
-      allow_new_names(model, readable_shelves(affected))
+      for (sold_lot, sale, buyer) in misnamed_sales(model, affected) {
+        Peers.allow_new_name(sold_lot, sale.id, buyer)
+      }
+
       ran = run_update("{if affected.has(lot) { "--suspect" } else { "--clear" }} {lot}", affected)
       unreachable = followed_names.filter(buyer => Peers.stuck.has("notice {buyer}"))
       model.update(affected, readable_shelves(affected), unreachable)
@@ -141,12 +145,8 @@ fn let_happen(
 
 fn expect_former_names(ran: CommandResult, model: Buyers, affected: [Text]) {
   var lines = Set<Text>()
-  for lot, shelf in readable_shelves(affected) {
-    for sale in shelf.shipments {
-      if sale.garbled is none and model.buyer_of(sale, lot) != sale.customer {
-        lines.add(former_name_line(sale.customer, model.buyer_of(sale, lot)))
-      }
-    }
+  for (_, sale, buyer) in misnamed_sales(model, affected) {
+    lines.add(former_name_line(sale.customer, buyer))
   }
 
   expect ran.stderr.count("is taken for") == lines.size

@@ -1,11 +1,9 @@
 // Takes the program and the model in factory.tests through the same drawn turns, and compares them.
 // There are two recalls, and the stock and the records keep changing.
-import server/scenarios {
-  CommandResult, Peers, checkpoint, run_command, set_peer, wait, write_file,
-}
+import server/scenarios { CommandResult, Peers, checkpoint, run_command, wait }
 import ../main { with_records }
 import ../scenes/fakes { Sale, World }
-import ../scenes/helpers { Health, LotCount, Pick, Units, response_of }
+import ../scenes/helpers { Health, LotCount, Pick, Units, lines_of, set_health, write_records }
 import ./factory { Factory, Inquiry, Row, name_of }
 
 with scenarios
@@ -94,9 +92,7 @@ fn apply(event: Event, edit maker: Factory) {
 // Each recall's folder is named by its id.
 fn export_records(maker: Factory) {
   for lot in 0..maker.lot_count { Peers.products[name_of(lot)] = maker.product_of(lot) }
-  for id in ["R-1", "R-2"] {
-    for (name, text) in maker.files() { write_file("{id}/{name}", text) }
-  }
+  for id in ["R-1", "R-2"] { write_records(id, maker) }
 }
 
 // Checks all that exit code 0 promises.
@@ -114,7 +110,7 @@ fn expect_finished(ran: CommandResult, maker: Factory, inquiry: Inquiry) {
 
   expect recalled.is_empty()
 
-  rows = ran.stdout.lines().map(line => line.words().list().join(" ")).filter(row => {
+  rows = lines_of(ran).filter(row => {
     row.words().get(1)?.starts_with("L") == true or row.starts_with("Total")
   })
 
@@ -140,8 +136,7 @@ fn take_turn(turn: Turn, maker: Factory, edit inquiry: Inquiry) {
   if turn.accepts_corrections { command += " --accept-corrections" }
 
   (warehouse, notices) = turn.outage else (Health.well, Health.well)
-  set_peer("warehouse", response_of(warehouse), optional: true)
-  set_peer("notices", response_of(notices), optional: true)
+  set_health(warehouse, notices)
   _ = Peers.take_log()
 
   since = checkpoint()
@@ -165,7 +160,7 @@ fn take_turn(turn: Turn, maker: Factory, edit inquiry: Inquiry) {
 }
 
 fn check_report(maker: Factory, inquiry: Inquiry) {
-  for peer in ["warehouse", "notices"] { set_peer(peer, :ok, optional: true) }
+  set_health(:well, :well)
   since = checkpoint()
   ran = run_command("report {inquiry.id}")
   expect since.outgoing_calls("").size == since.outgoing_calls("GET").size

@@ -45,7 +45,7 @@ pub shared type World {
   pub last_moment_sales: Map<Text, Sale> = Map(),  // Each ships just before its lot is held.
   pub recalls: Map<Text, Standing> =
     Map.of_pairs([("R-1", Standing { reason: "Cracks" }), ("R-2", Standing { reason: "Leaks" })]),
-  pub most_reported: Map<Text, Int> = Map(),  // The highest quantity given for each sale's label.
+  most_reported: Map<Text, Int> = Map(),  // The highest quantity given for each sale's label.
   // Every call about one of these gets that response, and does nothing. A key is "order LOT",
   // "stock LOT" or "notice CUSTOMER".
   pub stuck: Map<Text, FakeResponse> = Map(),
@@ -94,6 +94,13 @@ pub fn World.move_notices(edit self, from: Str, to: Str) {
     edit notices = @recalls["R-1"].notices
     if notices.swap_remove(label) is some(in_force) { notices[moved] = in_force }
   }
+}
+
+// From now on `customer` may be told of this shipment, which is listed under a former name.
+pub fn World.allow_new_name(edit self, lot: Str, id: Str, customer: Str) {
+  sale = @shelves[lot].shipments.first_where(sale => sale.id == id) else panic("it's listed")
+  edit most = @most_reported.get_or_insert(Sale { ..sale, customer }.label(lot), 0)
+  most = max(most, sale.quantity)
 }
 
 pub fn World.lift_hold(edit self, recall_id: Str, lot: Str) {

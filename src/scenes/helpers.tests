@@ -1,8 +1,10 @@
 // What the scenes of several subjects share. Unless it says otherwise, each helper is about the
 // recall R-1, in the folder r.
+import tasks
 import server/scenarios {
-  CommandResult, Peers, checkpoint, read_file, remove_file, run_command, wait, write_file,
+  CommandResult, Peers, checkpoint, read_file, remove_file, run_command, set_peer, wait, write_file,
 }
+import ../models/factory { Factory }
 import ./fakes { World }
 
 with scenarios
@@ -39,6 +41,12 @@ pub fn expect_recalled(lots: [Text], recall_id: Str = "R-1") {
 
   expect Peers.recalls[recall_id].held == Set.of(lots)
   expect Peers.recalls[recall_id].recalled_units() == units
+}
+
+// Stet tries the commands' tasks in many orders, and each command has to exit with 0.
+pub fn run_at_once(commands: [Str]) {
+  runs = simulate(only: [], () => tasks.map(commands, command => run_command(command)))
+  expect runs.all(ran => ran.exit_code == 0)
 }
 
 // ## Replies and renames
@@ -120,10 +128,13 @@ pub const tube_1_summary = """
 
   """
 
-// The lines below the table's header, with one space between their words.
-pub fn table_of(ran: CommandResult) -> List<Text> {
-  ran.stdout.lines()[2..].map(line => line.words().list().join(" "))
+// The lines of standard output, with one space between their words.
+pub fn lines_of(ran: CommandResult) -> List<Text> {
+  ran.stdout.lines().map(line => line.words().list().join(" "))
 }
+
+// The lines below the table's header.
+pub fn table_of(ran: CommandResult) -> List<Text> { copy lines_of(ran)[2..] }
 
 // ## The files
 
@@ -136,6 +147,10 @@ pub fn write_short_records() {
   write_file("r/lots.csv", short_lots)
   write_file("r/assembly.csv", "{transfer_header}\nT,A,10\n")
   write_file("r/repacking.csv", "{transfer_header}\n")
+}
+
+pub fn write_records(folder: Str, maker: Factory) {
+  for (name, text) in maker.files() { write_file("{folder}/{name}", text) }
 }
 
 pub fn copy_folder(from: Str, to: Str) {
@@ -173,11 +188,16 @@ pub fn rename_at_warehouse(from: Str, to: Str) {
 
 pub type Health = well | flaky | late | down
 
-pub table response_of(health: Health) -> scenarios.PeerResponse {
+table response_of(health: Health) -> scenarios.PeerResponse {
   :well  => :ok
   :flaky => :flaky(60)
   :late  => :late(10s)
   :down  => :down
+}
+
+pub fn set_health(warehouse: Health, notices: Health) {
+  set_peer("warehouse", response_of(warehouse), optional: true)
+  set_peer("notices", response_of(notices), optional: true)
 }
 
 // ## Drawn numbers

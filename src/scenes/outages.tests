@@ -1,11 +1,11 @@
 // Servers that are out, and calls that always fail for one lot or customer.
 import server/scenarios {
-  Behavior, FakeResponse, Peers, checkpoint, run_command, set_peer, set_peer_behavior, write_file,
+  Behavior, FakeResponse, Peers, checkpoint, run_command, set_peer, set_peer_behavior,
 }
 import ../main { with_recall, with_records }
 import ../models/factory { Factory, name_of }
 import ./fakes { Sale, World }
-import ./helpers { LotCount, Pick, Units, finish, from_tube_1, run_update }
+import ./helpers { LotCount, Pick, Units, finish, from_tube_1, run_update, write_records }
 
 with scenarios
 with Peers = World()
@@ -42,7 +42,7 @@ test "a large recall stops calling a server that is out, and finishes later" {
 
 test "a warehouse that hangs is given up on after one batch of each kind of call" {
   with_records(() => {
-    for (name, text) in Factory { lot_count: 17 }.files() { write_file("r/{name}", text) }
+    write_records("r", Factory { lot_count: 17 })
     lots = List.filled_by(17, lot => name_of(lot))
     expect run_command("open r --id R-1 --reason Cracks").exit_code == 0
 
@@ -93,7 +93,7 @@ test "calls that always fail keep back only their own work" (
   set_time_limit(120s)
   with_records(() => {
     maker = Factory { lot_count: cleared_count + suspect_count }
-    for (name, text) in maker.files() { write_file("r/{name}", text) }
+    write_records("r", maker)
 
     // Each lot has one buyer, who is named after it.
     lots = List.filled_by(maker.lot_count, lot => name_of(lot))

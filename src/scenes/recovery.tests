@@ -1,11 +1,10 @@
 // An update can be cut short or run beside others, and the next one still finishes its work.
-import tasks
-import server/scenarios { Peers, read_file, run_command, set_peer, wait, write_file }
-import ../main { with_recall }
+import server/scenarios { Peers, run_command, wait }
+import ../main { with_recall, with_records }
 import ./fakes { Sale, World }
 import ./helpers {
-  Health, expect_recalled, finish, from_tube_1, from_tube_2, lose_and_reopen, response_of,
-  run_update, to_tube_1, to_tube_2,
+  Health, copy_folder, expect_recalled, finish, from_tube_1, from_tube_2, lose_and_reopen,
+  run_at_once, run_update, set_health, to_tube_1, to_tube_2,
 }
 
 with scenarios
@@ -47,17 +46,13 @@ test "whatever fails while the recall widens, it can be narrowed again" {
 // ## Runs at the same time
 
 test "two recalls can run at once, and each releases only its own holds and notices" {
-  with_recall(() => {
-    for name in ["lots", "assembly", "repacking"] {
-      write_file("r2/{name}.csv", read_file("r/{name}.csv") else panic("the records are there"))
-    }
-
+  with_records(() => {
+    copy_folder("r", "r2")
+    expect run_command("open r --id R-1 --reason Cracks").exit_code == 0
     expect run_command("open r2 --id R-2 --reason Leaks").exit_code == 0
     Peers.recalls["R-1"].affected = Set.of(from_tube_1)
     Peers.recalls["R-2"].affected = Set.of(from_tube_2)
-    commands = ["update r --suspect TUBE-1", "update r2 --suspect TUBE-2"]
-    runs = simulate(only: [], () => tasks.map(commands, command => run_command(command)))
-    expect runs.all(ran => ran.exit_code == 0)
+    run_at_once(["update r --suspect TUBE-1", "update r2 --suspect TUBE-2"])
     expect_recalled(from_tube_1)
 
     finish("--clear TUBE-1", [])
@@ -67,10 +62,12 @@ test "two recalls can run at once, and each releases only its own holds and noti
 
 test "three investigators can update at once" {
   with_recall(() => {
-    lots = ["TUBE-1", "TUBE-2", "TUBE-1"]
     Peers.recalls["R-1"].affected = Set.of(from_tube_1 + from_tube_2)
-    runs = simulate(only: [], () => tasks.map(lots, lot => run_command("update r --suspect {lot}")))
-    expect runs.all(ran => ran.exit_code == 0)
+    run_at_once([
+      "update r --suspect TUBE-1",
+      "update r --suspect TUBE-2",
+      "update r --suspect TUBE-1",
+    ])
     expect_recalled(from_tube_1 + from_tube_2)
     finish("", from_tube_1 + from_tube_2)
     expect Peers.take_log().size == 9  // Six holds and three notices.
@@ -104,8 +101,7 @@ fn investigate(steps: [Step]) -> List<Text> {
       for lot in suspect.leads_to.words() { lots.push(lot) }
     }
 
-    set_peer("warehouse", response_of(step.warehouse), optional: true)
-    set_peer("notices", response_of(step.notices), optional: true)
+    set_health(step.warehouse, step.notices)
     ran = run_update("{option} {step.toggled.lot}", lots)
     if ran.exit_code == 0 { expect_recalled(lots) }
 
@@ -117,7 +113,7 @@ fn investigate(steps: [Step]) -> List<Text> {
     expect confirmed_count <= landed_count
   }
 
-  for peer in ["warehouse", "notices"] { set_peer(peer, :ok, optional: true) }
+  set_health(:well, :well)
   lots
 }
 

@@ -1,13 +1,13 @@
 // Renaming a customer, and shipments that the warehouse lists under a former name.
 import system
-import tasks
 import server/scenarios { CommandResult, Peers, read_file, run_command, set_peer, wait }
 import ../main { with_only, with_recall }
 import ./fakes { Sale, World }
 import ./helpers {
-  expect_renamed, finish, former_name_line, from_tube_1, from_tube_2, recall_with_reply, refusal,
-  rename_at_warehouse, rename_in_recall, run_customers, run_rename, run_reply, run_update,
-  saved_counts, table_of, taken_refusal, to_tube_1, unknown_refusal,
+  expect_renamed, finish, former_name_line, from_tube_1, from_tube_2, list_cath_3_under,
+  recall_with_reply, refusal, rename_at_warehouse, rename_in_recall, run_at_once, run_customers,
+  run_rename, run_reply, run_update, saved_counts, table_of, taken_refusal, to_tube_1,
+  unknown_refusal,
 }
 
 with scenarios
@@ -140,7 +140,7 @@ test "a shipment that's still listed under the old name gets no second notice" {
     rename_in_recall("Apex", "Zenith", 80)
 
     for listed in ["Acme", "Apex", "Zenith", "Acme"] {
-      Peers.shelves["CATH-3"].shipments[0].customer = listed
+      list_cath_3_under(listed)
       expect run_update("", ["CATH-3"]).exit_code == 0 and Peers.take_log().is_empty()
       expect table_of(run_customers()) == [
         "Zenith CATH-3 80 80 0 0 30 50 0 waiting",
@@ -150,7 +150,7 @@ test "a shipment that's still listed under the old name gets no second notice" {
     }
 
     // Another lot's shipment is listed as Acme's too.
-    Peers.most_reported["Zenith S1 CATH-1"] = 120
+    Peers.allow_new_name("CATH-1", "S1", "Zenith")
     expect run_update("--suspect CATH-1 --clear CATH-3", ["CATH-1", "PACK-1"]).exit_code == 0
     expect Peers.recalls["R-1"].recalled_units()
       == Map.of_pairs([("Zenith S1 CATH-1", 120), ("Borealis S2 PACK-1", 60)])
@@ -166,7 +166,7 @@ test "a shipment that's first seen under a former name gets one notice, to the n
 
     lots: List<Text> = ["CATH-1", "CATH-3", "PACK-1"]
     warning = "{former_name_line("Acme", "Zenith")}\n"
-    Peers.most_reported["Zenith S3 CATH-1"] = 120
+    Peers.allow_new_name("CATH-1", "S3", "Zenith")
     widened = run_update("--suspect CATH-1", lots)
     expect Peers.take_log()[2..] == ["recall Borealis S2 PACK-1 60", "recall Zenith S3 CATH-1 120"]
     expect widened.exit_code == 0 and widened.stderr == warning
@@ -198,7 +198,7 @@ test "another buyer with a former name is taken for the renamed customer, with a
     rename_in_recall("Cedar", "Zenith", 80)
     customer = each("Acme", "Cedar")
     Peers.ship("PACK-1", Sale { id: "S9", customer, quantity: 5 })
-    Peers.most_reported["Zenith S9 PACK-1"] = 5
+    Peers.allow_new_name("PACK-1", "S9", "Zenith")
     ran = run_update("--suspect PACK-1", ["CATH-3", "PACK-1"])
     expect ran.exit_code == 0 and ran.stderr == "{former_name_line(customer, "Zenith")}\n"
     expect Peers.take_log().last() == "recall Zenith S9 PACK-1 5"
@@ -221,7 +221,7 @@ test "a rename that's undone doesn't keep the buyer of that name from being told
   with_recall(() => {
     finish("--suspect CATH-3", ["CATH-3"])
     _ = Peers.take_log()
-    Peers.shelves["CATH-3"].shipments[0].customer = "Cedar"
+    list_cath_3_under("Cedar")
     expect_renamed("Acme", "Cedar", 80)
     expect_renamed("Cedar", "Acme", 80)
     ran = run_update("", ["CATH-3"])
@@ -291,9 +291,7 @@ test "a rename and an update can run at once, and neither loses the other's work
     finish("--suspect CATH-3", ["CATH-3"])
     _ = Peers.take_log()
     Peers.recalls["R-1"].affected.add("PACK-1")
-    commands = ["update r --suspect PACK-1", "rename r --customer Acme --to Zenith"]
-    runs = simulate(only: [], () => tasks.map(commands, command => run_command(command)))
-    expect runs.all(ran => ran.exit_code == 0)
+    run_at_once(["update r --suspect PACK-1", "rename r --customer Acme --to Zenith"])
     expect Peers.take_log() == ["hold PACK-1", "recall Borealis S2 PACK-1 60"]
     expect table_of(run_customers())[..2]
       == ["Borealis PACK-1 60 60 0 0 0 0 60 chase", "Zenith CATH-3 80 80 0 0 0 0 80 chase"]

@@ -1,11 +1,10 @@
 // Recording replies, and what a release notice does to one.
-import tasks
 import server/scenarios {
-  CommandResult, FakeResponse, Peers, checkpoint, read_file, run_command, set_peer, wait,
+  CommandResult, FakeResponse, Peers, checkpoint, read_file, set_peer, wait,
 }
 import ../main { with_only, with_recall }
 import ./fakes { Sale, World }
-import ./helpers { finish, from_tube_1, refusal, run_reply, run_update, saved_counts }
+import ./helpers { finish, from_tube_1, refusal, run_at_once, run_reply, run_update, saved_counts }
 
 with scenarios
 with Peers = World()
@@ -79,13 +78,11 @@ test "replies and an update can run at once, and none loses another's work" {
   with_recall(() => {
     finish("--suspect CATH-3", ["CATH-3"])
     Peers.recalls["R-1"].affected.add("PACK-1")
-    commands = [
+    run_at_once([
       "update r --suspect PACK-1",
       "reply r --customer Acme --lot CATH-3 --returning 50",
       "reply r --customer Acme --lot CATH-3 --used 30",
-    ]
-    runs = simulate(only: [], () => tasks.map(commands, command => run_command(command)))
-    expect runs.all(ran => ran.exit_code == 0)
+    ])
     expect run_reply("--destroyed 0").stdout.contains("50 returning, 0 destroyed, 30 used")
 
     since = checkpoint()

@@ -2,7 +2,7 @@
 import server/scenarios { CommandResult, Peers, checkpoint, run_command, set_peer }
 import ../main { with_recall }
 import ./fakes { Sale, World }
-import ./helpers { Units, finish, from_tube_1, run_update, tube_1_summary }
+import ./helpers { Units, finish, from_tube_1, lines_of, run_update, tube_1_summary }
 
 with scenarios
 with Peers = World()
@@ -15,9 +15,11 @@ fn named_entries(ran: CommandResult, lot: Str) -> List<Int> {
   })
 }
 
+// The counts in this lot's row of the reconciliation.
 fn row_of(ran: CommandResult, lot: Str) -> Text? {
-  row = try ran.stdout.lines().first_where(line => line.words().get(1) == lot)
-  row.words().list()[2..].join(" ")
+  lines = lines_of(ran)
+  row = try lines.first_where(line => line.words().get(1) == lot)
+  copy try row.cut_text(" {lot} ").1
 }
 
 // ## The reconciliation
@@ -55,7 +57,7 @@ test "with the warehouse down, every unit is unaccounted for" {
     set_peer("warehouse", each(:down, :stall, :status(401), :status(404)))
     ran = run_update("--suspect TUBE-1", from_tube_1)
     expect ran.exit_code == 3
-    expect ran.stdout.words().list().join(" ").ends_with("Total 1850 650 0 1200 0 0 0 1200")
+    expect lines_of(ran).last() == "Total 1850 650 0 1200 0 0 0 1200"
   })
 }
 
