@@ -1,9 +1,12 @@
 // Shipments that the warehouse gives to another customer.
-import server/scenarios { FakeResponse, Peers, checkpoint, set_peer, wait }
-import ../main { with_recall }
+import server/scenarios {
+  CommandResult, FakeResponse, Peers, checkpoint, read_file, set_peer, wait,
+}
+import ../main { with_only, with_recall }
 import ./fakes { Sale, World }
 import ./helpers {
-  expect_only_row, finish, list_cath_3_under, run_customers, run_reply, run_update, table_of,
+  expect_only_row, expect_renamed, finish, list_cath_3_under, run_customers, run_rename, run_reply,
+  run_update, table_of, taken_refusal,
 }
 
 with scenarios
@@ -109,5 +112,44 @@ test "whatever fails while a notice is canceled, its buyer is told once if the s
     list_cath_3_under("Acem")
     expect run_update("", ["CATH-3"]).exit_code == 0
     expect Peers.take_log() == ["recall Acem S1 CATH-3 80"]
+  })
+}
+
+// CATH-3's product was corrected from Syringe, Acem's notice was canceled, and Acme was told of the
+// 80 units.
+const recall_with_void_notice: [u8] = embed "../../test/recall_with_void_notice.json"
+
+test "a canceled notice has no told units, but its customer still counts for a rename" {
+  with_only(recall_with_void_notice, () => {
+    expect run_reply("--returning 50 --used 30") == CommandResult {
+      stdout: "Acme, lot CATH-3: 50 returning, 0 destroyed, 30 used, of 80 told\n",
+    }
+
+    expect run_rename("Acme", "Acem") == taken_refusal("Acem")
+    expect_renamed("Acem", "Cedar", 0)
+  })
+}
+
+test "a recall.json that marks a hold as void is refused" {
+  hold = `{"stock":"CATH-3"},`
+  damaged = recall_with_void_notice.replace(
+    hold + `{"heard":["recalled"],"settled_count":1}`,
+    hold + `{"settled_count":1,"is_void":true}`,
+  )
+  with_only(damaged, () => {
+    ran = run_reply("--returning 50 --used 30")
+    expect ran.exit_code == 1 and ran.stdout == "" and ran.stderr.contains("damaged")
+  })
+}
+
+test "recall.json keeps its form when it's saved again" {
+  with_only(recall_with_void_notice, () => {
+    expect run_reply("--used 30").exit_code == 0
+    expect_renamed("Acem", "Cedar", 0)
+    added =
+      `"replies":[[{"customer":"Acme","lot":"CATH-3"},{"returning":0,"destroyed":0,"used":30}]],`
+        + `"renames":[{"from":"Acem","to":"Cedar"}],`
+    saved = recall_with_void_notice.utf8_lossy().replace("Acem", "Cedar")
+    expect read_file("r/recall.json") == saved.replace(`"urls"`, added + `"urls"`)
   })
 }

@@ -28,6 +28,28 @@ test "trace lists each affected lot once, with its cause" {
   })
 }
 
+test "trace follows each suspect lot to its own products" {
+  with_recall(() => {
+    stdout = """
+      Lot     Product          Made  Affected because
+      TUBE-2  Tubing            600  it is suspect
+      CATH-2  Catheter          300  TUBE-2 went into it
+      CATH-3  Catheter          200  TUBE-2 went into it
+      PACK-1  Export catheter   150  CATH-2 went into it
+
+      """
+    expect run_command("trace r TUBE-2") == CommandResult { stdout }
+  })
+}
+
+test "a circle is refused, even among lots that aren't affected" {
+  with_records(() => {
+    write_file("r/assembly.csv", "{assembly_csv.utf8_lossy()}PACK-1,CATH-1,1\n")
+    ran = run_command("trace r CATH-3")
+    expect ran.exit_code == 1 and ran.stdout == "" and ran.stderr.contains("in a circle")
+  })
+}
+
 test "an unknown lot, a bad row and a missing file are refused" {
   with_records(() => {
     expect run_command("trace r tube-1") == refusal("suspect lot tube-1 isn't in lots.csv")
