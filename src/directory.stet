@@ -1,5 +1,6 @@
 // Works out which customer the warehouse means by a name, since it may be behind with a rename.
-import ./ledger { Consignment, Ledger }
+import ./ledger { Ledger }
+import ./messages { Consignment }
 import ./records { Name }
 import ./renames { FormerName, Rename }
 import ./stock { Shipment, Stock }

@@ -1,5 +1,6 @@
 // Accounts for every unit that was sent to each customer.
-import ./ledger { Consignment, Ledger, Purchase }
+import ./ledger { Ledger }
+import ./messages { Consignment, Purchase }
 import ./recall { Recall }
 import ./reconciliation
 import ./records { Name, Records }

@@ -4,103 +4,11 @@
 // was delivered or canceled, and only then can another be opened about the same subject. So a lost
 // reply can't lead to a second notice, and a late release can't overtake a newer hold.
 import json { Json }
-import ./records { Name, PositiveQuantity, Quantity, Records }
+import ./messages { Consignment, Delivery, Message, News, Outcome, Purchase, Stage, Subject }
+import ./records { Name, Quantity, Records }
 import ./renames { Rename }
 import ./stock { Shipment, Stock }
 import ./tracing { Affected }
-
-// Units of one shipment. `units_before` is how many of its units earlier notices cover, which is 0
-// unless the warehouse has corrected its quantity upward. `product` is what the records first
-// said, and `Recall.product_of` gives the one to send.
-pub data Delivery {
-  product: Name,
-  lot: Name,
-  shipment: Name,
-  customer: Name,
-  units_before: Quantity,
-  quantity: PositiveQuantity,
-}
-
-// The units of one lot in one shipment. Claims number them from 0.
-pub data Consignment { lot: Name, shipment: Name, customer: Name }
-
-pub fn Delivery.consignment(self) -> Consignment {
-  Consignment { lot: @lot, shipment: @shipment, customer: @customer }
-}
-
-pub spec fn Delivery.covers(self, consignment: Consignment, unit: Int) -> Bool {
-  @consignment() == consignment and @units_before <= unit < @units_before + @quantity
-}
-
-// The units of one lot that went to one customer, over all their shipments.
-pub data Purchase { customer: Name, lot: Name }
-
-pub Purchase is Json
-pub Purchase is Ordered
-
-pub fn Purchase.renamed(self, rename: Rename) -> Purchase {
-  Purchase { customer: rename.swap(@customer), lot: @lot }
-}
-
-pub fn Delivery.purchase(self) -> Purchase { Purchase { customer: @customer, lot: @lot } }
-
-pub spec fn Delivery.is_of(self, purchase: Purchase) -> Bool {
-  @customer == purchase.customer and @lot == purchase.lot
-}
-
-pub type Subject = stock(Name) | delivery(Delivery)
-pub type Audience = warehouse | customers
-
-pub fn Subject.lot(self) -> Name {
-  match self {
-    :stock(lot) => lot
-    :delivery(delivery) => delivery.lot
-  }
-}
-
-pub fn Subject.audience(self) -> Audience {
-  match self {
-    :stock(_) => :warehouse
-    :delivery(_) => :customers
-  }
-}
-
-fn Subject.renamed(self, rename: Rename) -> Subject {
-  match self {
-    :stock(lot) => :stock(lot)
-    :delivery(units) => :delivery(Delivery { ..units, customer: rename.swap(units.customer) })
-  }
-}
-
-pub type News = recalled | released
-
-pub fn Subject.true_news(self, affected: Affected) -> News {
-  claim (result == :recalled) == affected.has(@lot())
-
-  if affected.has(@lot()) { :recalled } else { :released }
-}
-
-// A part of an update. It has the subjects of one audience whose true news is `news`.
-pub data Stage { audience: Audience, news: News }
-
-pub fn Subject.stage(self, affected: Affected) -> Stage {
-  Stage { audience: @audience(), news: @true_news(affected) }
-}
-
-// `number` counts the earlier messages about the subject, so no two messages are equal.
-pub data Message { subject: Subject, number: Int, news: News }
-
-pub fn Message.describe(self) -> Text {
-  match @subject {
-    :stock(lot) => if @news == :recalled { "hold on lot {lot}" } else { "release of lot {lot}" }
-    :delivery(units) => {
-      kind = if @news == :recalled { "recall" } else { "release" }
-      "{kind} notice to {units.customer} for {units.quantity} of lot {units.lot} in shipment {units.shipment}"
-    }
-  }
-}
-
-pub type Outcome = delivered | canceled
 
 // The messages about one subject. `is_void` means that its shipment went to another customer before
 // its recall notice was confirmed. That notice has to be canceled if it's open, and no other is
@@ -843,7 +751,7 @@ pub fn Ledger.consignments(self) -> Set<Consignment> {
 // The lots that have a delivery whose product isn't the one in the records.
 pub fn Ledger.mislabeled_lots(self, records: Records) -> Set<Name> {
   claim every delivery: Delivery {
-    if @watches(:delivery(delivery)) and delivery.is_mislabeled(records) {
+    if @watches(:delivery(delivery)) and is_mislabeled(delivery, records) {
       result.has(delivery.lot)
     }
   }
@@ -852,18 +760,20 @@ pub fn Ledger.mislabeled_lots(self, records: Records) -> Set<Name> {
   for subject, _ in @threads {
     invariant every delivery: Delivery {
       if @watches(:delivery(delivery)) and not _rest.has(:delivery(delivery)) {
-        not delivery.is_mislabeled(records) or lots.has(delivery.lot)
+        not is_mislabeled(delivery, records) or lots.has(delivery.lot)
       }
     }
 
-    if subject is :delivery(delivery) and delivery.is_mislabeled(records) { lots.add(delivery.lot) }
+    if subject is :delivery(delivery) and is_mislabeled(delivery, records) {
+      lots.add(delivery.lot)
+    }
   }
 
   lots
 }
 
-fn Delivery.is_mislabeled(self, records: Records) -> Bool {
-  records.lots.get(@lot) is some(lot) and lot.product != @product
+fn is_mislabeled(units: Delivery, records: Records) -> Bool {
+  records.lots.get(units.lot) is some(lot) and lot.product != units.product
 }
 
 // The number of each consignment's first unit that isn't told. It's 0 for any that's left out.

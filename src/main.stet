@@ -7,7 +7,7 @@ import io
 import system
 import ./folder
 import ./follow_up
-import ./ledger { Purchase }
+import ./messages { Purchase }
 import ./recall { Reason, Recall, Refusal }
 import ./reconciliation
 import ./records { Name, Quantity, Records }

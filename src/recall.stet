@@ -1,7 +1,8 @@
 // A recall: all that's saved from one run to the next.
 import json { Json }
 import system
-import ./ledger { Delivery, Ledger, Message, Outcome, Purchase }
+import ./ledger { Ledger }
+import ./messages { Delivery, Message, Outcome, Purchase }
 import ./records { Name, Records }
 import ./renames { Rename }
 import ./replies { Amendment, Reply }

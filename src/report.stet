@@ -1,7 +1,7 @@
 // The text that the commands print.
 import unicode
 import ./follow_up { Figures, Rows }
-import ./ledger { Message }
+import ./messages { Message }
 import ./recall { Recall }
 import ./reconciliation { Tally }
 import ./records { Name, Records }

@@ -4,7 +4,8 @@ import json { Json }
 import settings
 import sha256
 import web
-import ./ledger { Audience, Delivery, Ledger, Message, Outcome }
+import ./ledger { Ledger }
+import ./messages { Audience, Delivery, Message, Outcome }
 import ./recall { Recall, Urls }
 import ./records { Name }
 import ./renames

@@ -26,8 +26,8 @@ fn notice(
   shipment: Name,
   customer: Name,
   units_before: records.Quantity,
-) -> ledger.Subject {
-  :delivery(ledger.Delivery {
+) -> messages.Subject {
+  :delivery(messages.Delivery {
     product: "Catheter",
     lot,
     shipment,
@@ -64,7 +64,7 @@ test "ids never change" {
 
 test "different messages have different ids, even if their names and numbers run together" {
   names: List<Name> = ["1", "11", "1 1"]
-  var subjects = List<ledger.Subject>()
+  var subjects = List<messages.Subject>()
   for lot in names {
     subjects.push(:stock(lot))
     for shipment in names {
@@ -79,7 +79,7 @@ test "different messages have different ids, even if their names and numbers run
   for subject in subjects {
     for recall in recalls {
       for number in [1, 11] {
-        for news in ledger.News.all { ids.add(id_of(recall, Message { subject, number, news })) }
+        for news in messages.News.all { ids.add(id_of(recall, Message { subject, number, news })) }
       }
     }
   }

@@ -3,7 +3,8 @@
 import tasks
 import ./directory { Directory }
 import ./folder { Locked }
-import ./ledger { Audience, Consignment, Ledger, Message, Outcome, Stage, Subject }
+import ./ledger { Ledger }
+import ./messages { Audience, Consignment, Message, Outcome, Stage, Subject }
 import ./recall { Recall, continuing_is_transitive }
 import ./records { Name, Records }
 import ./renames { FormerName }
