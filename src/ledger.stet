@@ -3,68 +3,14 @@
 // A message is opened, and saved, before it's sent. It stays open until its server says that it
 // was delivered or canceled, and only then can another be opened about the same subject. So a lost
 // reply can't lead to a second notice, and a late release can't overtake a newer hold.
+part ledger/thread, ledger/coverage
+
 import json { Json }
 import ./messages { Consignment, Delivery, Message, News, Outcome, Purchase, Stage, Subject }
 import ./records { Name, Quantity, Records }
 import ./renames { Rename }
 import ./stock { Shipment, Stock }
 import ./tracing { Affected }
-
-// The messages about one subject. `is_void` means that its shipment went to another customer before
-// its recall notice was confirmed. That notice has to be canceled if it's open, and no other is
-// due.
-pub type Thread {
-  heard: List<News> = [],
-  settled_count: Int = 0,
-  open: News? = none,
-  is_void: Bool = false,
-}
-  // Nobody hears the same news twice running, or of a release before a recall.
-  claim every i in 1..@heard.size { @heard[i] != @heard[i - 1] }
-  claim @heard.first() != :released
-  claim @open != (@heard.last() else :released)
-
-  // A recall notice that has landed stands.
-  claim not @is_void or @heard.last() != :recalled
-
-spec fn Thread.follows(self, earlier: Thread) -> Bool {
-  earlier.heard.is_prefix_of(@heard)
-    and @settled_count >= earlier.settled_count
-    and (earlier.open is none or @open == earlier.open or @settled_count > earlier.settled_count)
-}
-
-fn Thread.last_heard(self) -> News { @heard.last() else :released }
-
-fn Thread.is_told(self) -> Bool { @last_heard() == :recalled and @open != :released }
-
-fn Thread.is_canceled(self) -> Bool { @is_void and @open is none }
-
-// If nothing is open or was ever heard, the notice is new, or was canceled when its lot was
-// cleared.
-fn Thread.has_unconfirmed_recall(self) -> Bool {
-  @open == :recalled or @heard.is_empty() or @is_void
-}
-
-fn Thread.open_message(self, subject: Subject) -> Message? {
-  Message { subject, number: @settled_count, news: try @open }
-}
-
-fn Thread.settle(edit self, news: News, outcome: Outcome) {
-  require @open == news
-
-  // What has been heard is just what was delivered, and a message's number is never used again.
-  claim @heard == if outcome == :delivered { old @heard + [news] } else { old @heard }
-  claim @open is none and @settled_count > old @settled_count
-  claim @is_void == (old @is_void and outcome == :canceled)
-
-  if outcome == :delivered {
-    @heard.push(news)
-    @is_void = false
-  }
-
-  @settled_count += 1
-  @open = none
-}
 
 pub type Ledger { threads: Map<Subject, Thread> = Map() }
   // A hold is never void.
@@ -80,36 +26,9 @@ pub type Ledger { threads: Map<Subject, Thread> = Map() }
     }
   }
 
+pub Ledger is Json
+
 pub spec fn Ledger.watches(self, subject: Subject) -> Bool { @threads.has(subject) }
-
-pub spec fn Ledger.covers(self, consignment: Consignment, unit: Int) -> Bool {
-  any delivery: Delivery {
-    @watches(:delivery(delivery)) and delivery.covers(consignment, unit)
-  }
-}
-
-// A consignment's deliveries don't overlap, and leave no gap.
-pub spec fn Ledger.counts_units_once(self) -> Bool {
-  every delivery: Delivery {
-    if @watches(:delivery(delivery)) {
-      every other: Delivery {
-        if @watches(:delivery(other)) and other != delivery {
-          not other.covers(delivery.consignment(), delivery.units_before)
-        }
-      } and every unit in 0..delivery.units_before { @covers(delivery.consignment(), unit) }
-    }
-  }
-}
-
-pub spec fn Ledger.covers_shipments(self, stocks: Map<Name, Stock>) -> Bool {
-  every lot, stock in stocks {
-    every shipment in stock.shipments {
-      every unit in 0..shipment.quantity {
-        @covers(Consignment { lot, shipment: shipment.id, customer: shipment.customer }, unit)
-      }
-    }
-  }
-}
 
 // `self` has every thread that `earlier` had, and still counts each unit once if that did.
 pub spec fn Ledger.continues(self, earlier: Ledger) -> Bool {
@@ -118,52 +37,10 @@ pub spec fn Ledger.continues(self, earlier: Ledger) -> Bool {
   } and (not earlier.counts_units_once() or @counts_units_once())
 }
 
-// What `counts_units_once` means for one unit.
-pub proof fn no_unit_has_two_threads(ledger: Ledger, a: Delivery, b: Delivery, unit: Int) {
-  require ledger.counts_units_once()
-  require ledger.watches(:delivery(a)) and ledger.watches(:delivery(b))
-  claim if a.covers(a.consignment(), unit) and b.covers(a.consignment(), unit) { a == b }
-}
-
-pub Thread is Json { omits_defaults = true }
-pub Ledger is Json
-
 pub fn Ledger.new() -> Ledger {
   claim result.counts_units_once()
 
   Ledger {}
-}
-
-// Checks a ledger that was read from a file. Each delivery has to start where the last one of its
-// consignment ended, and each count has to be one that could have been reached.
-pub fn Ledger.is_intact(self) -> Bool {
-  claim if result { @counts_units_once() }
-
-  var covered = Covered()
-  for subject, thread in @threads {
-    invariant @has_all_of(covered)
-    invariant every delivery: Delivery {
-      if @watches(:delivery(delivery)) and not _rest.has(:delivery(delivery)) {
-        delivery.units_before + delivery.quantity <= (covered.get(delivery.consignment()) else 0)
-          and every other: Delivery {
-            if @watches(:delivery(other))
-                and not _rest.has(:delivery(other))
-                and other != delivery {
-              not other.covers(delivery.consignment(), delivery.units_before)
-            }
-          }
-      }
-    }
-
-    if Size.of(thread.settled_count) is none { return false }
-    if subject is :delivery(delivery) {
-      edit units = covered.get_or_insert(delivery.consignment(), 0)
-      if units != delivery.units_before { return false }
-      units = units.checked_add(delivery.quantity) else return false
-    }
-  }
-
-  true
 }
 
 // From now on, each of these lots gets an order whenever its news changes.
@@ -176,134 +53,6 @@ pub fn Ledger.watch_lots(edit self, affected: Affected) {
   claim @has_same_releases(old self)
 
   for lot, _ in affected { _ = @threads.get_or_insert(:stock(lot), Thread {}) }
-}
-
-// Watches the shipped units that no delivery covers yet.
-pub fn Ledger.watch_shipments(edit self, records: Records, stocks: Map<Name, Stock>) {
-  // No shipped unit is left out.
-  claim if (old self).counts_units_once() { @covers_shipments(stocks) }
-
-  // No notice is made up.
-  claim every subject: Subject {
-    if @watches(subject) and not (old self).watches(subject) {
-      subject is :delivery(delivery) and was_shipped(delivery, records, stocks)
-    }
-  }
-
-  claim @has_same_releases(old self)
-
-  var covered = @covered_units()
-  for lot, stock in stocks {
-    invariant @has_within(covered)
-    invariant if (old self).counts_units_once() { @counts_units_once() and @has_all_of(covered) }
-    invariant every done, done_stock in stocks {
-      _rest.has(done) or reaches(covered, done, done_stock.shipments)
-    }
-
-    invariant @has_added_shipments(old self, records, stocks)
-
-    spec covered_earlier = covered
-    for at, shipment in stock.shipments {
-      invariant @has_within(covered)
-      invariant if (old self).counts_units_once() { @counts_units_once() and @has_all_of(covered) }
-      invariant every other: Consignment {
-        (covered.get(other) else 0) >= (covered_earlier.get(other) else 0)
-      }
-
-      invariant reaches(covered, lot, stock.shipments[..at])
-      invariant @has_added_shipments(old self, records, stocks)
-
-      consignment = Consignment { lot, shipment: shipment.id, customer: shipment.customer }
-      units_before = covered.get(consignment) else 0
-      if shipment.quantity <= units_before { continue }
-      delivery = Delivery {
-        product: records.lots[lot].product,
-        lot,
-        shipment: shipment.id,
-        customer: shipment.customer,
-        units_before,
-        quantity: shipment.quantity - units_before,
-      }
-
-      @threads[Subject.delivery(delivery)] = Thread {}
-      covered[consignment] = shipment.quantity
-    }
-  }
-}
-
-// How many units of each consignment have a delivery.
-type Covered = Map<Consignment, Quantity>
-
-fn Ledger.covered_units(self) -> Covered {
-  claim @has_within(result)
-  claim if @counts_units_once() { @has_all_of(result) }
-
-  var covered = Covered()
-  for subject, _ in @threads {
-    invariant every delivery: Delivery {
-      if @watches(:delivery(delivery)) and not _rest.has(:delivery(delivery)) {
-        delivery.units_before + delivery.quantity <= (covered.get(delivery.consignment()) else 0)
-      }
-    }
-
-    invariant if @counts_units_once() { @has_all_of(covered) }
-
-    if subject is :delivery(delivery) {
-      edit units = covered.get_or_insert(delivery.consignment(), 0)
-      units = max(units, delivery.units_before + delivery.quantity)
-    }
-  }
-
-  covered
-}
-
-spec fn Ledger.has_within(self, covered: Covered) -> Bool {
-  every delivery: Delivery {
-    if @watches(:delivery(delivery)) {
-      delivery.units_before + delivery.quantity <= (covered.get(delivery.consignment()) else 0)
-    }
-  }
-}
-
-spec fn Ledger.has_all_of(self, covered: Covered) -> Bool {
-  every consignment, units in covered {
-    every unit in 0..units { @covers(consignment, unit) }
-  }
-}
-
-spec fn reaches(covered: Covered, lot: Name, shipments: [Shipment]) -> Bool {
-  every shipment in shipments {
-    shipment.quantity
-      <= (covered.get(Consignment { lot, shipment: shipment.id, customer: shipment.customer })
-        else 0)
-  }
-}
-
-spec fn Ledger.has_added_shipments(
-  self,
-  earlier: Ledger,
-  records: Records,
-  stocks: Map<Name, Stock>,
-) -> Bool {
-  every subject, thread in earlier.threads { @threads.get(subject) == thread }
-    and every subject: Subject {
-      if @watches(subject) and not earlier.watches(subject) {
-        subject is :delivery(delivery)
-          and was_shipped(delivery, records, stocks)
-          and @threads[subject].heard.is_empty()
-      }
-    }
-}
-
-spec fn was_shipped(delivery: Delivery, records: Records, stocks: Map<Name, Stock>) -> Bool {
-  records.lots.get(delivery.lot) is some(lot)
-    and lot.product == delivery.product
-    and stocks.get(delivery.lot) is some(stock)
-    and any shipment in stock.shipments {
-      shipment.id == delivery.shipment
-        and shipment.customer == delivery.customer
-        and shipment.quantity == delivery.units_before + delivery.quantity
-    }
 }
 
 pub fn Ledger.is_void(self, subject: Subject) -> Bool {

@@ -1,0 +1,60 @@
+// The state of the messages about one subject.
+part of ledger
+
+// The messages about one subject. `is_void` means that its shipment went to another customer before
+// its recall notice was confirmed. That notice has to be canceled if it's open, and no other is
+// due.
+pub type Thread {
+  heard: List<News> = [],
+  settled_count: Int = 0,
+  open: News? = none,
+  is_void: Bool = false,
+}
+  // Nobody hears the same news twice running, or of a release before a recall.
+  claim every i in 1..@heard.size { @heard[i] != @heard[i - 1] }
+  claim @heard.first() != :released
+  claim @open != (@heard.last() else :released)
+
+  // A recall notice that has landed stands.
+  claim not @is_void or @heard.last() != :recalled
+
+pub Thread is Json { omits_defaults = true }
+
+spec fn Thread.follows(self, earlier: Thread) -> Bool {
+  earlier.heard.is_prefix_of(@heard)
+    and @settled_count >= earlier.settled_count
+    and (earlier.open is none or @open == earlier.open or @settled_count > earlier.settled_count)
+}
+
+fn Thread.last_heard(self) -> News { @heard.last() else :released }
+
+fn Thread.is_told(self) -> Bool { @last_heard() == :recalled and @open != :released }
+
+fn Thread.is_canceled(self) -> Bool { @is_void and @open is none }
+
+// If nothing is open or was ever heard, the notice is new, or was canceled when its lot was
+// cleared.
+fn Thread.has_unconfirmed_recall(self) -> Bool {
+  @open == :recalled or @heard.is_empty() or @is_void
+}
+
+fn Thread.open_message(self, subject: Subject) -> Message? {
+  Message { subject, number: @settled_count, news: try @open }
+}
+
+fn Thread.settle(edit self, news: News, outcome: Outcome) {
+  require @open == news
+
+  // What has been heard is just what was delivered, and a message's number is never used again.
+  claim @heard == if outcome == :delivered { old @heard + [news] } else { old @heard }
+  claim @open is none and @settled_count > old @settled_count
+  claim @is_void == (old @is_void and outcome == :canceled)
+
+  if outcome == :delivered {
+    @heard.push(news)
+    @is_void = false
+  }
+
+  @settled_count += 1
+  @open = none
+}
