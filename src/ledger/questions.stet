@@ -1,0 +1,152 @@
+// What other modules ask about the customers' notices. Nothing here changes the ledger.
+part of ledger
+
+pub spec fn Ledger.is_told(self, consignment: Consignment, unit: Int) -> Bool {
+  any delivery: Delivery {
+    delivery.covers(consignment, unit) and @is_settled(:delivery(delivery), :recalled)
+  }
+}
+
+pub spec fn Ledger.has_notice_for(self, purchase: Purchase) -> Bool {
+  any delivery: Delivery { @has_notice(delivery) and delivery.is_of(purchase) }
+}
+
+spec fn Ledger.has_notice(self, delivery: Delivery) -> Bool {
+  @threads.get(:delivery(delivery)) is some(thread) and not thread.is_canceled()
+}
+
+pub spec fn Ledger.told_count(self, purchase: Purchase) -> Int {
+  @threads.keys().sum(subject => @told_in(subject, purchase))
+}
+
+spec fn Ledger.told_in(self, subject: Subject, purchase: Purchase) -> Int {
+  if subject is :delivery(delivery)
+      and delivery.is_of(purchase)
+      and @is_settled(subject, :recalled) {
+    delivery.quantity
+  } else {
+    0
+  }
+}
+
+// How many units are told, for each purchase that has a notice that isn't void and canceled.
+pub fn Ledger.told_counts(self) -> Map<Purchase, i128> {
+  claim every purchase: Purchase { (result.get(purchase) else 0) == @told_count(purchase) }
+  claim every purchase: Purchase { result.has(purchase) == @has_notice_for(purchase) }
+
+  var counts = Map<Purchase, i128>()
+  for subject, thread in @threads {
+    invariant every purchase: Purchase {
+      (counts.get(purchase) else 0) + _rest.keys().sum(other => @told_in(other, purchase))
+        == @told_count(purchase)
+    }
+
+    invariant every purchase, _ in counts { @has_notice_for(purchase) }
+    invariant every delivery: Delivery {
+      if @has_notice(delivery) and not _rest.has(:delivery(delivery)) {
+        counts.has(delivery.purchase())
+      }
+    }
+
+    if subject is :delivery(delivery) and not thread.is_canceled() {
+      edit told = counts.get_or_insert(delivery.purchase(), 0)
+      if thread.is_told() { told += delivery.quantity }
+    }
+  }
+
+  counts
+}
+
+pub spec fn Ledger.told_to(self, customer: Name) -> Int {
+  @threads.keys().sum(subject => @told_in(subject, Purchase { customer, lot: subject.lot() }))
+}
+
+// How many of a customer's units are told, over all lots.
+pub fn Ledger.told_total(self, customer: Name) -> i128 {
+  claim result == @told_to(customer)
+
+  var total: i128 = 0
+  for subject, thread in @threads {
+    if subject is :delivery(delivery) and delivery.customer == customer and thread.is_told() {
+      total += delivery.quantity
+    }
+  }
+
+  total
+}
+
+// The number of each consignment's first unit that isn't told. It's 0 for any that's left out.
+pub fn Ledger.first_untold_units(self) -> Map<Consignment, Quantity> {
+  var firsts = @covered_units()
+  for subject, thread in @threads {
+    if subject is :delivery(delivery) and not thread.is_told() {
+      edit first = firsts[delivery.consignment()]
+      first = min(first, delivery.units_before)
+    }
+  }
+
+  firsts
+}
+
+pub spec fn Ledger.knows(self, customer: Name) -> Bool {
+  any delivery: Delivery {
+    @watches(:delivery(delivery)) and delivery.customer == customer
+  }
+}
+
+// Each customer who has a notice, confirmed or not.
+pub fn Ledger.customers(self) -> Set<Name> {
+  claim every customer: Name { result.has(customer) == @knows(customer) }
+
+  var customers = Set<Name>()
+  for subject, _ in @threads {
+    invariant every customer in customers { @knows(customer) }
+    invariant every delivery: Delivery {
+      if @watches(:delivery(delivery)) and not _rest.has(:delivery(delivery)) {
+        customers.has(delivery.customer)
+      }
+    }
+
+    if subject is :delivery(delivery) { customers.add(delivery.customer) }
+  }
+
+  customers
+}
+
+// Each consignment that has a notice, confirmed or not.
+pub fn Ledger.consignments(self) -> Set<Consignment> {
+  var consignments = Set<Consignment>()
+  for subject, _ in @threads {
+    if subject is :delivery(delivery) { consignments.add(delivery.consignment()) }
+  }
+
+  consignments
+}
+
+// The lots that have a delivery whose product isn't the one in the records.
+pub fn Ledger.mislabeled_lots(self, records: Records) -> Set<Name> {
+  claim every delivery: Delivery {
+    if @watches(:delivery(delivery)) and is_mislabeled(delivery, records) {
+      result.has(delivery.lot)
+    }
+  }
+
+  var lots = Set<Name>()
+  for subject, _ in @threads {
+    invariant every delivery: Delivery {
+      if @watches(:delivery(delivery)) and not _rest.has(:delivery(delivery)) {
+        not is_mislabeled(delivery, records) or lots.has(delivery.lot)
+      }
+    }
+
+    if subject is :delivery(delivery) and is_mislabeled(delivery, records) {
+      lots.add(delivery.lot)
+    }
+  }
+
+  lots
+}
+
+fn is_mislabeled(units: Delivery, records: Records) -> Bool {
+  records.lots.get(units.lot) is some(lot) and lot.product != units.product
+}
