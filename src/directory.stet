@@ -14,7 +14,11 @@ pub type Directory {
 pub fn Directory.new(history: [Rename], ledger: Ledger) -> Directory {
   former_names = renames.former_names(history)
   if former_names.is_empty() { return Directory { former_names } }
-  Directory { former_names, customers: ledger.customers(), noticed: ledger.consignments() }
+  Directory {
+    former_names,
+    customers: ledger.customers_with_any_notice(),
+    noticed: ledger.consignments_with_any_notice(),
+  }
 }
 
 spec fn Directory.has_had(self, customer: Name, name: Name) -> Bool {
@@ -27,8 +31,8 @@ fn Directory.buyer_of(self, listed: Consignment) -> Name {
 
   // If any of those has a notice for the shipment, nobody else gets one.
   claim every customer: Name {
-    if @has_had(customer, listed.customer) and @has_notice(customer, listed) {
-      @has_notice(result, listed)
+    if @has_had(customer, listed.customer) and @has_any_notice(customer, listed) {
+      @has_any_notice(result, listed)
     }
   }
 
@@ -42,13 +46,14 @@ fn Directory.buyer_of(self, listed: Consignment) -> Name {
   name = listed.customer
   latest = @former_names.last_where(former => former.name == name) else return name
   if @noticed.has(listed) { return name }
-  notified =
-    @former_names.last_where(former => former.name == name and @has_notice(former.customer, listed))
+  notified = @former_names.last_where(
+    former => former.name == name and @has_any_notice(former.customer, listed)
+  )
   if notified is some(former) { return former.customer }
   if @customers.has(name) { name } else { latest.customer }
 }
 
-fn Directory.has_notice(self, customer: Name, listed: Consignment) -> Bool {
+fn Directory.has_any_notice(self, customer: Name, listed: Consignment) -> Bool {
   @noticed.has(Consignment { ..listed, customer })
 }
 

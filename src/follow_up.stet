@@ -106,7 +106,7 @@ pub fn rows_of(recall: Recall, affected: Affected, stocks: Map<Name, Stock>) -> 
   claim every purchase: Purchase {
     result.has(purchase)
       == (affected.has(purchase.lot)
-        and (recall.ledger.has_notice_for(purchase)
+        and (recall.ledger.has_live_notice_for(purchase)
           or sound_shipments(stocks, purchase.lot)
             .any(shipment => shipment.customer == purchase.customer)))
   }

@@ -2,7 +2,13 @@
 //
 // A message is opened, and saved, before it's sent. It stays open until its server says that it
 // was delivered or canceled, and only then can another be opened about the same subject. So a lost
-// reply can't lead to a second notice, and a late release can't overtake a newer hold.
+// answer can't lead to a second notice, and a late release can't overtake a newer hold.
+//
+// This file opens and settles messages. Its parts use these words:
+// - A message is *canceled* when its server says that it will never act on it, for whatever reason.
+// - A notice is *drawn up* once its units have a thread, which is never removed.
+// - A thread is *void* if its shipment went to another customer before its notice was confirmed.
+// - A thread is *live* unless it's void and has no message left to cancel.
 part ledger/thread, ledger/coverage, ledger/voiding, ledger/renaming, ledger/questions
 
 import json { Json }
@@ -164,6 +170,6 @@ pub fn Ledger.unconfirmed(self, affected: Affected) -> List<Subject> {
 
   @threads.filter_map((subject, thread) => {
     is_confirmed = thread.open is none and thread.last_heard() == subject.true_news(affected)
-    if is_confirmed or thread.is_canceled() { none } else { subject }
+    if is_confirmed or not thread.is_live() { none } else { subject }
   })
 }

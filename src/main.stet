@@ -321,8 +321,8 @@ fn rename_customer(path: Path, given: NewName) -> u8 {
   // It saves just the command line's rename, and never merges two customers.
   claim before folder.save_recall(_, saved) {
     last folder.load_recall(_) returned loaded
-      and loaded.ledger.knows(given.customer)
-      and not loaded.ledger.knows(given.to)
+      and loaded.ledger.has_any_notice_for(given.customer)
+      and not loaded.ledger.has_any_notice_for(given.to)
       and saved.has_renamed(loaded, given.customer, given.to)
   }
 

@@ -200,14 +200,15 @@ pub spec fn Recall.has_renamed(self, earlier: Recall, from: Name, to: Name) -> B
 
 // Returns how many of the customer's units are told, over all lots.
 pub fn Recall.rename(edit self, from: Name, to: Name) -> i128 {
-  claim succeeds == ((old @ledger).knows(from) and not (old @ledger).knows(to))
+  claim succeeds
+    == ((old @ledger).has_any_notice_for(from) and not (old @ledger).has_any_notice_for(to))
   claim if succeeds {
     @has_renamed(old self, from, to) and result == @ledger.told_to(to)
   }
 
   claim if (old @ledger).counts_units_once() { @ledger.counts_units_once() }
 
-  customers = @ledger.customers()
+  customers = @ledger.customers_with_any_notice()
   if not customers.has(from) { fail Refusal.unknown_customer(from) }
   if customers.has(to) { fail Refusal.name_taken(to) }
 

@@ -7,12 +7,12 @@ pub spec fn Ledger.is_told(self, consignment: Consignment, unit: Int) -> Bool {
   }
 }
 
-pub spec fn Ledger.has_notice_for(self, purchase: Purchase) -> Bool {
-  any delivery: Delivery { @has_notice(delivery) and delivery.is_of(purchase) }
+pub spec fn Ledger.has_live_notice_for(self, purchase: Purchase) -> Bool {
+  any delivery: Delivery { @has_live_notice(delivery) and delivery.is_of(purchase) }
 }
 
-spec fn Ledger.has_notice(self, delivery: Delivery) -> Bool {
-  @threads.get(:delivery(delivery)) is some(thread) and not thread.is_canceled()
+spec fn Ledger.has_live_notice(self, delivery: Delivery) -> Bool {
+  @threads.get(:delivery(delivery)) is some(thread) and thread.is_live()
 }
 
 pub spec fn Ledger.told_count(self, purchase: Purchase) -> Int {
@@ -29,10 +29,10 @@ spec fn Ledger.told_in(self, subject: Subject, purchase: Purchase) -> Int {
   }
 }
 
-// How many units are told, for each purchase that has a notice that isn't void and canceled.
+// How many units are told, for each purchase that has a live notice.
 pub fn Ledger.told_counts(self) -> Map<Purchase, i128> {
   claim every purchase: Purchase { (result.get(purchase) else 0) == @told_count(purchase) }
-  claim every purchase: Purchase { result.has(purchase) == @has_notice_for(purchase) }
+  claim every purchase: Purchase { result.has(purchase) == @has_live_notice_for(purchase) }
 
   var counts = Map<Purchase, i128>()
   for subject, thread in @threads {
@@ -41,14 +41,14 @@ pub fn Ledger.told_counts(self) -> Map<Purchase, i128> {
         == @told_count(purchase)
     }
 
-    invariant every purchase, _ in counts { @has_notice_for(purchase) }
+    invariant every purchase, _ in counts { @has_live_notice_for(purchase) }
     invariant every delivery: Delivery {
-      if @has_notice(delivery) and not _rest.has(:delivery(delivery)) {
+      if @has_live_notice(delivery) and not _rest.has(:delivery(delivery)) {
         counts.has(delivery.purchase())
       }
     }
 
-    if subject is :delivery(delivery) and not thread.is_canceled() {
+    if subject is :delivery(delivery) and thread.is_live() {
       edit told = counts.get_or_insert(delivery.purchase(), 0)
       if thread.is_told() { told += delivery.quantity }
     }
@@ -88,19 +88,19 @@ pub fn Ledger.first_untold_units(self) -> Map<Consignment, Quantity> {
   firsts
 }
 
-pub spec fn Ledger.knows(self, customer: Name) -> Bool {
+// Any notice that was drawn up counts, whether or not it's confirmed or live.
+pub spec fn Ledger.has_any_notice_for(self, customer: Name) -> Bool {
   any delivery: Delivery {
     @watches(:delivery(delivery)) and delivery.customer == customer
   }
 }
 
-// Each customer who has a notice, confirmed or not.
-pub fn Ledger.customers(self) -> Set<Name> {
-  claim every customer: Name { result.has(customer) == @knows(customer) }
+pub fn Ledger.customers_with_any_notice(self) -> Set<Name> {
+  claim every customer: Name { result.has(customer) == @has_any_notice_for(customer) }
 
   var customers = Set<Name>()
   for subject, _ in @threads {
-    invariant every customer in customers { @knows(customer) }
+    invariant every customer in customers { @has_any_notice_for(customer) }
     invariant every delivery: Delivery {
       if @watches(:delivery(delivery)) and not _rest.has(:delivery(delivery)) {
         customers.has(delivery.customer)
@@ -113,8 +113,7 @@ pub fn Ledger.customers(self) -> Set<Name> {
   customers
 }
 
-// Each consignment that has a notice, confirmed or not.
-pub fn Ledger.consignments(self) -> Set<Consignment> {
+pub fn Ledger.consignments_with_any_notice(self) -> Set<Consignment> {
   var consignments = Set<Consignment>()
   for subject, _ in @threads {
     if subject is :delivery(delivery) { consignments.add(delivery.consignment()) }

@@ -1,9 +1,7 @@
 // The state of the messages about one subject.
 part of ledger
 
-// The messages about one subject. `is_void` means that its shipment went to another customer before
-// its recall notice was confirmed. That notice has to be canceled if it's open, and no other is
-// due.
+// If it's void, an open recall notice has to be canceled, and no other is due.
 pub type Thread {
   heard: List<News> = [],
   settled_count: Int = 0,
@@ -30,13 +28,12 @@ fn Thread.last_heard(self) -> News { @heard.last() else :released }
 
 fn Thread.is_told(self) -> Bool { @last_heard() == :recalled and @open != :released }
 
-fn Thread.is_canceled(self) -> Bool { @is_void and @open is none }
+// A thread that isn't live is no work, and earns no row in `customers`.
+fn Thread.is_live(self) -> Bool { not @is_void or @open is not none }
 
-// If nothing is open or was ever heard, the notice is new, or was canceled when its lot was
-// cleared.
-fn Thread.has_unconfirmed_recall(self) -> Bool {
-  @open == :recalled or @heard.is_empty() or @is_void
-}
+// Whether a change of buyer would leave it void. That's so if its recall notice is open, if no
+// notice has ever landed (even one that was canceled long ago), or if it's void already.
+fn Thread.is_voidable(self) -> Bool { @open == :recalled or @heard.is_empty() or @is_void }
 
 fn Thread.open_message(self, subject: Subject) -> Message? {
   Message { subject, number: @settled_count, news: try @open }

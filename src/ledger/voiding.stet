@@ -31,7 +31,7 @@ pub fn Ledger.follow_buyers(edit self, stocks: Map<Name, Stock>) {
 
   claim @has_same_releases(old self)
 
-  if not @threads.any((_, thread) => thread.has_unconfirmed_recall()) { return }
+  if not @threads.any((_, thread) => thread.is_voidable()) { return }
   buyers = buyers_in(stocks)
   prove every units: Delivery {
     buyer = buyers.get((units.lot, units.shipment))
@@ -51,7 +51,7 @@ pub fn Ledger.follow_buyers(edit self, stocks: Map<Name, Stock>) {
 
     spec earlier = thread
     if subject is :delivery(units)
-        and thread.has_unconfirmed_recall()
+        and thread.is_voidable()
         and buyers.get((units.lot, units.shipment)) is some(buyer) {
       thread.is_void = buyer != units.customer
     }
@@ -68,8 +68,7 @@ spec fn Thread.has_followed_buyer(
 ) -> Bool {
   is_void = match subject {
     :delivery(units) if is_listed(units.consignment(), stocks) => false
-    :delivery(units) if has_buyer(units.lot, units.shipment, stocks) =>
-      earlier.has_unconfirmed_recall()
+    :delivery(units) if has_buyer(units.lot, units.shipment, stocks) => earlier.is_voidable()
     else => earlier.is_void
   }
 
