@@ -18,7 +18,7 @@ import ./renames { Rename }
 import ./stock { Shipment, Stock }
 import ./tracing { Affected }
 
-pub type Ledger { threads: Map<Subject, Thread> = Map() }
+pub type Ledger { pub readonly threads: Map<Subject, Thread> = Map() }
   // A hold is never void.
   claim every subject, thread in @threads { not thread.is_void or subject is :delivery(_) }
 

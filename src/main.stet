@@ -8,6 +8,7 @@ import system
 import ./folder
 import ./follow_up
 import ./messages { Purchase }
+import ./products
 import ./recall { Reason, Recall, Refusal }
 import ./reconciliation
 import ./records { Name, Quantity, Records }
@@ -206,7 +207,7 @@ fn update_recall(path: Path, change: Change) -> u8 {
   affected = find_affected(records, recall.suspects)
   if not change.accept_corrections { recall.check_no_link_lost(records, affected) }
   recall.remember_links(records, affected)
-  recall.correct_products(records)
+  products.correct(edit recall.corrected_products, recall.ledger, records)
 
   progress = update.update(locked, apis, edit recall, records, affected)
   print_result(recall, records, affected, progress)

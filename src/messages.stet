@@ -6,16 +6,17 @@ import ./renames { Rename }
 import ./tracing { Affected }
 
 // Units of one shipment. `units_before` is how many of its units earlier notices cover, which is 0
-// unless the warehouse has corrected its quantity upward. `product` is what the records first
-// said, and `Recall.product_of` gives the one to send.
+// unless the warehouse has corrected its quantity upward.
 pub data Delivery {
-  product: Name,
+  first_product: Name,  // It may have been corrected since, so send `products.to_send`.
   lot: Name,
   shipment: Name,
   customer: Name,
   units_before: Quantity,
   quantity: PositiveQuantity,
 }
+
+pub Delivery is Json { first_product as "product" }
 
 // The units of one lot in one shipment. Claims number them from 0.
 pub data Consignment { lot: Name, shipment: Name, customer: Name }

@@ -3,6 +3,7 @@ import json { Json }
 import system
 import ./ledger { Ledger }
 import ./messages { Delivery, Message, Outcome, Purchase }
+import ./products
 import ./records { Name, Records }
 import ./renames { Rename }
 import ./replies { Amendment, Reply }
@@ -37,7 +38,7 @@ pub data Recall {
   replies: Map<Purchase, Reply> = Map(),
   renames: List<Rename> = [],  // The oldest is first.
   urls: Urls? = none,
-  corrected_products: Map<Name, Name> = Map(),  // By lot. Each outlasts its row in the records.
+  corrected_products: products.Corrections = Map(),
 }
 
 pub Recall is Json {
@@ -260,41 +261,6 @@ pub fn Recall.settle(edit self, message: Message, outcome: Outcome) {
   @ledger.settle(message, outcome)
   if outcome == :delivered and message.news == :released and message.subject is :delivery(units) {
     if edit @replies.get(units.purchase()) is some(reply) { reply.returning = 0 }
-  }
-}
-
-pub fn Recall.product_of(self, units: Delivery) -> Name {
-  @corrected_products.get(units.lot) else units.product
-}
-
-pub fn Recall.correct_products(edit self, records: Records) {
-  // This goes for the notices that have been drawn up, and for any that these records lead to.
-  claim every units: Delivery {
-    if records.lots.get(units.lot) is some(lot) {
-      @product_of(units) == lot.product
-        or (not @ledger.watches(:delivery(units)) and units.product != lot.product)
-    } else {
-      @product_of(units) == (old self).product_of(units)
-    }
-  }
-
-  claim identical(self, Recall { ..old self, corrected_products: @corrected_products })
-
-  mislabeled = @ledger.mislabeled_lots(records)
-  for name, lot in records.lots {
-    invariant every other: Name {
-      earlier = (old @corrected_products).get(other)
-      is_corrected = not _rest.has(other) and (mislabeled.has(other) or earlier is not none)
-      if is_corrected and records.lots.get(other) is some(done) {
-        @corrected_products.get(other) == done.product
-      } else {
-        @corrected_products.get(other) == earlier
-      }
-    }
-
-    if mislabeled.has(name) or @corrected_products.has(name) {
-      @corrected_products[name] = lot.product
-    }
   }
 }
 

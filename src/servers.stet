@@ -6,6 +6,7 @@ import sha256
 import web
 import ./ledger { Ledger }
 import ./messages { Audience, Delivery, Message, Outcome }
+import ./products
 import ./recall { Recall, Urls }
 import ./records { Name }
 import ./renames
@@ -162,7 +163,7 @@ fn body_of(recall: Recall, message: Message) -> Text {
       reason: recall.reason,
       kind: if is_recalled { :recall } else { :release },
       customer: units.customer,
-      product: recall.product_of(units),
+      product: products.to_send(recall.corrected_products, units),
       lot: units.lot,
       shipment: units.shipment,
       quantity: units.quantity,

@@ -28,7 +28,7 @@ fn notice(
   units_before: records.Quantity,
 ) -> messages.Subject {
   :delivery(messages.Delivery {
-    product: "Catheter",
+    first_product: "Catheter",
     lot,
     shipment,
     customer,

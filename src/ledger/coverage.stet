@@ -108,7 +108,7 @@ pub fn Ledger.watch_shipments(edit self, records: Records, stocks: Map<Name, Sto
       units_before = covered.get(consignment) else 0
       if shipment.quantity <= units_before { continue }
       delivery = Delivery {
-        product: records.lots[lot].product,
+        first_product: records.lots[lot].product,
         lot,
         shipment: shipment.id,
         customer: shipment.customer,
@@ -188,7 +188,7 @@ spec fn Ledger.has_added_shipments(
 
 spec fn was_shipped(delivery: Delivery, records: Records, stocks: Map<Name, Stock>) -> Bool {
   records.lots.get(delivery.lot) is some(lot)
-    and lot.product == delivery.product
+    and lot.product == delivery.first_product
     and stocks.get(delivery.lot) is some(stock)
     and any shipment in stock.shipments {
       shipment.id == delivery.shipment

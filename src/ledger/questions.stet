@@ -121,31 +121,3 @@ pub fn Ledger.consignments_with_any_notice(self) -> Set<Consignment> {
 
   consignments
 }
-
-// The lots that have a delivery whose product isn't the one in the records.
-pub fn Ledger.mislabeled_lots(self, records: Records) -> Set<Name> {
-  claim every delivery: Delivery {
-    if @watches(:delivery(delivery)) and is_mislabeled(delivery, records) {
-      result.has(delivery.lot)
-    }
-  }
-
-  var lots = Set<Name>()
-  for subject, _ in @threads {
-    invariant every delivery: Delivery {
-      if @watches(:delivery(delivery)) and not _rest.has(:delivery(delivery)) {
-        not is_mislabeled(delivery, records) or lots.has(delivery.lot)
-      }
-    }
-
-    if subject is :delivery(delivery) and is_mislabeled(delivery, records) {
-      lots.add(delivery.lot)
-    }
-  }
-
-  lots
-}
-
-fn is_mislabeled(units: Delivery, records: Records) -> Bool {
-  records.lots.get(units.lot) is some(lot) and lot.product != units.product
-}
