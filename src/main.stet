@@ -9,12 +9,13 @@ import ./folder
 import ./follow_up
 import ./messages { Purchase }
 import ./products
-import ./recall { Reason, Recall, Refusal }
+import ./recall { Reason, Recall }
 import ./reconciliation
 import ./records { Name, Quantity, Records }
 import ./replies { Amendment }
 import ./report
 import ./servers
+import ./steps
 import ./tracing { Affected }
 import ./update { Progress }
 
@@ -170,7 +171,7 @@ fn update_recall(path: Path, change: Change) -> u8 {
   // Unless corrections are accepted, nothing is sent or saved from records that have lost a step.
   claim before update.update(_, _, _, records, affected) {
     last folder.load_recall(_) returned loaded
-      and (change.accept_corrections or loaded.has_lost_no_link(records, affected))
+      and (change.accept_corrections or steps.none_is_lost(loaded.known_steps, records, affected))
   }
 
   // Unless other servers are accepted, none is called and nothing is saved.
@@ -180,7 +181,8 @@ fn update_recall(path: Path, change: Change) -> u8 {
 
   // The update is given every known step to save, for later runs to check.
   claim before update.update(_, _, to_save, records, affected) {
-    last folder.load_recall(_) returned loaded and to_save.knows_links(loaded, records, affected)
+    last folder.load_recall(_) returned loaded
+      and steps.are_remembered(to_save.known_steps, loaded.known_steps, records, affected)
   }
 
   // Only a confirmed release notice alters a reply, and the two are saved together.
@@ -205,8 +207,11 @@ fn update_recall(path: Path, change: Change) -> u8 {
   recall.urls = apis.urls
   recall.change_suspects(change.suspect, change.clear)
   affected = find_affected(records, recall.suspects)
-  if not change.accept_corrections { recall.check_no_link_lost(records, affected) }
-  recall.remember_links(records, affected)
+  if not change.accept_corrections {
+    steps.check_none_is_lost(recall.known_steps, records, affected)
+  }
+
+  steps.remember(edit recall.known_steps, records, affected)
   products.correct(edit recall.corrected_products, recall.ledger, records)
 
   progress = update.update(locked, apis, edit recall, records, affected)
@@ -242,7 +247,7 @@ fn report_recall(path: Path, view: View) -> u8 {
   var recall = folder.load_recall(locked)
   recall.check_servers(apis.urls)
   affected = find_affected(records, recall.suspects)
-  recall.check_no_link_lost(records, affected)
+  steps.check_none_is_lost(recall.known_steps, records, affected)
 
   progress = update.survey(apis, edit recall, records, affected)
   match view {
@@ -363,12 +368,8 @@ fn main() -> u8 {
   // The commands report failed calls themselves.
   with Http = client.new_pool(quiet: true) {
     run(command) catch e {
-      if e is Refusal(:links_lost(links)) {
-        for link in links {
-          Log.line(
-            "recall: the records no longer say that lot {link.source} went into {link.target}"
-          )
-        }
+      if e is steps.Lost(lost) {
+        for loss in lost.losses() { Log.line("recall: {loss}") }
       }
 
       io.report(exit_failed, "recall: {e}")

@@ -4,23 +4,17 @@ import system
 import ./ledger { Ledger }
 import ./messages { Delivery, Message, Outcome, Purchase }
 import ./products
-import ./records { Name, Records }
+import ./records { Name }
 import ./renames { Rename }
 import ./replies { Amendment, Reply }
-import ./tracing { Affected }
+import ./steps { Step }
 
 pub type Reason = Text where not it.is_blank(), "can't be blank"
-
-pub data Link { source: Name, target: Name }
-
-fn Link.is_in(self, records: Records) -> Bool {
-  records.lots.get(@source) is some(lot) and lot.went_into.has(@target)
-}
 
 // The settings WAREHOUSE_URL and NOTICES_URL.
 pub data Urls { warehouse: Text, notices: Text }
 
-// `ever_suspected` tells a command that's run again from one with a mistyped lot. `known_links`
+// `ever_suspected` tells a command that's run again from one with a mistyped lot. `known_steps`
 // has each step that an update has read in the records, unless its loss has been accepted.
 //
 // `nonce` is random, and sets this recall's message ids apart from those of any earlier one with
@@ -33,7 +27,7 @@ pub data Recall {
   reason: Reason,
   suspects: Set<Name>,
   ever_suspected: Set<Name>,
-  known_links: List<Link>,
+  known_steps: List<Step>,
   ledger: Ledger,
   replies: Map<Purchase, Reply> = Map(),
   renames: List<Rename> = [],  // The oldest is first.
@@ -44,7 +38,7 @@ pub data Recall {
 pub Recall is Json {
   is_saved = true
   omits_defaults = true  // So older versions can read it until it has one of those fields.
-  known_links as "traced_links"
+  known_steps as "traced_links"
 }
 
 pub fn Recall.new(id: Name, nonce: Name, reason: Reason) -> Recall {
@@ -54,7 +48,7 @@ pub fn Recall.new(id: Name, nonce: Name, reason: Reason) -> Recall {
     reason,
     suspects: Set(),
     ever_suspected: Set(),
-    known_links: [],
+    known_steps: [],
     ledger: Ledger(),
   }
 }
@@ -82,7 +76,6 @@ pub proof fn continuing_is_transitive(first: Recall) {
 pub type Refusal =
   | suspected_and_cleared(Name)
   | never_suspected(Name)
-  | links_lost(List<Link>)
   | too_few_told(Purchase, Reply, told: i128)
   | unknown_customer(Name)
   | name_taken(Name)
@@ -93,8 +86,6 @@ pub Refusal is Shown {
     match self {
       :suspected_and_cleared(lot) => "lot {lot} can't be both suspected and cleared"
       :never_suspected(lot) => "lot {lot} can't be cleared, since it was never a suspect lot"
-      :links_lost(_) =>
-        "restore the records, or add --accept-corrections to your update to accept every loss above"
       :too_few_told(purchase, reply, told) => system.unquoted_line(
         "{purchase.customer}, lot {purchase.lot}: can't record {reply.describe()}, of {told} told"
       )
@@ -261,94 +252,5 @@ pub fn Recall.settle(edit self, message: Message, outcome: Outcome) {
   @ledger.settle(message, outcome)
   if outcome == :delivered and message.news == :released and message.subject is :delivery(units) {
     if edit @replies.get(units.purchase()) is some(reply) { reply.returning = 0 }
-  }
-}
-
-pub spec fn Recall.has_lost_no_link(self, records: Records, affected: Affected) -> Bool {
-  every link in @known_links {
-    if affected.has(link.source) { tracing.went_into(records, link.source, link.target) }
-  }
-}
-
-// An export that lost some rows would otherwise release stock that a suspect lot still leads to.
-pub fn Recall.check_no_link_lost(self, records: Records, affected: Affected) {
-  claim succeeds == @has_lost_no_link(records, affected)
-
-  // The refusal has every loss that accepting the corrections would accept.
-  claim if fails Refusal(:links_lost(named)) {
-    every link: Link {
-      named.has(link)
-        == (@known_links.has(link)
-          and affected.has(link.source)
-          and not tracing.went_into(records, link.source, link.target))
-    }
-  }
-
-  lost = @known_links.filter(link => affected.has(link.source) and not link.is_in(records))
-  if not lost.is_empty() { fail Refusal.links_lost(lost) }
-}
-
-// Steps from unaffected lots are remembered too, since any lot may be the next suspect.
-pub fn Recall.remember_links(edit self, records: Records, affected: Affected) {
-  claim @knows_links(old self, records, affected)
-  claim identical(self, Recall { ..old self, known_links: @known_links })
-
-  @known_links.retain(link => not link.is_in(records) and not affected.has(link.source))
-  spec lost = @known_links
-  for source, lot in records.lots {
-    invariant every link: Link {
-      @known_links.has(link)
-        == (lost.has(link) or (not _rest.has(link.source) and link.is_in(records)))
-    }
-
-    spec earlier = @known_links
-    targets = lot.went_into
-    for target in targets {
-      invariant every link: Link {
-        @known_links.has(link)
-          == (earlier.has(link)
-            or (link.source == source and targets.has(link.target) and not _rest.has(link.target)))
-      }
-
-      @known_links.push(Link { source, target })
-    }
-  }
-}
-
-// It knows each step in the records, and each one that they have lost without the user being asked.
-pub spec fn Recall.knows_links(
-  self,
-  earlier: Recall,
-  records: Records,
-  affected: Affected,
-) -> Bool {
-  every link: Link {
-    @known_links.has(link)
-      == (tracing.went_into(records, link.source, link.target)
-        or (earlier.known_links.has(link) and not affected.has(link.source)))
-  }
-}
-
-// Take any chain of known steps from a suspect lot. However the records have changed since those
-// were read, either they're refused or the lot at its end is affected.
-pub proof fn lost_rows_free_nothing(
-  recall: Recall,
-  records: Records,
-  affected: Affected,
-  chain: [Name],
-) {
-  // This is what `affected_lots` and `check_no_link_lost` claim.
-  require every lot, _ in affected { tracing.is_followed(records, affected, lot) }
-  require recall.has_lost_no_link(records, affected)
-
-  require chain.size > 0 and affected.has(chain[0])
-  require every at in 1..chain.size {
-    recall.known_links.has(Link { source: chain[at - 1], target: chain[at] })
-  }
-
-  claim affected.has(chain[chain.size - 1])
-
-  if chain.size > 1 {
-    lost_rows_free_nothing(recall, records, affected, chain[..chain.size - 1])
   }
 }

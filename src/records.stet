@@ -100,7 +100,7 @@ pub fn parse(lots_csv: Str, assembly_csv: Str, repacking_csv: Str) -> Records {
   records
 }
 
-// The records have every lot, link and quantity that's in these rows, and nothing else.
+// The records have every lot, step and quantity that's in these rows, and nothing else.
 spec fn matches_rows(records: Records, lots: [LotRow], transfers: [Transfer]) -> Bool {
   has_lots(records, lots)
     and every transfer in transfers {
@@ -108,7 +108,7 @@ spec fn matches_rows(records: Records, lots: [LotRow], transfers: [Transfer]) ->
     }
     and every name, lot in records.lots {
       lot.passed_on == units_from(name, transfers) and every target: Name {
-        lot.went_into.has(target) == has_link(transfers, name, target)
+        lot.went_into.has(target) == has_step(transfers, name, target)
       }
     }
 }
@@ -121,7 +121,7 @@ spec fn has_lots(records: Records, rows: [LotRow]) -> Bool {
   } and every name, _ in records.lots { rows.any(row => row.lot == name) }
 }
 
-spec fn has_link(transfers: [Transfer], source: Name, target: Name) -> Bool {
+spec fn has_step(transfers: [Transfer], source: Name, target: Name) -> Bool {
   transfers.any(transfer => transfer.from_lot == source and transfer.to_lot == target)
 }
 
@@ -200,7 +200,7 @@ spec fn is_after(now: Records, was: Records, transfers: [Transfer]) -> Bool {
         and lot.passed_on == earlier.passed_on + units_from(name, transfers)
         and every target: Name {
           lot.went_into.has(target)
-            == (earlier.went_into.has(target) or has_link(transfers, name, target))
+            == (earlier.went_into.has(target) or has_step(transfers, name, target))
         }
     }
 }
@@ -237,10 +237,10 @@ fn Records.check_repacked_counts(self, repackings: [Transfer]) {
 
 // In a circle, each lot could pass all of its units on, and none of them would be counted.
 fn Records.check_no_cycle(self) {
-  var links = List<(Name, Name)>()
+  var steps = List<(Name, Name)>()
   for name, lot in @lots {
-    for next in lot.went_into { links.push((name, next)) }
+    for next in lot.went_into { steps.push((name, next)) }
   }
 
-  if graph.dependency_order(@lots.keys(), links) is :cycle(lots) { fail BadRecords.cycle(lots) }
+  if graph.dependency_order(@lots.keys(), steps) is :cycle(lots) { fail BadRecords.cycle(lots) }
 }

@@ -58,7 +58,7 @@ const awkward_names: List<Text> = ["A", "a", "A,1", `A "1"`, "#Ä 1"]
 
 fn cell(lot: LotNumber) -> Text { `"` + awkward_names[lot].replace(`"`, `""`) + `"` }
 
-test "valid files are accepted, with every row's link and quantity" (
+test "valid files are accepted, with every row's step and quantity" (
   drawn: List<Move>,
   is_crlf: Bool,
   ends_in_a_break: Bool,

@@ -82,18 +82,19 @@ table Suspect | lot: Str | leads_to: Str {
   cath_1      | "CATH-1" | "CATH-1 PACK-1"
 }
 
-data Step { toggled: Suspect, warehouse: Health, notices: Health }
-type Steps = List<Step> where it.size <= 8
+// A lot becomes suspect or is cleared, while the servers are in this health.
+data Finding { toggled: Suspect, warehouse: Health, notices: Health }
+type Findings = List<Finding> where it.size <= 8
 
-// Takes a newly opened recall through these steps, and returns the lots that are then affected.
-fn investigate(steps: [Step]) -> List<Text> {
+// Takes a newly opened recall through these findings, and returns the lots that are then affected.
+fn investigate(findings: [Finding]) -> List<Text> {
   var suspects = Set<Suspect>(), lots = List<Text>(), confirmed_count = 0, landed_count = 0
-  for step in steps {
-    option = if suspects.has(step.toggled) { "--clear" } else { "--suspect" }
-    if suspects.has(step.toggled) {
-      _ = suspects.swap_remove(step.toggled)
+  for finding in findings {
+    option = if suspects.has(finding.toggled) { "--clear" } else { "--suspect" }
+    if suspects.has(finding.toggled) {
+      _ = suspects.swap_remove(finding.toggled)
     } else {
-      suspects.add(step.toggled)
+      suspects.add(finding.toggled)
     }
 
     lots.clear()
@@ -101,11 +102,11 @@ fn investigate(steps: [Step]) -> List<Text> {
       for lot in suspect.leads_to.words() { lots.push(lot) }
     }
 
-    set_health(step.warehouse, step.notices)
-    ran = run_update("{option} {step.toggled.lot}", lots)
+    set_health(finding.warehouse, finding.notices)
+    ran = run_update("{option} {finding.toggled.lot}", lots)
     if ran.exit_code == 0 { expect_recalled(lots) }
 
-    // The fakes judge a release by when it arrives, so it has to arrive before the next step.
+    // The fakes judge a release by when it arrives, so it has to arrive before the next update.
     wait(1m)
 
     confirmed_count += ran.stdout.count("Confirmed:")
@@ -118,24 +119,24 @@ fn investigate(steps: [Step]) -> List<Text> {
 }
 
 test "any investigation, with any outages, ends with just its affected lots recalled" (
-  steps: Steps,
+  findings: Findings,
 ) {
-  with_recall(() => finish("", investigate(steps)))
+  with_recall(() => finish("", investigate(findings)))
 }
 
-type LostRecalls = List<Steps> where 1 <= it.size <= 2
+type LostRecalls = List<Findings> where 1 <= it.size <= 2
 
 test "whatever lost recalls did under its id, the servers act on all that a recall confirms" (
   lost_recalls: LostRecalls,
-  steps: Steps,
+  findings: Findings,
 ) {
   set_time_limit(120s)
   with_recall(() => {
-    for lost_steps in lost_recalls {
-      _ = investigate(lost_steps)
+    for lost_findings in lost_recalls {
+      _ = investigate(lost_findings)
       lose_and_reopen()
     }
 
-    finish("", investigate(steps))
+    finish("", investigate(findings))
   })
 }
