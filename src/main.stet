@@ -16,8 +16,10 @@ import ./replies { Amendment }
 import ./report
 import ./servers
 import ./steps
+import ./suspects
 import ./tracing { Affected }
 import ./update { Progress }
+import ./urls
 
 // Traces suspect lots into finished devices, holds the stock and notifies the customers.
 type Command =
@@ -203,9 +205,9 @@ fn update_recall(path: Path, change: Change) -> u8 {
   locked = folder.lock(path)
   records = folder.read_records(locked.folder)
   var recall = folder.load_recall(locked)
-  if not change.accept_servers { recall.check_servers(apis.urls) }
+  if not change.accept_servers { urls.check_unchanged(recall.urls, apis.urls) }
   recall.urls = apis.urls
-  recall.change_suspects(change.suspect, change.clear)
+  suspects.change(edit recall, change.suspect, change.clear)
   affected = find_affected(records, recall.suspects)
   if not change.accept_corrections {
     steps.check_none_is_lost(recall.known_steps, records, affected)
@@ -245,7 +247,7 @@ fn report_recall(path: Path, view: View) -> u8 {
   locked = folder.lock(path)
   records = folder.read_records(locked.folder)
   var recall = folder.load_recall(locked)
-  recall.check_servers(apis.urls)
+  urls.check_unchanged(recall.urls, apis.urls)
   affected = find_affected(records, recall.suspects)
   steps.check_none_is_lost(recall.known_steps, records, affected)
 

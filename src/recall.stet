@@ -8,11 +8,9 @@ import ./records { Name }
 import ./renames { Rename }
 import ./replies { Amendment, Reply }
 import ./steps { Step }
+import ./urls { Urls }
 
 pub type Reason = Text where not it.is_blank(), "can't be blank"
-
-// The settings WAREHOUSE_URL and NOTICES_URL.
-pub data Urls { warehouse: Text, notices: Text }
 
 // `ever_suspected` tells a command that's run again from one with a mistyped lot. `known_steps`
 // has each step that an update has read in the records, unless its loss has been accepted.
@@ -74,18 +72,13 @@ pub proof fn continuing_is_transitive(first: Recall) {
 }
 
 pub type Refusal =
-  | suspected_and_cleared(Name)
-  | never_suspected(Name)
   | too_few_told(Purchase, Reply, told: i128)
   | unknown_customer(Name)
   | name_taken(Name)
-  | other_servers(settings: List<Text>)
 
 pub Refusal is Shown {
   fn text(self) -> LogLine {
     match self {
-      :suspected_and_cleared(lot) => "lot {lot} can't be both suspected and cleared"
-      :never_suspected(lot) => "lot {lot} can't be cleared, since it was never a suspect lot"
       :too_few_told(purchase, reply, told) => system.unquoted_line(
         "{purchase.customer}, lot {purchase.lot}: can't record {reply.describe()}, of {told} told"
       )
@@ -93,42 +86,8 @@ pub Refusal is Shown {
       :name_taken(name) => system.unquoted_line(
         "this recall already has a notice for {name}, and two customers can't be merged"
       )
-      :other_servers(settings) => system.unquoted_line(
-        "this recall was updated with another {settings.join(" and ")}. A rehearsal needs its own "
-          + "recall. If the servers have only moved, run `recall update` with --accept-servers"
-      )
     }
   }
-}
-
-// Other servers haven't had the messages that the ledger calls confirmed.
-pub fn Recall.check_servers(self, given: Urls) {
-  claim succeeds == (@urls is none or @urls == given)
-
-  saved = @urls else return
-  var changed = List<Text>()
-  if given.warehouse != saved.warehouse { changed.push("WAREHOUSE_URL") }
-  if given.notices != saved.notices { changed.push("NOTICES_URL") }
-  if not changed.is_empty() { fail Refusal.other_servers(changed) }
-}
-
-// Making the same change twice is the same as making it once.
-pub fn Recall.change_suspects(edit self, suspected: [Name], cleared: [Name]) {
-  // A lot stops being suspect only when it's cleared by name.
-  claim if succeeds {
-    every lot: Name {
-      @suspects.has(lot)
-        == (suspected.has(lot) or ((old @suspects).has(lot) and not cleared.has(lot)))
-    }
-  }
-
-  for lot in cleared {
-    if suspected.has(lot) { fail Refusal.suspected_and_cleared(lot) }
-    if not @ever_suspected.has(lot) { fail Refusal.never_suspected(lot) }
-  }
-
-  @suspects = @suspects.difference(Set.of(cleared)).union(Set.of(suspected))
-  @ever_suspected.extend(suspected)
 }
 
 pub spec fn Recall.has_room_for(self, purchase: Purchase, given: Amendment) -> Bool {

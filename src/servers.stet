@@ -7,10 +7,11 @@ import web
 import ./ledger { Ledger }
 import ./messages { Audience, Delivery, Message, Outcome }
 import ./products
-import ./recall { Recall, Urls }
+import ./recall { Recall }
 import ./records { Name }
 import ./renames
 import ./stock { Stock }
+import ./urls { Urls }
 
 pub type Servers { warehouse: web.Client, notices: web.Client, pub readonly urls: Urls }
 
