@@ -12,6 +12,7 @@ import ./products
 import ./recall { Reason, Recall }
 import ./reconciliation
 import ./records { Name, Quantity, Records }
+import ./renames
 import ./replies { Amendment }
 import ./report
 import ./servers
@@ -90,7 +91,8 @@ claim before folder.create_recall(_, created) { created.ledger.counts_units_once
 claim before folder.save_recall(_, saved) {
   last folder.load_recall(_) returned loaded
     and (saved.ledger.continues(loaded.ledger)
-      or (last Recall.rename(_, from, to) returned _ and saved.has_renamed(loaded, from, to)))
+      or (last renames.record(_, from, to) returned _
+        and renames.has_renamed(saved, loaded, from, to)))
     and saved.ledger.counts_units_once()
 }
 
@@ -189,7 +191,7 @@ fn update_recall(path: Path, change: Change) -> u8 {
 
   // Only a confirmed release notice alters a reply, and the two are saved together.
   claim before folder.save_recall(_, saved) {
-    last folder.load_recall(_) returned loaded and saved.keeps_replies(loaded)
+    last folder.load_recall(_) returned loaded and replies.are_kept(saved, loaded)
   }
 
   // Exit code 0 means that no work is left, and that this has been saved.
@@ -305,8 +307,8 @@ fn record_reply(path: Path, answer: Answer) -> u8 {
     }
 
     last folder.load_recall(_) returned loaded
-      and loaded.has_room_for(named, given)
-      and saved.has_amended(loaded, named, given)
+      and replies.has_room_for(loaded, named, given)
+      and replies.has_amended(saved, loaded, named, given)
   }
 
   claim before io.write_stdout(_) { folder.save_recall returned _ }
@@ -316,7 +318,7 @@ fn record_reply(path: Path, answer: Answer) -> u8 {
 
   locked = folder.lock(path)
   var recall = folder.load_recall(locked)
-  told = recall.record_reply(purchase, Amendment { returning, destroyed, used })
+  told = replies.record(edit recall, purchase, Amendment { returning, destroyed, used })
   folder.save_recall(locked, recall)
   counts = recall.reply_about(purchase).describe()
   io.write_stdout("{customer}, lot {lot}: {counts}, of {told} told\n")
@@ -331,14 +333,14 @@ fn rename_customer(path: Path, given: NewName) -> u8 {
     last folder.load_recall(_) returned loaded
       and loaded.ledger.has_any_notice_for(given.customer)
       and not loaded.ledger.has_any_notice_for(given.to)
-      and saved.has_renamed(loaded, given.customer, given.to)
+      and renames.has_renamed(saved, loaded, given.customer, given.to)
   }
 
   claim before io.write_stdout(_) { folder.save_recall returned _ }
 
   locked = folder.lock(path)
   var recall = folder.load_recall(locked)
-  told = recall.rename(given.customer, given.to)
+  told = renames.record(edit recall, given.customer, given.to)
   folder.save_recall(locked, recall)
   io.write_stdout("{given.customer} is now {given.to}, with {told} told\n")
   0

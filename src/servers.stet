@@ -124,7 +124,7 @@ pub proof fn renaming_keeps_ids(
   to: Name,
   message: Message,
 ) {
-  require later.has_renamed(earlier, from, to) and earlier.ledger.watches(message.subject)
+  require renames.has_renamed(later, earlier, from, to) and earlier.ledger.watches(message.subject)
   claim if message.subject is :delivery(units) and units.customer == from {
     moved = Message { ..message, subject: :delivery(Delivery { ..units, customer: to }) }
     id_text(later, moved) == id_text(earlier, message)

@@ -8,6 +8,7 @@ import ./messages { Audience, Consignment, Message, Outcome, Stage, Subject }
 import ./recall { Recall, continuing_is_transitive }
 import ./records { Name, Records }
 import ./renames { FormerName }
+import ./replies
 import ./servers { Servers, Trouble }
 import ./stock { Stock }
 import ./tracing { Affected }
@@ -122,8 +123,8 @@ fn Progress.read_stocks(edit self, servers: Servers, recall: Recall, lots: [Name
   if lots.is_empty() { return }
   buyers = Directory(recall.renames, recall.ledger)
   calls = call_each(lots, lot => servers.stock_of(lot), () => servers.is_out_for_stock())
-  for at, reply in calls.replies {
-    match reply {
+  for at, result in calls.results {
+    match result {
       :answered(stock) =>
         @stocks[lots[at]] = buyers.with_buyers(lots[at], stock, edit @former_names)
       :failed(trouble) => @problems.push("can't read the stock of lot {lots[at]}: {trouble.reason}")
@@ -252,11 +253,11 @@ fn Progress.exchange(
     () => servers.is_out_for_messages(stage.audience),
   )
   if calls.met_outage { @outages.add(stage.audience) }
-  for at, reply in calls.replies {
-    invariant recall.keeps_replies(old recall)
+  for at, result in calls.results {
+    invariant replies.are_kept(recall, old recall)
 
     message = messages[at]
-    match reply {
+    match result {
       :answered(outcome) => {
         recall.settle(message, outcome)
         if outcome == :delivered { @delivered.push(message) }
@@ -281,10 +282,10 @@ fn send_or_cancel(
   }
 }
 
-type Reply<T> = answered(T) | failed(Trouble)
-data Calls<T> { replies: List<Reply<T>>, met_outage: Bool }
+type CallResult<T> = answered(T) | failed(Trouble)
+data Calls<T> { results: List<CallResult<T>>, met_outage: Bool }
 
-// Returns the replies in order. It leaves the remaining items untried if the server is out, since
+// Returns the results in order. It leaves the remaining items untried if the server is out, since
 // waiting for each of thousands to time out would take hours. A batch that fails isn't enough to
 // show that: the same items may fail in every run, and would keep back the rest for good.
 fn call_each<Item, T: Owned>(
@@ -292,15 +293,17 @@ fn call_each<Item, T: Owned>(
   call: concurrent fn(Item) -> T fails Trouble,
   is_server_out: fn() -> Bool,
 ) -> Calls<T> {
-  var replies = List<Reply<T>>()
-  while replies.size < items.size {
-    batch = items[replies.size..].first_items(calls_at_once)
-    latest =
-      tasks.map(batch, item => Reply<T>.answered(call(item)) catch trouble { :failed(trouble) })
-    may_be_outage = latest.all(reply => reply is :failed(trouble) and trouble.may_be_outage)
-    replies.append(latest)
-    if may_be_outage and is_server_out() { return Calls { replies, met_outage: true } }
+  var results = List<CallResult<T>>()
+  while results.size < items.size {
+    batch = items[results.size..].first_items(calls_at_once)
+    latest = tasks.map(batch, item => CallResult<T>.answered(call(item)) catch trouble {
+      :failed(trouble)
+    })
+
+    may_be_outage = latest.all(result => result is :failed(trouble) and trouble.may_be_outage)
+    results.append(latest)
+    if may_be_outage and is_server_out() { return Calls { results, met_outage: true } }
   }
 
-  Calls { replies, met_outage: false }
+  Calls { results, met_outage: false }
 }
