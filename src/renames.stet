@@ -8,6 +8,8 @@ import ./replies
 
 pub data Rename { from: Name, to: Name }
 
+// An earlier version also saved the ids of the customer's shipments, which nothing needs now. A
+// recall.json that has them still opens, and loses them when it's next saved.
 pub Rename is Json { removed = ["shipments"] }
 
 // The two names trade places, so different customers never end up with the same one.
@@ -97,27 +99,4 @@ pub proof fn names_stay_apart(history: [Rename], a: Name, b: Name) {
   if history.last() is some(latest) {
     names_stay_apart(history[..history.size - 1], latest.swap(a), latest.swap(b))
   }
-}
-
-// `customer` is the present name of someone who used to be called `name`.
-pub data FormerName { name: Name, customer: Name }
-
-// They're in the order that they were given up. A customer who goes back to an earlier name forgets
-// those that they've had since, which may have been another buyer's all along.
-pub fn former_names(history: [Rename]) -> List<FormerName> {
-  var names = List<FormerName>()
-  for rename in history {
-    if names.find(FormerName { name: rename.to, customer: rename.from }) is some(at) {
-      since = names.split_off(at)
-      names.append(since.filter(former => former.customer != rename.from))
-    } else {
-      names.push(FormerName { name: rename.from, customer: rename.from })
-    }
-
-    for edit former in names {
-      if former.customer == rename.from { former.customer = rename.to }
-    }
-  }
-
-  names
 }

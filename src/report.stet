@@ -1,11 +1,11 @@
 // The text that the commands print.
 import unicode
+import ./customer_names { FormerName }
 import ./follow_up { Figures, Rows }
 import ./messages { Message }
 import ./recall { Recall }
 import ./reconciliation { Tally }
 import ./records { Name, Records }
-import ./renames { FormerName }
 import ./stock { Stock }
 import ./tracing { Affected }
 

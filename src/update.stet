@@ -1,13 +1,12 @@
 // Brings the servers into line with the affected lots. A call that fails doesn't stop the others,
 // and its message stays open for the next run.
 import tasks
-import ./directory { Directory }
+import ./customer_names { CustomerNames, FormerName }
 import ./folder { Locked }
 import ./ledger { Ledger }
 import ./messages { Audience, Consignment, Message, Outcome, Stage, Subject }
 import ./recall { Recall, continuing_is_transitive }
 import ./records { Name, Records }
-import ./renames { FormerName }
 import ./replies
 import ./servers { Servers, Trouble }
 import ./stock { Stock }
@@ -121,12 +120,11 @@ pub fn survey(
 
 fn Progress.read_stocks(edit self, servers: Servers, recall: Recall, lots: [Name]) {
   if lots.is_empty() { return }
-  buyers = Directory(recall.renames, recall.ledger)
+  names = CustomerNames(recall.renames, recall.ledger)
   calls = call_each(lots, lot => servers.stock_of(lot), () => servers.is_out_for_stock())
   for at, result in calls.results {
     match result {
-      :answered(stock) =>
-        @stocks[lots[at]] = buyers.with_buyers(lots[at], stock, edit @former_names)
+      :answered(stock) => @stocks[lots[at]] = names.with_buyers(lots[at], stock, edit @former_names)
       :failed(trouble) => @problems.push("can't read the stock of lot {lots[at]}: {trouble.reason}")
     }
   }
