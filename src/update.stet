@@ -28,6 +28,14 @@ pub data Progress {
   outages: Set<Audience> = Set(),  // Those whose server was found to be out.
 }
 
+// What the stages of one update share.
+type Run {
+  locked: read Locked,
+  servers: read Servers,
+  affected: read Affected,
+  progress: Progress = Progress {},
+}
+
 pub fn update(
   locked: Locked,
   servers: Servers,
@@ -38,14 +46,15 @@ pub fn update(
   proved require recall.urls == servers.urls
 
   // No hold is sent after a release, and no recall notice after a release notice.
-  claim before Progress.exchange(_, stage) {
-    (stage != holds or Progress.exchange(stage: releases) never called)
-      and (stage != recall_notices or Progress.exchange(stage: release_notices) never called)
+  claim before Run.exchange(_, stage) {
+    (stage != holds or Run.exchange(stage: releases) never called)
+      and (stage != recall_notices or Run.exchange(stage: release_notices) never called)
   }
 
-  claim never uses Servers.send except [Progress.exchange]
+  claim never uses Servers.send except [Run.exchange]
 
-  // Only the ledger and the replies change, so each save has the suspect lots and the traced steps.
+  // Only the ledger and the replies change. So each save has all else as the caller left it, such
+  // as the suspect lots, the known steps, the URLs and the corrected products.
   claim before folder.save_recall(_, saved) { saved.continues(old recall) }
   claim recall.continues(old recall)
 
@@ -57,44 +66,24 @@ pub fn update(
     result.is_watched_by(recall.ledger, affected)
   }
 
+  // Each stage continues the recall that it's given, so together they continue the first.
   proof continuing_is_transitive(recall)
-  var progress = Progress {}
+
+  var run = Run { locked, servers, affected }
   recall.ledger.watch_lots(affected)
-  prove recall.continues(old recall)
-  progress.tell(holds, locked, servers, edit recall, affected)
+  run.tell(holds, edit recall)
 
   // This has to come after the holds, or it could miss a shipment that left just before one.
-  progress.read_stocks(servers, recall, affected.keys())
+  run.progress.read_stocks(servers, recall, affected.keys())
+  run.renew_lifted_holds(edit recall)
+  run.tell(releases, edit recall)
 
-  // A hold that somebody lifted is placed again, and its lot may have shipped meanwhile.
-  spec before_lifts = recall.ledger
-  for lot, stock in progress.stocks {
-    invariant recall.ledger.continues(before_lifts)
-
-    if not stock.held_by.has(recall.id) { recall.ledger.note_no_hold(lot) }
-  }
-
-  renewals = recall.ledger.open_changes(holds, affected)
-  prove recall.continues(old recall)
-  progress.exchange(holds, renewals, locked, servers, edit recall, affected)
-  progress.read_stocks(servers, recall, renewals.map(message => message.subject.lot()))
-  prove recall.continues(old recall)
-  if not progress.outages.has(:warehouse) {
-    progress.tell(releases, locked, servers, edit recall, affected)
-  }
-
-  prove recall.continues(old recall)
-  recall.ledger.watch_shipments(records, progress.stocks)
-  recall.ledger.follow_buyers(progress.stocks)
-  prove recall.continues(old recall)
-  progress.tell(recall_notices, locked, servers, edit recall, affected)
-  prove recall.continues(old recall)
-  if not progress.outages.has(:customers) {
-    progress.tell(release_notices, locked, servers, edit recall, affected)
-  }
+  draw_up_notices(edit recall, records, run.progress.stocks)
+  run.tell(recall_notices, edit recall)
+  run.tell(release_notices, edit recall)
 
   folder.save_recall(locked, recall)
-  progress
+  take run.progress
 }
 
 // Finds out where things stand, and neither sends nor saves anything.
@@ -104,7 +93,6 @@ pub fn survey(
   records: Records,
   affected: Affected,
 ) -> Progress {
-  claim Servers.send never called and Servers.cancel never called
   claim never uses network except [Servers.stock_of]
   claim never uses files
   claim identical(recall, Recall { ..old recall, ledger: recall.ledger })
@@ -113,9 +101,17 @@ pub fn survey(
   var progress = Progress {}
   recall.ledger.watch_lots(affected)
   progress.read_stocks(servers, recall, affected.keys())
-  recall.ledger.watch_shipments(records, progress.stocks)
-  recall.ledger.follow_buyers(progress.stocks)
+  draw_up_notices(edit recall, records, progress.stocks)
   progress
+}
+
+// Brings the ledger's notices into line with the shipments that were read, and sends nothing.
+fn draw_up_notices(edit recall: Recall, records: Records, stocks: Map<Name, Stock>) {
+  claim recall.continues(old recall) and recall.ledger.voids_no_buyer(stocks)
+  claim if (old recall.ledger).counts_units_once() { recall.ledger.covers_shipments(stocks) }
+
+  recall.ledger.watch_shipments(records, stocks)
+  recall.ledger.follow_buyers(stocks)
 }
 
 fn Progress.read_stocks(edit self, servers: Servers, recall: Recall, lots: [Name]) {
@@ -183,48 +179,52 @@ pub fn Progress.is_finished(self, recall: Recall, affected: Affected) -> Bool {
   })
 }
 
-fn Progress.tell(
-  edit self,
-  stage: Stage,
-  locked: Locked,
-  servers: Servers,
-  edit recall: Recall,
-  affected: Affected,
-) {
-  proved require recall.urls == servers.urls
-  claim identical(@stocks, old @stocks) and recall.continues(old recall)
+// Places again each hold that somebody lifted, and reads its stock again, since the lot may have
+// shipped meanwhile.
+fn Run.renew_lifted_holds(edit self, edit recall: Recall) {
+  proved require recall.urls == @servers.urls
+  claim recall.continues(old recall)
+  claim before folder.save_recall(_, saved) { saved.continues(old recall) }
+
+  proof continuing_is_transitive(recall)
+  note_lifted_holds(edit recall, @progress.stocks)
+  renewals = recall.ledger.open_changes(holds, @affected)
+  @exchange(holds, renewals, edit recall)
+  @progress.read_stocks(@servers, recall, renewals.map(message => message.subject.lot()))
+}
+
+fn note_lifted_holds(edit recall: Recall, stocks: Map<Name, Stock>) {
+  claim recall.continues(old recall)
+
+  for lot, stock in stocks {
+    invariant recall.ledger.continues(old recall.ledger)
+
+    if not stock.held_by.has(recall.id) { recall.ledger.note_no_hold(lot) }
+  }
+}
+
+// Sends all of a stage's messages, unless an earlier stage found that their server is out.
+fn Run.tell(edit self, stage: Stage, edit recall: Recall) {
+  proved require recall.urls == @servers.urls
+  claim identical(@progress.stocks, old @progress.stocks) and recall.continues(old recall)
   claim before folder.save_recall(_, saved) { saved.continues(old recall) }
   claim recall.ledger.voids_no_more(old recall.ledger)
 
   proof continuing_is_transitive(recall)
-  _ = recall.ledger.open_changes(stage, affected)
-  @exchange(
-    stage,
-    recall.ledger.open_messages(stage, affected),
-    locked,
-    servers,
-    edit recall,
-    affected,
-  )
+  if @progress.outages.has(stage.audience) { return }
+  _ = recall.ledger.open_changes(stage, @affected)
+  @exchange(stage, recall.ledger.open_messages(stage, @affected), edit recall)
 
   // Messages from an earlier run kept these changes back until they were settled.
-  kept_back = recall.ledger.open_changes(stage, affected)
-  @exchange(stage, kept_back, locked, servers, edit recall, affected)
+  kept_back = recall.ledger.open_changes(stage, @affected)
+  @exchange(stage, kept_back, edit recall)
 }
 
-fn Progress.exchange(
-  edit self,
-  stage: Stage,
-  messages: [Message],
-  locked: Locked,
-  servers: Servers,
-  edit recall: Recall,
-  affected: Affected,
-) {
+fn Run.exchange(edit self, stage: Stage, messages: [Message], edit recall: Recall) {
   proved require every message in messages { recall.ledger.is_open(message) }
-  proved require every message in messages { message.subject.stage(affected) == stage }
-  proved require recall.urls == servers.urls
-  claim identical(@stocks, old @stocks) and recall.continues(old recall)
+  proved require every message in messages { message.subject.stage(@affected) == stage }
+  proved require recall.urls == @servers.urls
+  claim identical(@progress.stocks, old @progress.stocks) and recall.continues(old recall)
   claim recall.ledger.voids_no_more(old recall.ledger)
   claim before folder.save_recall(_, saved) { saved.continues(old recall) }
   claim before Servers.send(_, _, message) {
@@ -233,7 +233,7 @@ fn Progress.exchange(
 
   claim before Servers.send(apis, sender, message) {
     identical(sender, old recall)
-      and message.news == message.subject.true_news(affected)
+      and message.news == message.subject.true_news(old @affected)
       and not sender.ledger.is_void(message.subject)
       and last folder.save_recall(_, saved) returned _
       and saved.ledger.is_open(message)
@@ -243,14 +243,14 @@ fn Progress.exchange(
   if messages.is_empty() { return }
 
   // If this run is killed, the next one has to know what may have been sent.
-  folder.save_recall(locked, recall)
+  folder.save_recall(@locked, recall)
 
   calls = call_each(
     messages,
-    message => send_or_cancel(servers, recall, affected, message),
-    () => servers.is_out_for_messages(stage.audience),
+    message => send_or_cancel(@servers, recall, @affected, message),
+    () => @servers.is_out_for_messages(stage.audience),
   )
-  if calls.met_outage { @outages.add(stage.audience) }
+  if calls.met_outage { @progress.outages.add(stage.audience) }
   for at, result in calls.results {
     invariant replies.are_kept(recall, old recall)
 
@@ -258,9 +258,10 @@ fn Progress.exchange(
     match result {
       :answered(outcome) => {
         recall.settle(message, outcome)
-        if outcome == :delivered { @delivered.push(message) }
+        if outcome == :delivered { @progress.delivered.push(message) }
       }
-      :failed(trouble) => @problems.push("{message.describe()} isn't confirmed: {trouble.reason}")
+      :failed(trouble) =>
+        @progress.problems.push("{message.describe()} isn't confirmed: {trouble.reason}")
     }
   }
 }
